@@ -1,10 +1,11 @@
 // Who is calling, and which rows they may reach. A statement takes each table from one of these
 // functions, so a handler can't forget a rule.
 
+import error
 import keys
-import sql
+import sql { Row }
 import server/auth
-import server/http { SignedIn }
+import server/http { MaybeStaff, SignedIn, Staff }
 import server/tables
 
 // ## Callers
@@ -15,13 +16,22 @@ pub type Role = member | elder
 // The first migration adds this person.
 pub const elder_id = 1
 
-// The elder's token is a setting.
+data TokenOwner is Row { id: Int }
+
+// The elder's token is a setting. Every other is a member's, and is stored as its hash.
 pub fn sign_in(request: http.SignInRequest, elder_token: keys.Key) -> auth.SignIn<Text> {
   proof = auth.verify_key("ELDER_TOKEN", request.bearer(), elder_token) catch e {
     return auth.key_unavailable(e)
   }
 
-  auth.by_proof_lookup(proof, _ => :found("{elder_id}", Int(Role.elder)))
+  if proof is not none {
+    return auth.by_proof_lookup(proof, _ => :found("{elder_id}", Int(Role.elder)))
+  }
+
+  auth.by_hash(request.bearer(), hash => {
+    owner = People.whole().find_by_token<TokenOwner>("token_hash", hash) else return :unknown
+    :found("{owner.id}", Int(Role.member))
+  })
 }
 
 pub fn person_id(caller: SignedIn<Text>) -> Int {
@@ -34,3 +44,11 @@ pub type People {}
 People is tables.Shared { name = "person" }
 
 pub fn people() -> sql.Rows<People> { People.rows().read_only() }
+
+pub fn people_for_elder(_: Staff<Text>) -> sql.Writable<People, sql.Everyone> { People.rows() }
+
+// People say for themselves whether they're available, and the elder may say it for anyone.
+pub fn set_availability(user: MaybeStaff<Text>, id: Int, is_available: Bool) -> sql.Statement {
+  if user.staff is none and id != person_id(user.caller) { fail error.forbidden() }
+  "update {People.rows()} set is_available = {is_available} where id = {id}"
+}

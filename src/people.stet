@@ -1,16 +1,78 @@
-// The people in the lines, whether or not they sign in.
+// The people in the lines. Some never sign in, such as a teacher who has died.
 import error
 import json { Json }
 import sql { Row }
-import server/db
-import server/http { SignedIn }
+import server/auth
+import server/db { Page, Tx }
+import server/http { Created, MaybeStaff, SignedIn, Staff }
+import server/owned
+import server/row
 import server/verbs { Verbs }
 import ./access
+import ./words { Name }
 
-pub fn add_routes(edit router: http.Router<Text>) { router.read("GET /me", show_me) }
+pub fn add_routes(edit router: http.Router<Text>) {
+  router.read("GET /me", show_me)
+  router.read("GET /people", list_people)
+  router.change("POST /people", add_person)
+  router.change("PUT /people/:id/name", rename_person)
+  router.change("PUT /people/:id/availability", set_availability)
+
+  // A token is never stored, so a retry can't be sent the same one. It gets a new one.
+  router.change("POST /people/:id/token", replace_token, key: :ignored)
+  router.change("DELETE /people/:id/token", end_token)
+}
 
 data Person is Json, Row { id: Int, name: Text, is_available: Bool }
 
 fn show_me(caller: SignedIn<Text>) -> Person {
   error.found(db.find<Person>(access.people(), access.person_id(caller)))
+}
+
+fn list_people(_: SignedIn<Text>, paging: owned.Wanted<100>) -> Page<Person> {
+  db.page<Person>(access.people(), "id", paging.page())
+}
+
+// `is_available` has no default, so that nobody is sent to a teacher of long ago by an oversight.
+data NewPerson is Json { name: Name, is_available: Bool }
+data Added is Json, Row { id: Int }
+
+fn add_person(elder: Staff<Text>, edit tx: Tx, new: NewPerson) -> Created<Added> {
+  Created(row.required(tx.execute_one<Added>("""
+    insert into {access.people_for_elder(elder)} (name, is_available)
+    values ({new.name}, {new.is_available}) returning id
+    """)))
+}
+
+data NewName is Json { name: Name }
+
+fn rename_person(elder: Staff<Text>, edit tx: Tx, id: Int, new: NewName) {
+  tx.must_change("update {access.people_for_elder(elder)} set name = {new.name} where id = {id}")
+}
+
+data Availability is Json { is_available: Bool }
+
+fn set_availability(user: MaybeStaff<Text>, edit tx: Tx, id: Int, new: Availability) {
+  tx.must_change(access.set_availability(user, id, new.is_available))
+}
+
+// The person's last token stops working.
+fn replace_token(elder: Staff<Text>, edit tx: Tx, id: Int) -> http.Response {
+  refuse_elders_token(id)
+  token = auth.new_token()
+  tx.must_change(
+    "update {access.people_for_elder(elder)} set token_hash = {token.hash} where id = {id}"
+  )
+  http.json_with_token(201, "token", token)
+}
+
+fn end_token(elder: Staff<Text>, edit tx: Tx, id: Int) {
+  refuse_elders_token(id)
+  tx.must_change("update {access.people_for_elder(elder)} set token_hash = null where id = {id}")
+}
+
+fn refuse_elders_token(id: Int) {
+  if id == access.elder_id {
+    fail error.conflict("The elder's token is a setting of the server.", code: "elders_token")
+  }
 }
