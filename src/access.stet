@@ -4,8 +4,10 @@
 import error
 import keys
 import sql { Row }
+import uuid { Uuid }
 import server/auth
 import server/http { MaybeStaff, SignedIn, Staff }
+import server/row_ids
 import server/tables
 
 // ## Callers
@@ -51,4 +53,36 @@ pub fn people_for_elder(_: Staff<Text>) -> sql.Writable<People, sql.Everyone> { 
 pub fn set_availability(user: MaybeStaff<Text>, id: Int, is_available: Bool) -> sql.Statement {
   if user.staff is none and id != person_id(user.caller) { fail error.forbidden() }
   "update {People.rows()} set is_available = {is_available} where id = {id}"
+}
+
+// ## Crafts
+
+pub type Crafts {}
+Crafts is tables.Shared { name = "craft" }
+
+pub fn crafts() -> sql.Rows<Crafts> { Crafts.rows().read_only() }
+
+pub fn crafts_for_elder(_: Staff<Text>) -> sql.Writable<Crafts, sql.Everyone> { Crafts.rows() }
+
+// ## Skills
+
+pub type Skills {}
+
+Skills is tables.Shared {
+  name = "skill"
+  fixed = ["craft_id"]
+}
+
+pub Skills is row_ids.Table {
+  Key = Uuid
+  fn column() -> row_ids.Column { Skills.whole().ids_in("id") }
+}
+
+pub fn skills_for_elder(_: Staff<Text>) -> sql.Writable<Skills, sql.Everyone> { Skills.rows() }
+
+// The one rule for who may know of a skill.
+pub fn visible_skills(caller: SignedIn<Text>) -> sql.Rows<Skills> {
+  all = Skills.rows().read_only()
+  if person_id(caller) == elder_id { return all }
+  all.where("not is_restricted")
 }

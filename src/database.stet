@@ -22,5 +22,28 @@ pub Migrations is db.Schema {
         insert into person (name, is_available) values ('Elder', true)
         """,
     ),
+    db.step(
+      "create_craft",
+      """
+        create table craft (
+          id bigserial primary key,
+          name text not null,
+          name_key text not null unique)
+        """,
+    ),
+    // Skills and all that's under them have random ids, since a gap in a sequence would show that
+    // something is hidden.
+    db.step(
+      "create_skill",
+      """
+        create table skill (
+          id uuid primary key default gen_random_uuid(),
+          craft_id bigint not null references craft,
+          name text not null,
+          name_key text not null,
+          is_restricted boolean not null,
+          unique (craft_id, name_key))
+        """,
+    ),
   ]
 }

@@ -9,11 +9,15 @@ import server/config
 import server/db { Db }
 import server/http
 import ./access { Role }
+import ./crafts
 import ./database
 import ./people
+import ./skills
 
 fn add_routes(edit router: http.Router<Text>) {
   people.add_routes(edit router)
+  crafts.add_routes(edit router)
+  skills.add_routes(edit router)
   router.health("/healthz", () => true)
 }
 

@@ -1,6 +1,6 @@
 import keys
 import server/scenarios { anonymous }
-import ./scenes { add_member, elder, with_server, with_token }
+import ./scenes { new_member, elder, with_server, with_token }
 
 with scenarios
 with Keys, keys.KeyChecks = scenes.test_keys()
@@ -15,7 +15,7 @@ test "the elder signs in by her token, and a stranger can't" {
 
 test "only the elder adds and renames people" {
   with_server(() => {
-    wren = add_member("Wren")
+    wren = new_member("Wren")
     expect wren.client.post("/people", `{"name":"Moss","is_available":true}`).status() == 403
     expect elder().post("/people", `{"name":"Moss"}`).status() == 400
     expect elder().post("/people", `{"name":" ","is_available":true}`).status() == 400
@@ -30,7 +30,7 @@ test "only the elder adds and renames people" {
 
 test "only the elder hands out tokens, and a token can be replaced or ended" {
   with_server(() => {
-    (wren, moss) = (add_member("Wren"), add_member("Moss"))
+    (wren, moss) = (new_member("Wren"), new_member("Moss"))
     expect wren.client.get("/me").text_at("name") == "Wren"
     expect wren.client.post("/people/{moss.id}/token", "").status() == 403
     expect wren.client.delete("/people/{moss.id}/token").status() == 403
@@ -46,7 +46,7 @@ test "only the elder hands out tokens, and a token can be replaced or ended" {
 
 test "availability is set by the person or the elder" {
   with_server(() => {
-    (wren, moss) = (add_member("Wren"), add_member("Moss"))
+    (wren, moss) = (new_member("Wren"), new_member("Moss"))
     expect scenes.set_availability(moss.client, wren.id, false).status() == 403
     expect scenes.set_availability(wren.client, wren.id, false).status() == 204
     expect wren.client.get("/me").json_at("is_available") == "false"

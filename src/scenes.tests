@@ -26,17 +26,36 @@ pub fn elder() -> TestClient { with_token("elder", elder_token) }
 // Someone who can sign in.
 pub data Member { id: Int, client: TestClient }
 
-pub fn add_person(name: Str, is_available: Bool) -> Int {
+pub fn new_person(name: Str, is_available: Bool) -> Int {
   body = json.object().put("name", name).put("is_available", is_available).finish()
   elder().post("/people", body).int_at("id")
 }
 
-pub fn add_member(name: Str) -> Member {
-  id = add_person(name, is_available: true)
+pub fn new_member(name: Str) -> Member {
+  id = new_person(name, is_available: true)
   Member { id, client: with_token(name, elder().post("/people/{id}/token", "").text_at("token")) }
 }
 
 pub fn set_availability(client: TestClient, person_id: Int, is_available: Bool) -> Reply {
   body = json.object().put("is_available", is_available).finish()
   client.put("/people/{person_id}/availability", body)
+}
+
+pub fn named(name: Str) -> Text { json.object().put("name", name).finish() }
+
+pub fn new_craft(name: Str) -> Int { elder().post("/crafts", named(name)).int_at("id") }
+
+pub fn post_skill(craft_id: Int, name: Str, is_restricted: Bool) -> Reply {
+  body = json.object().put("name", name).put("is_restricted", is_restricted).finish()
+  elder().post("/crafts/{craft_id}/skills", body)
+}
+
+// Returns the new skill's path.
+pub fn new_skill(craft_id: Int, name: Str, is_restricted: Bool = false) -> Text {
+  "/skills/{post_skill(craft_id, name, is_restricted).text_at("id")}"
+}
+
+// Returns one field of each item in a list of the reply.
+pub fn each_text(reply: Reply, list: Str, field: Str) -> List<Text> {
+  List.filled_by(reply.int_at("{list}.size"), i => reply.text_at("{list}.{i}.{field}"))
 }

@@ -1,0 +1,41 @@
+// The elder names the crafts. Every member sees them.
+import json { Json }
+import sql { Row }
+import unicode
+import server/db { Page, Tx }
+import server/http { Created, SignedIn, Staff }
+import server/owned
+import server/row
+import server/verbs { Verbs }
+import ./access
+import ./words { Name }
+
+pub fn add_routes(edit router: http.Router<Text>) {
+  router.read("GET /crafts", list_crafts)
+  router.change("POST /crafts", add_craft)
+  router.change("PUT /crafts/:id/name", rename_craft)
+}
+
+data Craft is Json, Row { id: Int, name: Text }
+
+fn list_crafts(_: SignedIn<Text>, paging: owned.Wanted<100>) -> Page<Craft> {
+  db.page<Craft>(access.crafts(), "id", paging.page())
+}
+
+data NewName is Json { name: Name }
+data Added is Json, Row { id: Int }
+
+// If the unique key refuses a name, here or in a renaming, the reply is a 409.
+fn add_craft(elder: Staff<Text>, edit tx: Tx, new: NewName) -> Created<Added> {
+  Created(row.required(tx.execute_one<Added>("""
+    insert into {access.crafts_for_elder(elder)} (name, name_key)
+    values ({new.name}, {unicode.name_key(new.name)}) returning id
+    """)))
+}
+
+fn rename_craft(elder: Staff<Text>, edit tx: Tx, id: Int, new: NewName) {
+  tx.must_change("""
+    update {access.crafts_for_elder(elder)}
+    set name = {new.name}, name_key = {unicode.name_key(new.name)} where id = {id}
+    """)
+}

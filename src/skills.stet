@@ -1,0 +1,61 @@
+// The elder names the skills that make up each craft, and says which are restricted.
+import error
+import json { Json }
+import sql { Row }
+import unicode
+import uuid { Uuid }
+import server/db { Page, Tx }
+import server/http { Created, SignedIn, Staff }
+import server/owned
+import server/row
+import server/row_ids { Id }
+import server/verbs { Verbs }
+import ./access { Skills }
+import ./words { Name }
+
+pub fn add_routes(edit router: http.Router<Text>) {
+  router.read("GET /skills", list_skills)
+  router.read("GET /skills/:skill_id", show_skill)
+  router.change("POST /crafts/:craft_id/skills", add_skill)
+  router.change("PATCH /skills/:skill_id", change_skill)
+}
+
+data Skill is Json, Row { id: Uuid, craft_id: Int, name: Text, is_restricted: Bool }
+data Filter is http.Query { craft_id: Int? = none }
+
+fn list_skills(caller: SignedIn<Text>, filter: Filter, paging: owned.Wanted<100>) -> Page<Skill> {
+  var skills = access.visible_skills(caller)
+  if filter.craft_id is some(craft_id) { skills = skills.where("craft_id = {craft_id}") }
+  db.page<Skill>(skills, "name, id", paging.page())
+}
+
+fn show_skill(caller: SignedIn<Text>, skill_id: Uuid) -> Skill {
+  error.found(db.find<Skill>(access.visible_skills(caller), skill_id))
+}
+
+// `is_restricted` has no default, so that no skill is shown by an oversight.
+data Details is Json, Row { name: Name, is_restricted: Bool }
+data Added is Json, Row { id: Id<Skills> }
+
+// If the craft has a skill of that name, the unique key makes the reply a 409.
+fn add_skill(elder: Staff<Text>, edit tx: Tx, craft_id: Int, new: Details) -> Created<Added> {
+  _ = error.found(tx.one<Int>("select id from {access.crafts()} where id = {craft_id}"))
+  Created(row.required(tx.execute_one<Added>("""
+    insert into {access.skills_for_elder(elder)} (craft_id, name, name_key, is_restricted)
+    values ({craft_id}, {new.name}, {unicode.name_key(new.name)}, {new.is_restricted})
+    returning id
+    """)))
+}
+
+fn change_skill(elder: Staff<Text>, edit tx: Tx, skill_id: Uuid, patch: http.Patch<Details>) {
+  skills = access.skills_for_elder(elder)
+  new = patch.applied_to(
+    error.found(tx.one<Details>("select name, is_restricted from {skills} where id = {skill_id}"))
+  )
+  tx.must_change("""
+    update {skills}
+    set name = {new.name}, name_key = {unicode.name_key(new.name)},
+      is_restricted = {new.is_restricted}
+    where id = {skill_id}
+    """)
+}

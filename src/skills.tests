@@ -1,0 +1,42 @@
+import keys
+import server/scenarios
+import ./scenes { new_craft, new_member, new_skill, each_text, elder, post_skill, with_server }
+
+with scenarios
+with Keys, KeyChecks = scenes.test_keys()
+
+test "the elder names the skills of each craft" {
+  with_server(() => {
+    wren = new_member("Wren")
+    (lanterns, kites) = (new_craft("Lanterns"), new_craft("Kites"))
+    folding = new_skill(lanterns, "Fodling")
+    expect elder().patch(folding, `{"name":"Folding"}`).status() == 204
+    expect post_skill(lanterns, "folding", false).status() == 409
+    expect post_skill(kites, "Folding", false).status() == 201
+    expect post_skill(99, "Folding", false).status() == 404
+    expect elder().post("/crafts/{kites}/skills", `{"name":"Tails"}`).status() == 400
+
+    body = `{"name":"Tails","is_restricted":false}`
+    expect wren.client.post("/crafts/{kites}/skills", body).status() == 403
+    expect wren.client.patch(folding, body).status() == 403
+    expect wren.client.get(folding).text_at("name") == "Folding"
+    expect wren.client.get("/skills").int_at("items.size") == 2
+    expect wren.client.get("/skills?craft_id={kites}").int_at("items.size") == 1
+  })
+}
+
+test "a skill is hidden for as long as it's restricted" {
+  with_server(() => {
+    (wren, lanterns) = (new_member("Wren"), new_craft("Lanterns"))
+    (_, knot) = (new_skill(lanterns, "Folding"), new_skill(lanterns, "Knot", is_restricted: true))
+    expect elder().patch(knot, `{"name":"Last knot"}`).status() == 204
+    expect each_text(elder().get("/skills"), "items", "name") == ["Folding", "Last knot"]
+    expect each_text(wren.client.get("/skills"), "items", "name") == ["Folding"]
+    expect wren.client.get(knot).status() == 404
+
+    expect elder().patch(knot, `{"is_restricted":false}`).status() == 204
+    expect wren.client.get(knot).status() == 200
+    expect elder().patch(knot, `{"is_restricted":true}`).status() == 204
+    expect wren.client.get(knot).status() == 404
+  })
+}
