@@ -6,9 +6,11 @@ import keys
 import sql { Row }
 import uuid { Uuid }
 import server/auth
+import server/db { Tx }
 import server/http { MaybeStaff, SignedIn, Staff }
 import server/row_ids
 import server/tables
+import server/verbs
 
 // ## Callers
 
@@ -84,5 +86,32 @@ pub fn skills_for_elder(_: Staff<Text>) -> sql.Writable<Skills, sql.Everyone> { 
 pub fn visible_skills(caller: SignedIn<Text>) -> sql.Rows<Skills> {
   all = Skills.rows().read_only()
   if person_id(caller) == elder_id { return all }
-  all.where("not is_restricted")
+  admitted = Admissions.rows().where("person_id = {person_id(caller)}")
+  all.where("not is_restricted or id in (select admission.skill_id from {admitted})")
+}
+
+// A caller who may know of the skill in the path. Anyone else gets the 404 of a skill that doesn't
+// exist. The rows under a skill can only be reached through one of these.
+pub check Viewer { pub readonly id: Int, pub readonly skill_id: Uuid }
+
+pub data InSkill { skill_id: Uuid }
+
+pub Viewer is verbs.Caller<Text> {
+  checks = ["sees the skill"]
+  fn admit(take by: SignedIn<Text>, given: InSkill, edit tx: Tx) -> Viewer {
+    found = tx.one<Uuid>("select id from {visible_skills(by)} where id = {given.skill_id}")
+    Viewer { id: person_id(by), skill_id: error.found(found) }
+  }
+}
+
+pub fn Viewer.is_elder(self) -> Bool { @id == elder_id }
+
+// ## What's under a skill
+
+pub type Admissions {}
+Admissions is tables.Shared { name = "admission" }
+
+pub fn Viewer.admissions_for_elder(self) -> sql.Writable<Admissions, sql.Everyone> {
+  if not @is_elder() { fail error.forbidden() }
+  Admissions.rows().restrict_to("skill_id = {@skill_id}")
 }

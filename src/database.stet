@@ -45,5 +45,14 @@ pub Migrations is db.Schema {
           unique (craft_id, name_key))
         """,
     ),
+    db.step(
+      "create_admission",
+      """
+        create table admission (
+          skill_id uuid not null references skill on delete cascade,
+          person_id bigint not null references person,
+          primary key (skill_id, person_id))
+        """,
+    ),
   ]
 }

@@ -9,6 +9,7 @@ import server/config
 import server/db { Db }
 import server/http
 import ./access { Role }
+import ./admissions
 import ./crafts
 import ./database
 import ./people
@@ -18,6 +19,7 @@ fn add_routes(edit router: http.Router<Text>) {
   people.add_routes(edit router)
   crafts.add_routes(edit router)
   skills.add_routes(edit router)
+  admissions.add_routes(edit router)
   router.health("/healthz", () => true)
 }
 

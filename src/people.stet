@@ -23,7 +23,10 @@ pub fn add_routes(edit router: http.Router<Text>) {
   router.change("DELETE /people/:id/token", end_token)
 }
 
-data Person is Json, Row { id: Int, name: Text, is_available: Bool }
+pub data Person is Json, Row { id: Int, name: Text, is_available: Bool }
+
+// Fails with 404 if nobody has this id.
+pub fn must_exist(edit tx: Tx, id: Int) { _ = error.found(tx.find<Person>(access.people(), id)) }
 
 fn show_me(caller: SignedIn<Text>) -> Person {
   error.found(db.find<Person>(access.people(), access.person_id(caller)))
