@@ -1,0 +1,133 @@
+// A breadth-first search along lines of teaching. It takes time in proportion to the links, however
+// long a line is, and whether or not it has a loop.
+import uuid { Uuid }
+
+// One person's place in the line of one variation.
+pub data Place { variation_id: Uuid, person_id: Int }
+
+pub data Link { from: Place, to: Place }
+
+// Whether a path of exactly this many links leads from one of the starts to the place.
+pub spec fn leads_to(starts: [Place], links: [Link], place: Place, steps: Int) -> Bool {
+  if steps <= 0 { return steps == 0 and starts.has(place) }
+  any link in links {
+    link.to == place and leads_to(starts, links, link.from, steps - 1)
+  }
+}
+
+// Returns the fewest links from a start to each place that can be reached.
+pub fn distances(starts: [Place], links: [Link]) -> Map<Place, Int> {
+  claim every place, steps in result { leads_to(starts, links, place, steps) }
+  claim every place: Place {
+    every steps: Int {
+      if leads_to(starts, links, place, steps) {
+        result.get(place) is some(least) and least <= steps
+      }
+    }
+  }
+
+  onward = links_by_start(links)
+  var found = Map<Place, Int>(), frontier = Set.of(starts), steps = 0
+  mark(edit found, frontier, 0)
+  while not frontier.is_empty() {
+    invariant steps >= 0
+    invariant every start in starts { found.get(start) == 0 }
+    invariant every place in frontier { found.get(place) == steps }
+    invariant every place, least in found {
+      least <= steps and leads_to(starts, links, place, least)
+    }
+
+    invariant every link in links {
+      if found.get(link.from) is some(before) and not frontier.has(link.from) {
+        found.get(link.to) is some(after) and after <= before + 1
+      }
+    }
+
+    frontier = unseen_beyond(frontier, onward, found)
+    steps += 1
+    mark(edit found, frontier, steps)
+  }
+
+  prove every place: Place {
+    every length: Int {
+      if leads_to(starts, links, place, length) {
+        found.get(place) is some(least) and least <= length
+      }
+    }
+  } by {
+    no_path_is_missed(starts, links, found, place, length)
+  }
+
+  found
+}
+
+fn links_by_start(links: [Link]) -> Map<Place, Set<Place>> {
+  claim every link in links { result.get(link.from) is some(ends) and ends.has(link.to) }
+  claim every from, ends in result {
+    every to in ends { links.has(Link { from, to }) }
+  }
+
+  var onward = Map<Place, Set<Place>>()
+  for link in links { onward.get_or_insert(link.from, Set()).add(link.to) }
+  onward
+}
+
+fn unseen_beyond(
+  frontier: Set<Place>,
+  onward: Map<Place, Set<Place>>,
+  found: Map<Place, Int>,
+) -> Set<Place> {
+  claim every to in result {
+    not found.has(to) and any from in frontier { onward.get(from) is some(ends) and ends.has(to) }
+  }
+
+  claim every from in frontier {
+    if onward.get(from) is some(ends) {
+      every to in ends { found.has(to) or result.has(to) }
+    }
+  }
+
+  var unseen = Set<Place>()
+  for from in frontier {
+    ends = onward.get(from) else continue
+    for to in ends {
+      if not found.has(to) { unseen.add(to) }
+    }
+  }
+
+  unseen
+}
+
+fn mark(edit found: Map<Place, Int>, places: Set<Place>, steps: Int) {
+  claim every place: Place {
+    found.get(place) == if places.has(place) { some(steps) } else { (old found).get(place) }
+  }
+
+  for place in places { found[place] = steps }
+}
+
+proof fn no_path_is_missed(
+  starts: [Place],
+  links: [Link],
+  found: Map<Place, Int>,
+  place: Place,
+  steps: Int,
+) {
+  require every start in starts { found.get(start) == 0 }
+  require every link in links {
+    if found.get(link.from) is some(before) {
+      found.get(link.to) is some(after) and after <= before + 1
+    }
+  }
+
+  claim if leads_to(starts, links, place, steps) {
+    found.get(place) is some(least) and least <= steps
+  }
+
+  if steps > 0 {
+    if links.first_where(link => link.to == place and leads_to(starts, links, link.from, steps - 1))
+        is some(last) {
+      no_path_is_missed(starts, links, found, last.from, steps - 1)
+    }
+  }
+}
