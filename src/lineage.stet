@@ -1,0 +1,134 @@
+// Who taught whom in one skill, and whose line is unbroken.
+import sql { Row }
+import uuid { Uuid }
+import ./walk { Link, Place }
+
+// The source is the first person who is recorded as doing it this way. If it's based on another
+// variation, the source learned that one and made this from it.
+pub data Variation is Row { id: Uuid, source_id: Int, based_on: Uuid? }
+
+pub data Lesson is Row { variation_id: Uuid, teacher_id: Int, learner_id: Int }
+
+pub data Lineage { variations: List<Variation>, lessons: List<Lesson> }
+
+// Whether the records lead back from a place to where its line began, in this many steps. A step is
+// a lesson in that same variation, or the making of one variation from another.
+pub spec fn descends(lineage: Lineage, place: Place, steps: Int) -> Bool {
+  if steps <= 0 {
+    return steps == 0 and any variation in lineage.variations {
+      is_source(variation, place) and variation.based_on is none
+    }
+  }
+
+  was_taught = any lesson in lineage.lessons {
+    lesson.variation_id == place.variation_id
+      and lesson.learner_id == place.person_id
+      and descends(lineage, Place { ..place, person_id: lesson.teacher_id }, steps - 1)
+  }
+
+  made_it = any variation in lineage.variations {
+    is_source(variation, place)
+      and variation.based_on is some(older)
+      and descends(lineage, Place { ..place, variation_id: older }, steps - 1)
+  }
+
+  was_taught or made_it
+}
+
+spec fn is_source(variation: Variation, place: Place) -> Bool {
+  variation.id == place.variation_id and variation.source_id == place.person_id
+}
+
+pub spec fn is_unbroken(lineage: Lineage, place: Place) -> Bool {
+  any steps: Int { descends(lineage, place, steps) }
+}
+
+// Returns each place whose line is unbroken, with its generation, which is the fewest steps back to
+// where the line began.
+pub fn Lineage.generations(self) -> Map<Place, Int> {
+  claim every place: Place { result.has(place) == is_unbroken(self, place) }
+  claim every place, generation in result { descends(self, place, generation) }
+  claim every place, generation in result {
+    every steps: Int {
+      if descends(self, place, steps) { generation <= steps }
+    }
+  }
+
+  (roots, links) = (@roots(), @links())
+  prove every place: Place {
+    every steps: Int {
+      descends(self, place, steps) == walk.leads_to(roots, links, place, steps)
+    }
+  } by {
+    paths_are_lines(self, roots, links, place, steps)
+  }
+
+  walk.distances(roots, links)
+}
+
+fn Lineage.roots(self) -> List<Place> {
+  claim are_roots(self, result)
+
+  @variations.filter(variation => variation.based_on is none).map(variation => variation.start())
+}
+
+fn Lineage.links(self) -> List<Link> {
+  claim are_links(self, result)
+
+  @lessons.map(lesson => lesson.link()) + @variations.filter_map(variation => variation.branching())
+}
+
+pub fn Variation.start(self) -> Place { Place { variation_id: @id, person_id: @source_id } }
+
+fn Variation.branching(self) -> Link? {
+  Link { from: Place { variation_id: try @based_on, person_id: @source_id }, to: @start() }
+}
+
+pub fn Lesson.link(self) -> Link {
+  Link {
+    from: Place { variation_id: @variation_id, person_id: @teacher_id },
+    to: Place { variation_id: @variation_id, person_id: @learner_id },
+  }
+}
+
+// ## Proofs
+
+spec fn are_roots(lineage: Lineage, roots: [Place]) -> Bool {
+  every place: Place {
+    roots.has(place) == any variation in lineage.variations {
+      variation.based_on is none and variation.start() == place
+    }
+  }
+}
+
+spec fn are_links(lineage: Lineage, links: [Link]) -> Bool {
+  every link: Link {
+    links.has(link)
+      == ((any lesson in lineage.lessons { lesson.link() == link })
+        or (any variation in lineage.variations { variation.branching() == link }))
+  }
+}
+
+proof fn paths_are_lines(
+  lineage: Lineage,
+  roots: [Place],
+  links: [Link],
+  place: Place,
+  steps: Int,
+) {
+  require are_roots(lineage, roots), are_links(lineage, links)
+  claim descends(lineage, place, steps) == walk.leads_to(roots, links, place, steps)
+
+  if steps > 0 {
+    prove every earlier: Place {
+      descends(lineage, earlier, steps - 1) == walk.leads_to(roots, links, earlier, steps - 1)
+    } by {
+      paths_are_lines(lineage, roots, links, earlier, steps - 1)
+    }
+
+    prove every lesson in lineage.lessons { links.has(lesson.link()) }
+    prove every variation in lineage.variations {
+      if variation.branching() is some(link) { links.has(link) }
+    }
+  }
+}
