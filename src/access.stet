@@ -106,12 +106,32 @@ pub Viewer is verbs.Caller<Text> {
 
 pub fn Viewer.is_elder(self) -> Bool { @id == elder_id }
 
+pub fn Viewer.must_be_elder(self) {
+  if not @is_elder() { fail error.forbidden() }
+}
+
 // ## What's under a skill
 
 pub type Admissions {}
 Admissions is tables.Shared { name = "admission" }
 
 pub fn Viewer.admissions_for_elder(self) -> sql.Writable<Admissions, sql.Everyone> {
-  if not @is_elder() { fail error.forbidden() }
+  @must_be_elder()
   Admissions.rows().restrict_to("skill_id = {@skill_id}")
+}
+
+pub type Variations {}
+
+Variations is tables.Shared {
+  name = "variation"
+  fixed = ["skill_id", "source_id", "based_on", "recorded_by"]
+}
+
+pub Variations is row_ids.Table {
+  Key = Uuid
+  fn column() -> row_ids.Column { Variations.whole().ids_in("id") }
+}
+
+pub fn Viewer.variations(self) -> sql.Writable<Variations, sql.Everyone> {
+  Variations.rows().restrict_to("skill_id = {@skill_id}")
 }

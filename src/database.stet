@@ -54,5 +54,22 @@ pub Migrations is db.Schema {
           primary key (skill_id, person_id))
         """,
     ),
+    db.step(
+      "create_variation",
+      """
+        create table variation (
+          id uuid primary key default gen_random_uuid(),
+          skill_id uuid not null references skill,
+          name text not null,
+          name_key text not null,
+          note text not null,
+          source_id bigint not null references person,
+          based_on uuid,
+          recorded_by bigint not null references person,
+          unique (skill_id, id),
+          unique (skill_id, name_key),
+          foreign key (skill_id, based_on) references variation (skill_id, id))
+        """,
+    ),
   ]
 }

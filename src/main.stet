@@ -14,12 +14,14 @@ import ./crafts
 import ./database
 import ./people
 import ./skills
+import ./variations
 
 fn add_routes(edit router: http.Router<Text>) {
   people.add_routes(edit router)
   crafts.add_routes(edit router)
   skills.add_routes(edit router)
   admissions.add_routes(edit router)
+  variations.add_routes(edit router)
   router.health("/healthz", () => true)
 }
 

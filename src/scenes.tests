@@ -59,3 +59,20 @@ pub fn new_skill(craft_id: Int, name: Str, is_restricted: Bool = false) -> Text 
 pub fn each_text(reply: Reply, list: Str, field: Str) -> List<Text> {
   List.filled_by(reply.int_at("{list}.size"), i => reply.text_at("{list}.{i}.{field}"))
 }
+
+pub fn post_variation(
+  client: TestClient,
+  skill: Str,
+  name: Str,
+  source_id: Int,
+  based_on: Str? = none,
+) -> Reply {
+  var body = json.object().put("name", name).put("source_id", source_id)
+  if based_on is some(id) { body = body.put("based_on", id) }
+  client.post("{skill}/variations", body.finish())
+}
+
+// The elder records where a line begins. Returns the variation's id.
+pub fn new_variation(skill: Str, name: Str, source_id: Int) -> Text {
+  post_variation(elder(), skill, name, source_id).text_at("id")
+}

@@ -18,6 +18,7 @@ pub fn add_routes(edit router: http.Router<Text>) {
   router.read("GET /skills/:skill_id", show_skill)
   router.change("POST /crafts/:craft_id/skills", add_skill)
   router.change("PATCH /skills/:skill_id", change_skill)
+  router.change("DELETE /skills/:skill_id", remove_skill)
 }
 
 data Skill is Json, Row { id: Uuid, craft_id: Int, name: Text, is_restricted: Bool }
@@ -58,4 +59,9 @@ fn change_skill(elder: Staff<Text>, edit tx: Tx, skill_id: Uuid, patch: http.Pat
       is_restricted = {new.is_restricted}
     where id = {skill_id}
     """)
+}
+
+// This is for a mistake. Once the skill has a variation, a foreign key makes the reply a 409.
+fn remove_skill(elder: Staff<Text>, edit tx: Tx, skill_id: Uuid) {
+  tx.must_change("delete from {access.skills_for_elder(elder)} where id = {skill_id}")
 }

@@ -3,6 +3,8 @@ import unicode
 
 pub type Name = Text where is_name(it), "must be 1 to 200 characters on one line"
 
+pub type Note = Text where it.char_count() <= 2_000, "must be at most 2,000 characters"
+
 fn is_name(text: Str) -> Bool {
   text.char_count() <= 200
     and not unicode.trim(text).is_empty()

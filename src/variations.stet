@@ -1,0 +1,80 @@
+// The ways of doing a skill. Each has a line of its own, which begins at its source.
+import error
+import json { Json }
+import sql { Row }
+import unicode
+import uuid { Uuid }
+import server/db { Page, Tx }
+import server/http { Created }
+import server/owned
+import server/row
+import server/row_ids { Id }
+import server/verbs { Verbs }
+import ./access { Variations, Viewer }
+import ./people
+import ./words { Name, Note }
+
+pub fn add_routes(edit router: http.Router<Text>) {
+  router.query("GET /skills/:skill_id/variations", list_variations)
+  router.change("POST /skills/:skill_id/variations", add_variation)
+  router.change("PATCH /skills/:skill_id/variations/:id", change_variation)
+  router.change("DELETE /skills/:skill_id/variations/:id", remove_variation)
+}
+
+data Variation is Json, Row {
+  id: Uuid,
+  name: Text,
+  note: Text,
+  source_id: Int,
+  based_on: Uuid?,
+  recorded_by: Int,
+}
+
+// Fails with 404 unless the viewer's skill has this variation.
+pub fn must_exist(edit tx: Tx, viewer: Viewer, id: Uuid) {
+  _ = error.found(tx.one<Uuid>("select id from {viewer.variations()} where id = {id}"))
+}
+
+fn list_variations(viewer: Viewer, edit tx: Tx, paging: owned.Wanted<100>) -> Page<Variation> {
+  tx.page<Variation>(viewer.variations(), "name, id", paging.page())
+}
+
+// The source is the caller, unless it's given.
+data NewVariation is Json { name: Name, note: Note = "", source_id: Int?, based_on: Uuid? }
+data Added is Json, Row { id: Id<Variations> }
+
+// If the skill has a variation of that name, the unique key makes the reply a 409.
+fn add_variation(viewer: Viewer, edit tx: Tx, new: NewVariation) -> Created<Added> {
+  source_id = new.source_id else viewer.id
+  viewer.must_be_elder()
+  people.must_exist(edit tx, source_id)
+  if new.based_on is some(older) { must_exist(edit tx, viewer, older) }
+
+  Created(row.required(tx.execute_one<Added>("""
+    insert into {viewer.variations()}
+      (skill_id, name, name_key, note, source_id, based_on, recorded_by)
+    values ({viewer.skill_id}, {new.name}, {unicode.name_key(new.name)}, {new.note}, {source_id},
+      {new.based_on}, {viewer.id})
+    returning id
+    """)))
+}
+
+data Wording is Json, Row { name: Name, note: Note }
+
+fn change_variation(viewer: Viewer, edit tx: Tx, id: Uuid, patch: http.Patch<Wording>) {
+  viewer.must_be_elder()
+  current = tx.one<Wording>("select name, note from {viewer.variations()} where id = {id}")
+  new = patch.applied_to(error.found(current))
+  tx.must_change("""
+    update {viewer.variations()}
+    set name = {new.name}, name_key = {unicode.name_key(new.name)}, note = {new.note}
+    where id = {id}
+    """)
+}
+
+// This is for a mistake. Once anything refers to the variation, a foreign key makes the reply
+// a 409.
+fn remove_variation(viewer: Viewer, edit tx: Tx, id: Uuid) {
+  viewer.must_be_elder()
+  tx.must_change("delete from {viewer.variations()} where id = {id}")
+}
