@@ -135,3 +135,15 @@ pub Variations is row_ids.Table {
 pub fn Viewer.variations(self) -> sql.Writable<Variations, sql.Everyone> {
   Variations.rows().restrict_to("skill_id = {@skill_id}")
 }
+
+pub type Lessons {}
+Lessons is tables.Shared { name = "lesson" }
+
+pub Lessons is row_ids.Table {
+  Key = Uuid
+  fn column() -> row_ids.Column { Lessons.whole().ids_in("id") }
+}
+
+pub fn Viewer.lessons(self) -> sql.Writable<Lessons, sql.Everyone> {
+  Lessons.rows().restrict_to("skill_id = {@skill_id}")
+}

@@ -71,5 +71,23 @@ pub Migrations is db.Schema {
           foreign key (skill_id, based_on) references variation (skill_id, id))
         """,
     ),
+    db.step(
+      "create_lesson",
+      """
+        create table lesson (
+          id uuid primary key default gen_random_uuid(),
+          skill_id uuid not null,
+          variation_id uuid not null,
+          teacher_id bigint not null references person,
+          learner_id bigint not null references person,
+          taught_on date,
+          note text not null,
+          recorded_by bigint not null references person,
+          recorded_at timestamptz not null default now(),
+          check (teacher_id <> learner_id),
+          foreign key (skill_id, variation_id) references variation (skill_id, id));
+        create index lesson_by_skill on lesson (skill_id, recorded_at, id)
+        """,
+    ),
   ]
 }

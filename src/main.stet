@@ -12,6 +12,7 @@ import ./access { Role }
 import ./admissions
 import ./crafts
 import ./database
+import ./lessons
 import ./people
 import ./skills
 import ./variations
@@ -22,6 +23,7 @@ fn add_routes(edit router: http.Router<Text>) {
   skills.add_routes(edit router)
   admissions.add_routes(edit router)
   variations.add_routes(edit router)
+  lessons.add_routes(edit router)
   router.health("/healthz", () => true)
 }
 

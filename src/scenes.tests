@@ -76,3 +76,22 @@ pub fn post_variation(
 pub fn new_variation(skill: Str, name: Str, source_id: Int) -> Text {
   post_variation(elder(), skill, name, source_id).text_at("id")
 }
+
+pub fn post_lesson(
+  client: TestClient,
+  skill: Str,
+  variation_id: Str,
+  teacher_id: Int,
+  learner_id: Int,
+) -> Reply {
+  body = json.object().put("variation_id", variation_id).put("teacher_id", teacher_id)
+  client.post("{skill}/lessons", body.put("learner_id", learner_id).finish())
+}
+
+// The elder records that each of these people taught the next. Returns the lessons' paths.
+pub fn new_line(skill: Str, variation_id: Str, people: [Int]) -> List<Text> {
+  List.filled_by(people.size - 1, i => {
+    lesson = post_lesson(elder(), skill, variation_id, people[i], people[i + 1])
+    "{skill}/lessons/{lesson.text_at("id")}"
+  })
+}

@@ -1,0 +1,58 @@
+import keys
+import server/scenarios { Reply }
+import ./scenes {
+  elder, new_craft, new_line, new_member, new_skill, new_variation, post_lesson, with_server,
+}
+
+with scenarios
+with Keys, KeyChecks = scenes.test_keys()
+
+test "the elder records and removes anyone's lessons" {
+  with_server(() => {
+    (wren, moss, lanterns) = (new_member("Wren"), new_member("Moss"), new_craft("Lanterns"))
+    (folding, gluing) = (new_skill(lanterns, "Folding"), new_skill(lanterns, "Gluing"))
+    plain = new_variation(folding, "Plain", 1)
+    lessons = new_line(folding, plain, [1, wren.id, moss.id])
+    expect post_lesson(elder(), folding, plain, wren.id, wren.id).status() == 400
+    expect post_lesson(elder(), folding, plain, wren.id, 99).status() == 404
+    expect post_lesson(elder(), folding, plain, 99, wren.id).status() == 404
+    expect post_lesson(elder(), gluing, plain, 1, wren.id).status() == 404
+
+    taught = moss.client.get("{folding}/lessons?teacher_id={wren.id}")
+    expect taught.int_at("items.size") == 1 and taught.int_at("items.0.learner_id") == moss.id
+    expect taught.int_at("items.0.recorded_by") == 1
+    expect moss.client.get("{folding}/lessons?learner_id={wren.id}").int_at("items.0.teacher_id")
+      == 1
+    expect moss.client.get("{gluing}/lessons").int_at("items.size") == 0
+
+    expect elder().delete("{folding}/variations/{plain}").status() == 409
+    expect elder().delete(lessons[1].replace(folding, gluing)).status() == 404
+    expect moss.client.delete(lessons[1]).status() == 403
+    expect elder().delete(lessons[1]).status() == 204
+    expect moss.client.get("{folding}/lessons").int_at("items.size") == 1
+  })
+}
+
+fn post_dated(skill: Str, variation_id: Str, learner_id: Int, day: Str) -> Reply {
+  body = json.object().put("variation_id", variation_id).put("learner_id", learner_id)
+  elder().post("{skill}/lessons", body.put("taught_on", day).finish())
+}
+
+// The clock starts just after 09:00 UTC on 2027-03-01.
+test "a lesson may be of long ago, but not of a day to come" {
+  with_server(() => {
+    (wren, folding) = (new_member("Wren"), new_skill(new_craft("Lanterns"), "Folding"))
+    plain = new_variation(folding, "Plain", 1)
+    for day in ["2027-03-02", "9999-12-31", "2027-02-30", "0000-01-01"] {
+      expect post_dated(folding, plain, wren.id, day).status() == 400
+    }
+
+    for day in ["2027-03-01", "1890-06-01"] {
+      expect post_dated(folding, plain, wren.id, day).status() == 201
+      expect wren.client.get("{folding}/lessons").contains(day)
+    }
+
+    scenarios.move_clock(1h)
+    expect post_dated(folding, plain, wren.id, "2027-03-02").status() == 201
+  })
+}
