@@ -66,6 +66,34 @@ pub fn Lineage.generations(self) -> Map<Place, Int> {
   walk.distances(roots, links)
 }
 
+// A place in someone's line. `taught_by` names each of the teachers there once.
+pub data Forebear { place: Place, steps_back: Int, is_unbroken: Bool, taught_by: List<Int> }
+
+// Returns the person's own places, and then each place that their teaching came through, nearest
+// first. A broken line is followed as far as the records go.
+pub fn Lineage.trace(self, person_id: Int) -> List<Forebear> {
+  var teachers = Map<Place, Set<Int>>()
+  for variation in @variations { teachers[variation.start()] = Set() }
+  for lesson in @lessons {
+    teachers.get_or_insert(lesson.link().to, Set()).add(lesson.teacher_id)
+  }
+
+  own_places = teachers.keys().filter(place => place.person_id == person_id)
+  generations = @generations()
+  var forebears = walk.distances(own_places, @links().map(link => link.reversed()))
+    .map((place, steps_back) => Forebear {
+      place,
+      steps_back,
+      is_unbroken: generations.has(place),
+      taught_by: teachers.get(place).map(ids => ids.keys().sorted()) else [],
+    })
+
+  forebears.sort_by(
+    forebear => (forebear.steps_back, forebear.place.person_id, forebear.place.variation_id.bytes())
+  )
+  forebears
+}
+
 fn Lineage.roots(self) -> List<Place> {
   claim are_roots(self, result)
 

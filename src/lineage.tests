@@ -34,3 +34,31 @@ test "a lesson in one variation doesn't mend a gap in another" {
 test "a branch is broken unless its source carries what it's based on" {
   expect carriers(with_lessons([(pleated, 2, 3)]), pleated) == []
 }
+
+fn summary(forebear: Forebear) -> Text {
+  way = if forebear.place.variation_id == plain { "plain" } else { "pleated" }
+  gap = if forebear.is_unbroken { "" } else { " broken" }
+  "{forebear.steps_back}: {forebear.place.person_id} {way} from {forebear.taught_by}{gap}"
+}
+
+test "a trace shows each teacher once, across a branch and up to a gap" {
+  lineage = with_lessons([
+    (plain, 1, 2),
+    (pleated, 2, 3),
+    (pleated, 2, 4),
+    (pleated, 3, 4),
+    (pleated, 3, 4),
+    (plain, 5, 4),
+    (pleated, 4, 6),
+  ])
+  expect lineage.trace(4).map(summary) == [
+    "0: 4 plain from [5] broken",
+    "0: 4 pleated from [2, 3]",
+    "1: 2 pleated from []",
+    "1: 3 pleated from [2]",
+    "1: 5 plain from [] broken",
+    "2: 2 plain from [1]",
+    "3: 1 plain from []",
+  ]
+  expect lineage.trace(7).is_empty()
+}

@@ -13,6 +13,7 @@ import ./admissions
 import ./crafts
 import ./database
 import ./lessons
+import ./lines
 import ./people
 import ./skills
 import ./variations
@@ -24,6 +25,7 @@ fn add_routes(edit router: http.Router<Text>) {
   admissions.add_routes(edit router)
   variations.add_routes(edit router)
   lessons.add_routes(edit router)
+  lines.add_routes(edit router)
   router.health("/healthz", () => true)
 }
 

@@ -7,6 +7,8 @@ pub data Place { variation_id: Uuid, person_id: Int }
 
 pub data Link { from: Place, to: Place }
 
+pub fn Link.reversed(self) -> Link { Link { from: @to, to: @from } }
+
 // Whether a path of exactly this many links leads from one of the starts to the place.
 pub spec fn leads_to(starts: [Place], links: [Link], place: Place, steps: Int) -> Bool {
   if steps <= 0 { return steps == 0 and starts.has(place) }

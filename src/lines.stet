@@ -1,0 +1,51 @@
+// What an apprentice asks about a skill.
+import json { Json }
+import server/db { Tx }
+import server/http
+import server/verbs { Verbs }
+import ./access { Viewer }
+import ./people
+import ./records { NamedPerson, NamedVariation }
+
+pub fn add_routes(edit router: http.Router<Text>) {
+  router.query("GET /skills/:skill_id/line", show_line)
+}
+
+// A question is about the caller, unless it names someone else.
+data About is http.Query { person_id: Int? = none }
+
+fn About.person(self, edit tx: Tx, viewer: Viewer) -> Int {
+  id = @person_id else return viewer.id
+  people.must_exist(edit tx, id)
+  id
+}
+
+data Forebear is Json {
+  person: NamedPerson,
+  variation: NamedVariation,
+  steps_back: Int,
+  is_source: Bool,
+  is_unbroken: Bool,
+  taught_by: List<Int>,
+}
+
+data Line is Json { line: List<Forebear> }
+
+// Whose teaching do I carry?
+fn show_line(viewer: Viewer, edit tx: Tx, about: About) -> Line {
+  person_id = about.person(edit tx, viewer)
+  lineage = records.lineage_of(edit tx, viewer)
+  forebears = lineage.trace(person_id)
+  sources = Set.of(lineage.variations.map(variation => variation.start()))
+  names = records.names_of(edit tx, viewer, forebears.map(forebear => forebear.place.person_id))
+  Line {
+    line: forebears.map(forebear => Forebear {
+      person: names.person(forebear.place.person_id),
+      variation: names.variation(forebear.place.variation_id),
+      steps_back: forebear.steps_back,
+      is_source: sources.has(forebear.place),
+      is_unbroken: forebear.is_unbroken,
+      taught_by: forebear.taught_by,
+    }),
+  }
+}

@@ -1,0 +1,45 @@
+// Reads what's recorded about one skill, as plain values for the rules to work on.
+import json { Json }
+import sql { Row }
+import uuid { Uuid }
+import server/db { Tx }
+import ./access { Viewer }
+import ./lineage { Lesson, Lineage, Variation }
+
+pub fn lineage_of(edit tx: Tx, viewer: Viewer) -> Lineage {
+  Lineage {
+    variations: tx.all<Variation>(
+      "select id, source_id, based_on from {viewer.variations()} order by name, id"
+    ),
+    lessons: tx.all<Lesson>(
+      "select distinct variation_id, teacher_id, learner_id from {viewer.lessons()}"
+    ),
+  }
+}
+
+pub data NamedPerson is Json, Row { id: Int, name: Text }
+pub data NamedVariation is Json, Row { id: Uuid, name: Text }
+
+// The names that one reply needs.
+pub type Names { people: Map<Int, Text>, variations: Map<Uuid, Text> }
+
+pub fn names_of(edit tx: Tx, viewer: Viewer, person_ids: [Int]) -> Names {
+  people =
+    tx.all<NamedPerson>("select id, name from {access.people()} where id = any({person_ids})")
+  variations = tx.all<NamedVariation>("select id, name from {viewer.variations()}")
+  Names {
+    people: Map.of(people, person => (person.id, person.name)),
+    variations: Map.of(variations, variation => (variation.id, variation.name)),
+  }
+}
+
+pub fn Names.person(self, id: Int) -> NamedPerson {
+  NamedPerson { id, name: @people.get(id) else panic("each person in a reply was looked up") }
+}
+
+pub fn Names.variation(self, id: Uuid) -> NamedVariation {
+  NamedVariation {
+    id,
+    name: @variations.get(id) else panic("a lesson is in one of its skill's variations"),
+  }
+}
