@@ -104,6 +104,8 @@ pub Viewer is verbs.Caller<Text> {
   }
 }
 
+pub fn elder_viewing(_: Staff<Text>, skill_id: Uuid) -> Viewer { Viewer { id: elder_id, skill_id } }
+
 pub fn Viewer.is_elder(self) -> Bool { @id == elder_id }
 
 pub fn Viewer.must_be_elder(self) {
@@ -146,4 +148,11 @@ pub Lessons is row_ids.Table {
 
 pub fn Viewer.lessons(self) -> sql.Writable<Lessons, sql.Everyone> {
   Lessons.rows().restrict_to("skill_id = {@skill_id}")
+}
+
+pub type Permissions {}
+Permissions is tables.Shared { name = "permission" }
+
+pub fn Viewer.permissions(self) -> sql.Writable<Permissions, sql.Everyone> {
+  Permissions.rows().restrict_to("skill_id = {@skill_id}")
 }

@@ -89,5 +89,17 @@ pub Migrations is db.Schema {
         create index lesson_by_skill on lesson (skill_id, recorded_at, id)
         """,
     ),
+    // A row that isn't standing is a permission that the elder has withdrawn.
+    db.step(
+      "create_permission",
+      """
+        create table permission (
+          skill_id uuid not null references skill on delete cascade,
+          person_id bigint not null references person,
+          is_standing boolean not null,
+          decided_by bigint not null references person,
+          primary key (skill_id, person_id))
+        """,
+    ),
   ]
 }

@@ -15,6 +15,7 @@ import ./database
 import ./lessons
 import ./lines
 import ./people
+import ./permissions
 import ./skills
 import ./variations
 
@@ -26,6 +27,7 @@ fn add_routes(edit router: http.Router<Text>) {
   variations.add_routes(edit router)
   lessons.add_routes(edit router)
   lines.add_routes(edit router)
+  permissions.add_routes(edit router)
   router.health("/healthz", () => true)
 }
 

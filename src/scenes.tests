@@ -95,3 +95,15 @@ pub fn new_line(skill: Str, variation_id: Str, people: [Int]) -> List<Text> {
     "{skill}/lessons/{lesson.text_at("id")}"
   })
 }
+
+pub fn permit(client: TestClient, skill: Str, person_id: Int) -> Reply {
+  client.put("{skill}/permissions/{person_id}", "")
+}
+
+pub fn withdraw(client: TestClient, skill: Str, person_id: Int) -> Reply {
+  client.delete("{skill}/permissions/{person_id}")
+}
+
+pub fn permit_all(skill: Str, people: [Int]) {
+  for id in people { expect permit(elder(), skill, id).status() == 204 }
+}

@@ -11,6 +11,7 @@ import server/row
 import server/row_ids { Id }
 import server/verbs { Verbs }
 import ./access { Skills }
+import ./permissions
 import ./words { Name }
 
 pub fn add_routes(edit router: http.Router<Text>) {
@@ -41,11 +42,20 @@ data Added is Json, Row { id: Id<Skills> }
 // If the craft has a skill of that name, the unique key makes the reply a 409.
 fn add_skill(elder: Staff<Text>, edit tx: Tx, craft_id: Int, new: Details) -> Created<Added> {
   _ = error.found(tx.one<Int>("select id from {access.crafts()} where id = {craft_id}"))
-  Created(row.required(tx.execute_one<Added>("""
+  added = row.required(tx.execute_one<Added>("""
     insert into {access.skills_for_elder(elder)} (craft_id, name, name_key, is_restricted)
     values ({craft_id}, {new.name}, {unicode.name_key(new.name)}, {new.is_restricted})
     returning id
-    """)))
+    """))
+
+  // The elder may teach what she names. She still counts as its teacher only if she's in a line.
+  permissions.decide(
+    edit tx,
+    access.elder_viewing(elder, added.id.value),
+    access.elder_id,
+    is_standing: true,
+  )
+  Created(added)
 }
 
 fn change_skill(elder: Staff<Text>, edit tx: Tx, skill_id: Uuid, patch: http.Patch<Details>) {

@@ -1,0 +1,42 @@
+// Permission to teach one skill onward.
+import json { Json }
+import sql { Row }
+import server/db { Page, Tx }
+import server/http
+import server/owned
+import server/verbs { Verbs }
+import ./access { Viewer }
+import ./people
+
+pub fn add_routes(edit router: http.Router<Text>) {
+  router.query("GET /skills/:skill_id/permissions", list_permissions)
+  router.change("PUT /skills/:skill_id/permissions/:person_id", give)
+  router.change("DELETE /skills/:skill_id/permissions/:person_id", withdraw)
+}
+
+data Permission is Json, Row { person_id: Int, is_standing: Bool, decided_by: Int }
+
+fn list_permissions(viewer: Viewer, edit tx: Tx, paging: owned.Wanted<100>) -> Page<Permission> {
+  tx.page<Permission>(viewer.permissions(), "person_id", paging.page())
+}
+
+fn give(viewer: Viewer, edit tx: Tx, person_id: Int) {
+  people.must_exist(edit tx, person_id)
+  decide(edit tx, viewer, person_id, is_standing: true)
+}
+
+fn withdraw(viewer: Viewer, edit tx: Tx, person_id: Int) {
+  people.must_exist(edit tx, person_id)
+  decide(edit tx, viewer, person_id, is_standing: false)
+}
+
+// The elder's word replaces whatever was decided before.
+pub fn decide(edit tx: Tx, viewer: Viewer, person_id: Int, is_standing: Bool) {
+  viewer.must_be_elder()
+  tx.execute("""
+    insert into {viewer.permissions()} (skill_id, person_id, is_standing, decided_by)
+    values ({viewer.skill_id}, {person_id}, {is_standing}, {viewer.id})
+    on conflict (skill_id, person_id)
+    do update set is_standing = excluded.is_standing, decided_by = excluded.decided_by
+    """)
+}
