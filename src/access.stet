@@ -92,19 +92,26 @@ pub fn visible_skills(caller: SignedIn<Text>) -> sql.Rows<Skills> {
 
 // A caller who may know of the skill in the path. Anyone else gets the 404 of a skill that doesn't
 // exist. The rows under a skill can only be reached through one of these.
-pub check Viewer { pub readonly id: Int, pub readonly skill_id: Uuid }
+pub check Viewer {
+  pub readonly id: Int,
+  pub readonly skill_id: Uuid,
+  pub readonly is_restricted: Bool,
+}
 
 pub data InSkill { skill_id: Uuid }
+data SkillAccess is Row { id: Uuid, is_restricted: Bool }
 
 pub Viewer is verbs.Caller<Text> {
   checks = ["sees the skill"]
   fn admit(take by: SignedIn<Text>, given: InSkill, edit tx: Tx) -> Viewer {
-    found = tx.one<Uuid>("select id from {visible_skills(by)} where id = {given.skill_id}")
-    Viewer { id: person_id(by), skill_id: error.found(found) }
+    skill = error.found(tx.find<SkillAccess>(visible_skills(by), given.skill_id))
+    Viewer { id: person_id(by), skill_id: skill.id, is_restricted: skill.is_restricted }
   }
 }
 
-pub fn elder_viewing(_: Staff<Text>, skill_id: Uuid) -> Viewer { Viewer { id: elder_id, skill_id } }
+pub fn elder_viewing(_: Staff<Text>, skill_id: Uuid, is_restricted: Bool) -> Viewer {
+  Viewer { id: elder_id, skill_id, is_restricted }
+}
 
 pub fn Viewer.is_elder(self) -> Bool { @id == elder_id }
 
@@ -120,6 +127,11 @@ Admissions is tables.Shared { name = "admission" }
 pub fn Viewer.admissions_for_elder(self) -> sql.Writable<Admissions, sql.Everyone> {
   @must_be_elder()
   Admissions.rows().restrict_to("skill_id = {@skill_id}")
+}
+
+// For the rules about who can teach and be taught. The elder needs no admission.
+pub fn Viewer.admitted_ids(self, edit tx: Tx) -> List<Int> {
+  tx.all<Int>("select person_id from {Admissions.rows()} where skill_id = {@skill_id}") + [elder_id]
 }
 
 pub type Variations {}

@@ -9,6 +9,7 @@ import ./records { NamedPerson, NamedVariation }
 
 pub fn add_routes(edit router: http.Router<Text>) {
   router.query("GET /skills/:skill_id/line", show_line)
+  router.query("GET /skills/:skill_id/teachers", list_teachers)
 }
 
 // A question is about the caller, unless it names someone else.
@@ -46,6 +47,24 @@ fn show_line(viewer: Viewer, edit tx: Tx, about: About) -> Line {
       is_source: sources.has(forebear.place),
       is_unbroken: forebear.is_unbroken,
       taught_by: forebear.taught_by,
+    }),
+  }
+}
+
+data Teacher is Json { person: NamedPerson, variations: List<NamedVariation> }
+data Teachers is Json { teachers: List<Teacher> }
+
+// Who can teach this today?
+fn list_teachers(viewer: Viewer, edit tx: Tx) -> Teachers {
+  teachers = records.roster_of(edit tx, viewer).teachers()
+  ids = teachers.keys().sorted()
+  names = records.names_of(edit tx, viewer, ids)
+  Teachers {
+    teachers: ids.map(id => Teacher {
+      person: names.person(id),
+      variations: teachers[id]
+        .map(each => names.variation(each))
+        .sorted_by(named => named.name[..]),
     }),
   }
 }

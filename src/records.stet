@@ -5,6 +5,7 @@ import uuid { Uuid }
 import server/db { Tx }
 import ./access { Viewer }
 import ./lineage { Lesson, Lineage, Variation }
+import ./roster { Roster }
 
 pub fn lineage_of(edit tx: Tx, viewer: Viewer) -> Lineage {
   Lineage {
@@ -14,6 +15,19 @@ pub fn lineage_of(edit tx: Tx, viewer: Viewer) -> Lineage {
     lessons: tx.all<Lesson>(
       "select distinct variation_id, teacher_id, learner_id from {viewer.lessons()}"
     ),
+  }
+}
+
+pub fn roster_of(edit tx: Tx, viewer: Viewer) -> Roster {
+  permitted = tx.all<Int>("select person_id from {viewer.permissions()} where is_standing")
+  available =
+    tx.all<Int>("select id from {access.people()} where is_available and id = any({permitted})")
+  Roster {
+    lineage: lineage_of(edit tx, viewer),
+    is_restricted: viewer.is_restricted,
+    permitted: Set.of(permitted),
+    admitted: Set.of(viewer.admitted_ids(edit tx)),
+    available: Set.of(available),
   }
 }
 

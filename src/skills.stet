@@ -49,12 +49,8 @@ fn add_skill(elder: Staff<Text>, edit tx: Tx, craft_id: Int, new: Details) -> Cr
     """))
 
   // The elder may teach what she names. She still counts as its teacher only if she's in a line.
-  permissions.decide(
-    edit tx,
-    access.elder_viewing(elder, added.id.value),
-    access.elder_id,
-    is_standing: true,
-  )
+  viewer = access.elder_viewing(elder, added.id.value, new.is_restricted)
+  permissions.decide(edit tx, viewer, access.elder_id, is_standing: true)
   Created(added)
 }
 
