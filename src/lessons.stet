@@ -11,7 +11,10 @@ import server/row
 import server/row_ids { Id }
 import server/verbs { Verbs }
 import ./access { Lessons, Viewer }
+import ./authority
+import ./lineage
 import ./people
+import ./records
 import ./variations
 import ./words { Note }
 
@@ -70,7 +73,17 @@ fn add_lesson(viewer: Viewer, edit tx: Tx, new: NewLesson) -> Created<Added> {
   variations.must_exist(edit tx, viewer, new.variation_id)
   people.must_exist(edit tx, teacher_id)
   people.must_exist(edit tx, new.learner_id)
-  viewer.must_be_elder()
+  if not viewer.is_elder() {
+    lesson = lineage.Lesson {
+      variation_id: new.variation_id,
+      teacher_id,
+      learner_id: new.learner_id,
+    }
+
+    authority.enforce(
+      authority.lesson_refusal(records.roster_of(edit tx, viewer), viewer.id, lesson)
+    )
+  }
 
   Created(row.required(tx.execute_one<Added>("""
     insert into {viewer.lessons()}
@@ -86,6 +99,11 @@ fn has_begun(day: Date, now: Moment) -> Bool { day.start_of_day() <= now + 14h }
 
 // This is for a mistake. It breaks each line that ran through this lesson alone.
 fn remove_lesson(viewer: Viewer, edit tx: Tx, id: Uuid) {
-  viewer.must_be_elder()
+  lesson = error.found(tx.find<Lesson>(viewer.lessons(), id))
+  if not viewer.is_elder() {
+    roster = records.roster_of(edit tx, viewer)
+    authority.enforce(authority.removal_refusal(roster, viewer.id, lesson.recorded_by))
+  }
+
   tx.must_change("delete from {viewer.lessons()} where id = {id}")
 }

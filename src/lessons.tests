@@ -1,7 +1,8 @@
 import keys
 import server/scenarios { Reply }
 import ./scenes {
-  elder, new_craft, new_line, new_member, new_skill, new_variation, post_lesson, with_server,
+  elder, new_craft, new_line, new_member, new_skill, new_variation, post_lesson, refusal,
+  with_server,
 }
 
 with scenarios
@@ -54,5 +55,49 @@ test "a lesson may be of long ago, but not of a day to come" {
 
     scenarios.move_clock(1h)
     expect post_dated(folding, plain, wren.id, "2027-03-02").status() == 201
+  })
+}
+
+test "a teacher records only their own lessons, with permission and a line" {
+  with_server(() => {
+    (wren, moss, lanterns) = (new_member("Wren"), new_member("Moss"), new_craft("Lanterns"))
+    (folding, gluing) = (new_skill(lanterns, "Folding"), new_skill(lanterns, "Gluing"))
+    (plain, round) = (new_variation(folding, "Plain", 1), new_variation(folding, "Round", 1))
+    expect refusal(post_lesson(wren.client, folding, plain, 1, wren.id)) == "403 anothers_name"
+
+    _ = new_line(folding, plain, [1, wren.id])
+    scenes.permit_all(gluing, [wren.id])
+    expect refusal(post_lesson(wren.client, folding, plain, wren.id, moss.id))
+      == "403 no_permission"
+
+    scenes.permit_all(folding, [wren.id])
+    expect refusal(post_lesson(wren.client, folding, round, wren.id, moss.id)) == "403 no_line"
+    expect post_lesson(wren.client, folding, plain, wren.id, moss.id).status() == 201
+
+    _ = elder().patch(folding, `{"is_restricted":true}`)
+    _ = elder().put("{folding}/admissions/{wren.id}", "")
+    expect refusal(post_lesson(wren.client, folding, plain, wren.id, moss.id)) == "409 not_admitted"
+    _ = elder().put("{folding}/admissions/{moss.id}", "")
+    expect post_lesson(wren.client, folding, plain, wren.id, moss.id).status() == 201
+  })
+}
+
+test "a teacher removes only what they recorded, and only while they may teach" {
+  with_server(() => {
+    (wren, moss) = (new_member("Wren"), new_member("Moss"))
+    folding = new_skill(new_craft("Lanterns"), "Folding")
+    plain = new_variation(folding, "Plain", 1)
+    by_elder = new_line(folding, plain, [1, wren.id, moss.id])
+    scenes.permit_all(folding, [wren.id, moss.id])
+    own = List.filled_by(
+      2,
+      _ => post_lesson(wren.client, folding, plain, wren.id, moss.id).text_at("id"),
+    )
+
+    expect refusal(wren.client.delete(by_elder[1])) == "403 anothers_name"
+    expect refusal(moss.client.delete("{folding}/lessons/{own[0]}")) == "403 anothers_name"
+    expect wren.client.delete("{folding}/lessons/{own[0]}").status() == 204
+    _ = scenes.withdraw(elder(), folding, wren.id)
+    expect refusal(wren.client.delete("{folding}/lessons/{own[1]}")) == "403 no_permission"
   })
 }

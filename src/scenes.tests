@@ -107,3 +107,6 @@ pub fn withdraw(client: TestClient, skill: Str, person_id: Int) -> Reply {
 pub fn permit_all(skill: Str, people: [Int]) {
   for id in people { expect permit(elder(), skill, id).status() == 204 }
 }
+
+// A refusal's status and code, as in "403 no_line".
+pub fn refusal(reply: Reply) -> Text { "{reply.status()} {reply.text_at("code")}" }

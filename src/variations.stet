@@ -11,7 +11,9 @@ import server/row
 import server/row_ids { Id }
 import server/verbs { Verbs }
 import ./access { Variations, Viewer }
+import ./authority
 import ./people
+import ./records
 import ./words { Name, Note }
 
 pub fn add_routes(edit router: http.Router<Text>) {
@@ -46,9 +48,12 @@ data Added is Json, Row { id: Id<Variations> }
 // If the skill has a variation of that name, the unique key makes the reply a 409.
 fn add_variation(viewer: Viewer, edit tx: Tx, new: NewVariation) -> Created<Added> {
   source_id = new.source_id else viewer.id
-  viewer.must_be_elder()
   people.must_exist(edit tx, source_id)
   if new.based_on is some(older) { must_exist(edit tx, viewer, older) }
+  if not viewer.is_elder() {
+    roster = records.roster_of(edit tx, viewer)
+    authority.enforce(authority.variation_refusal(roster, viewer.id, source_id, new.based_on))
+  }
 
   Created(row.required(tx.execute_one<Added>("""
     insert into {viewer.variations()}

@@ -2,7 +2,7 @@ import keys
 import server/scenarios
 import ./scenes {
   each_text, elder, new_craft, new_member, new_person, new_skill, new_variation, post_variation,
-  with_server,
+  refusal, with_server,
 }
 
 with scenarios
@@ -44,5 +44,25 @@ test "the elder mends a mistake, but can't remove what something else rests on" 
     expect elder().delete(plain).status() == 409 and elder().delete(folding).status() == 409
     for path in [pleated, plain, folding] { expect elder().delete(path).status() == 204 }
     expect elder().get(folding).status() == 404
+  })
+}
+
+test "a teacher makes a variation from one that they carry" {
+  with_server(() => {
+    (wren, folding) = (new_member("Wren"), new_skill(new_craft("Lanterns"), "Folding"))
+    (plain, round) = (new_variation(folding, "Plain", 1), new_variation(folding, "Round", 1))
+    _ = scenes.new_line(folding, plain, [1, wren.id])
+    expect refusal(post_variation(wren.client, folding, "Pleated", wren.id, plain))
+      == "403 no_permission"
+
+    scenes.permit_all(folding, [wren.id])
+    expect refusal(post_variation(wren.client, folding, "Pleated", 1, plain)) == "403 anothers_name"
+    expect refusal(post_variation(wren.client, folding, "Pleated", wren.id)) == "403 needs_base"
+    expect refusal(post_variation(wren.client, folding, "Pleated", wren.id, round)) == "403 no_line"
+    expect post_variation(wren.client, folding, "Pleated", wren.id, plain).status() == 201
+
+    line = wren.client.get("{folding}/line")
+    expect each_text(line, "line", "person.name") == ["Wren", "Wren", "Elder"]
+    expect each_text(line, "line", "is_unbroken") == ["true", "true", "true"]
   })
 }

@@ -1,0 +1,75 @@
+// What a teacher may record. These rules don't bind the elder, who also records the past.
+import error
+import uuid { Uuid }
+import ./lineage { Lesson, is_unbroken }
+import ./roster { Roster }
+import ./walk { Place }
+
+pub type Refusal = anothers_name | no_permission | no_line | not_admitted | needs_base
+
+// Fails with the reply for a refusal, if there is one.
+pub fn enforce(refusal: Refusal?) {
+  claim succeeds == (refusal is none)
+
+  fail match refusal else return {
+    :anothers_name =>
+      error.forbidden("Only the elder acts in another's name.", code: "anothers_name")
+    :no_permission =>
+      error.forbidden("You have no permission to teach this skill.", code: "no_permission")
+    :no_line => error.forbidden("You have no unbroken line in that variation.", code: "no_line")
+    :not_admitted => error.conflict("The elder hasn't admitted that person.", code: "not_admitted")
+    :needs_base =>
+      error.forbidden("Only the elder begins a line. Give based_on.", code: "needs_base")
+  }
+}
+
+// A teacher records their own lesson, in a variation that they carry.
+pub fn lesson_refusal(roster: Roster, caller_id: Int, lesson: Lesson) -> Refusal? {
+  claim (result is none)
+    == (lesson.teacher_id == caller_id
+      and roster.permitted.has(caller_id)
+      and is_unbroken(roster.lineage, Place {
+        variation_id: lesson.variation_id,
+        person_id: caller_id,
+      })
+      and (roster.admitted.has(lesson.learner_id) or not roster.is_restricted))
+
+  if lesson.teacher_id != caller_id { return :anothers_name }
+  if not roster.permitted.has(caller_id) { return :no_permission }
+  if not roster.lineage.generations().has(lesson.link().from) { return :no_line }
+  if not roster.may_see(lesson.learner_id) { return :not_admitted }
+  none
+}
+
+// A teacher makes their own variation, from one that they carry.
+pub fn variation_refusal(
+  roster: Roster,
+  caller_id: Int,
+  source_id: Int,
+  based_on: Uuid?,
+) -> Refusal? {
+  claim (result is none)
+    == (source_id == caller_id
+      and roster.permitted.has(caller_id)
+      and based_on is some(older)
+      and is_unbroken(roster.lineage, Place { variation_id: older, person_id: caller_id }))
+
+  if source_id != caller_id { return :anothers_name }
+  if not roster.permitted.has(caller_id) { return :no_permission }
+  variation_id = based_on else return :needs_base
+  if not roster.lineage.generations().has(Place { variation_id, person_id: caller_id }) {
+    return :no_line
+  }
+
+  none
+}
+
+// A teacher takes back only their own word, and only while they may still teach. So someone whom
+// the elder has stopped can't break their learners' lines.
+pub fn removal_refusal(roster: Roster, caller_id: Int, recorded_by: Int) -> Refusal? {
+  claim (result is none) == (recorded_by == caller_id and roster.permitted.has(caller_id))
+
+  if recorded_by != caller_id { return :anothers_name }
+  if not roster.permitted.has(caller_id) { return :no_permission }
+  none
+}
