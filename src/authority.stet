@@ -5,7 +5,15 @@ import ./lineage { Lesson, is_unbroken }
 import ./roster { Roster }
 import ./walk { Place }
 
-pub type Refusal = anothers_name | no_permission | no_line | not_admitted | needs_base
+pub type Refusal =
+  | anothers_name
+  | no_permission
+  | no_line
+  | not_admitted
+  | needs_base
+  | not_your_learner
+  | already_permitted
+  | withdrawn_by_elder
 
 // Fails with the reply for a refusal, if there is one.
 pub fn enforce(refusal: Refusal?) {
@@ -20,6 +28,14 @@ pub fn enforce(refusal: Refusal?) {
     :not_admitted => error.conflict("The elder hasn't admitted that person.", code: "not_admitted")
     :needs_base =>
       error.forbidden("Only the elder begins a line. Give based_on.", code: "needs_base")
+    :not_your_learner => error.forbidden(
+      "You haven't taught that person in a line of yours.",
+      code: "not_your_learner",
+    )
+    :already_permitted =>
+      error.conflict("That person has permission already.", code: "already_permitted")
+    :withdrawn_by_elder =>
+      error.conflict("Only the elder can give this back.", code: "withdrawn_by_elder")
   }
 }
 
@@ -61,6 +77,46 @@ pub fn variation_refusal(
     return :no_line
   }
 
+  none
+}
+
+// A teacher gives permission to someone whom they've taught, in a variation that they carry.
+// `was_decided` says whether that person has a permission on record, standing or withdrawn.
+pub fn permission_refusal(
+  roster: Roster,
+  caller_id: Int,
+  learner_id: Int,
+  was_decided: Bool,
+) -> Refusal? {
+  claim (result is none)
+    == (roster.permitted.has(caller_id)
+      and not roster.permitted.has(learner_id)
+      and not was_decided
+      and (roster.admitted.has(learner_id) or not roster.is_restricted)
+      and any lesson in roster.lineage.lessons {
+        lesson.teacher_id == caller_id
+          and lesson.learner_id == learner_id
+          and is_unbroken(roster.lineage, Place {
+            variation_id: lesson.variation_id,
+            person_id: caller_id,
+          })
+      })
+
+  // Nobody gives themselves permission.
+  claim if learner_id == caller_id { result is not none }
+
+  if not roster.permitted.has(caller_id) { return :no_permission }
+  generations = roster.lineage.generations()
+  has_taught = roster.lineage.lessons.any(lesson => {
+    lesson.teacher_id == caller_id
+      and lesson.learner_id == learner_id
+      and generations.has(lesson.link().from)
+  })
+
+  if not has_taught { return :not_your_learner }
+  if not roster.may_see(learner_id) { return :not_admitted }
+  if roster.permitted.has(learner_id) { return :already_permitted }
+  if was_decided { return :withdrawn_by_elder }
   none
 }
 

@@ -1,4 +1,5 @@
 // Permission to teach one skill onward.
+import error
 import json { Json }
 import sql { Row }
 import server/db { Page, Tx }
@@ -6,7 +7,9 @@ import server/http
 import server/owned
 import server/verbs { Verbs }
 import ./access { Viewer }
+import ./authority
 import ./people
+import ./records
 
 pub fn add_routes(edit router: http.Router<Text>) {
   router.query("GET /skills/:skill_id/permissions", list_permissions)
@@ -20,14 +23,34 @@ fn list_permissions(viewer: Viewer, edit tx: Tx, paging: owned.Wanted<100>) -> P
   tx.page<Permission>(viewer.permissions(), "person_id", paging.page())
 }
 
-fn give(viewer: Viewer, edit tx: Tx, person_id: Int) {
-  people.must_exist(edit tx, person_id)
-  decide(edit tx, viewer, person_id, is_standing: true)
+fn find(edit tx: Tx, viewer: Viewer, person_id: Int) -> Permission? {
+  tx.one<Permission>("select * from {viewer.permissions()} where person_id = {person_id}")
 }
 
+fn give(viewer: Viewer, edit tx: Tx, person_id: Int) {
+  people.must_exist(edit tx, person_id)
+  if viewer.is_elder() { return decide(edit tx, viewer, person_id, is_standing: true) }
+
+  was_decided = find(edit tx, viewer, person_id) is not none
+  roster = records.roster_of(edit tx, viewer)
+  authority.enforce(authority.permission_refusal(roster, viewer.id, person_id, was_decided))
+  tx.execute("""
+    insert into {viewer.permissions()} (skill_id, person_id, is_standing, decided_by)
+    values ({viewer.skill_id}, {person_id}, true, {viewer.id})
+    """)
+}
+
+// The elder's withdrawal stays on record, so that no teacher can undo it. A teacher's doesn't.
 fn withdraw(viewer: Viewer, edit tx: Tx, person_id: Int) {
   people.must_exist(edit tx, person_id)
-  decide(edit tx, viewer, person_id, is_standing: false)
+  if viewer.is_elder() {
+    return decide(edit tx, viewer, person_id, is_standing: false)
+  }
+
+  permission = error.found(find(edit tx, viewer, person_id))
+  roster = records.roster_of(edit tx, viewer)
+  authority.enforce(authority.removal_refusal(roster, viewer.id, permission.decided_by))
+  tx.must_change("delete from {viewer.permissions()} where person_id = {person_id}")
 }
 
 // The elder's word replaces whatever was decided before.
