@@ -1,15 +1,20 @@
 // What an apprentice asks about a skill.
 import json { Json }
+import uuid { Uuid }
 import server/db { Tx }
 import server/http
 import server/verbs { Verbs }
 import ./access { Viewer }
+import ./nearest
 import ./people
 import ./records { NamedPerson, NamedVariation }
+import ./variations
+import ./walk { Place }
 
 pub fn add_routes(edit router: http.Router<Text>) {
   router.query("GET /skills/:skill_id/line", show_line)
   router.query("GET /skills/:skill_id/teachers", list_teachers)
+  router.query("GET /skills/:skill_id/variations/:variation_id/nearest", show_nearest)
 }
 
 // A question is about the caller, unless it names someone else.
@@ -66,5 +71,22 @@ fn list_teachers(viewer: Viewer, edit tx: Tx) -> Teachers {
         .map(each => names.variation(each))
         .sorted_by(named => named.name[..]),
     }),
+  }
+}
+
+data Nearest { teacher: NamedPerson?, lessons_away: Int? }
+Nearest is Json { writes_null = true }
+
+// Whom do I ask next?
+fn show_nearest(viewer: Viewer, edit tx: Tx, variation_id: Uuid, about: About) -> Nearest {
+  variations.must_exist(edit tx, viewer, variation_id)
+  asker = Place { variation_id, person_id: about.person(edit tx, viewer) }
+  found = nearest.suggest(records.roster_of(edit tx, viewer), asker)
+    else return Nearest { teacher: none, lessons_away: none }
+
+  id = found.teacher.person_id
+  Nearest {
+    teacher: records.names_of(edit tx, viewer, [id]).person(id),
+    lessons_away: found.lessons_away,
   }
 }

@@ -1,5 +1,5 @@
 import keys
-import server/scenarios
+import server/scenarios { TestClient }
 import ./scenes {
   each_text, elder, new_craft, new_line, new_member, new_person, new_skill, new_variation,
   with_server,
@@ -78,5 +78,42 @@ test "a teacher needs permission for that very skill, a line, time to teach and 
     expect teachers_of(folding) == ["Wren"]
     _ = elder().delete(lessons[0])
     expect teachers_of(folding) == []
+  })
+}
+
+fn suggested(client: TestClient, skill: Str, variation_id: Str) -> Text {
+  reply = client.get("{skill}/variations/{variation_id}/nearest")
+  if reply.json_at("teacher") == "null" { return "nobody" }
+  "{reply.text_at("teacher.name")} at {reply.json_at("lessons_away")}"
+}
+
+test "an apprentice is sent to the nearest available teacher in the same line" {
+  with_server(() => {
+    (fern, wren, moss) = (new_member("Fern"), new_member("Wren"), new_member("Moss"))
+    (reed, newcomer) = (new_member("Reed"), new_member("Sorrel"))
+    folding = new_skill(new_craft("Lanterns"), "Folding")
+    (plain, round) = (new_variation(folding, "Plain", 1), new_variation(folding, "Round", reed.id))
+    _ = new_line(folding, plain, [1, wren.id, moss.id])
+    _ = new_line(folding, plain, [wren.id, fern.id])
+    _ = new_line(folding, round, [reed.id, moss.id])
+    scenes.permit_all(folding, [wren.id, moss.id, fern.id, reed.id])
+
+    expect suggested(moss.client, folding, plain) == "Wren at 1"
+    expect suggested(newcomer.client, folding, plain) == "Elder at null"
+    for_moss = elder().get("{folding}/variations/{round}/nearest?person_id={moss.id}")
+    expect for_moss.text_at("teacher.name") == "Reed"
+
+    // The elder and Fern are both two lessons away, and the elder is nearer the source.
+    _ = scenes.set_availability(elder(), wren.id, false)
+    expect suggested(moss.client, folding, plain) == "Elder at 2"
+    _ = scenes.set_availability(elder(), 1, false)
+    expect suggested(moss.client, folding, plain) == "Fern at 2"
+
+    // Reed carries another variation, and Moss isn't sent to Moss.
+    _ = scenes.withdraw(elder(), folding, fern.id)
+    expect suggested(moss.client, folding, plain) == "nobody"
+
+    gluing = new_skill(new_craft("Kites"), "Gluing")
+    expect moss.client.get("{gluing}/variations/{plain}/nearest").status() == 404
   })
 }

@@ -1,0 +1,131 @@
+// Whom to ask next about a variation.
+import ./lineage { Lineage }
+import ./roster { Roster, can_teach }
+import ./walk { Link, Place }
+
+// `lessons_away` is none if no lessons join the teacher to whoever asked, as for a newcomer.
+pub data Suggestion { teacher: Place, lessons_away: Int?, generation: Int }
+
+// Whether this many lessons join two places, going up or down the line of one variation.
+pub spec fn are_joined(lineage: Lineage, asker: Place, other: Place, steps: Int) -> Bool {
+  if steps <= 0 { return steps == 0 and other == asker }
+  any lesson in lineage.lessons {
+    lesson.variation_id == other.variation_id
+      and ((lesson.learner_id == other.person_id
+          and are_joined(
+            lineage,
+            asker,
+            Place { ..other, person_id: lesson.teacher_id },
+            steps - 1,
+          ))
+        or (lesson.teacher_id == other.person_id
+          and are_joined(
+            lineage,
+            asker,
+            Place { ..other, person_id: lesson.learner_id },
+            steps - 1,
+          )))
+  }
+}
+
+spec fn could_be_asked(roster: Roster, asker: Place, other: Place) -> Bool {
+  other.variation_id == asker.variation_id
+    and other.person_id != asker.person_id
+    and can_teach(roster, other)
+}
+
+// Returns the teacher who is the fewest lessons away. A tie goes to the one who is nearer the
+// source, and then to the one who was added first.
+pub fn suggest(roster: Roster, asker: Place) -> Suggestion? {
+  claim if result is some(found) { could_be_asked(roster, asker, found.teacher) }
+  claim if result is some(found) and found.lessons_away is some(steps) {
+    are_joined(roster.lineage, asker, found.teacher, steps)
+  }
+
+  // Nobody is left without a teacher, or sent past a nearer one.
+  claim every other: Place {
+    if could_be_asked(roster, asker, other) { result is not none }
+  }
+
+  claim every other: Place {
+    every steps: Int {
+      if could_be_asked(roster, asker, other) and are_joined(roster.lineage, asker, other, steps) {
+        result is some(found) and found.lessons_away is some(least) and least <= steps
+      }
+    }
+  }
+
+  distances = lessons_away(roster.lineage, asker)
+  var best: Suggestion? = none
+  for teacher, generation in roster.teaching_places() {
+    if teacher.variation_id != asker.variation_id or teacher == asker { continue }
+    next = Suggestion { teacher, lessons_away: distances.get(teacher), generation }
+    if best is some(current) and not next.is_nearer_than(current) { continue }
+    best = next
+  }
+
+  best
+}
+
+fn Suggestion.is_nearer_than(self, other: Suggestion) -> Bool {
+  if @lessons_away != other.lessons_away {
+    steps = @lessons_away else return false
+    return steps < (other.lessons_away else return true)
+  }
+
+  (@generation, @teacher.person_id) < (other.generation, other.teacher.person_id)
+}
+
+fn lessons_away(lineage: Lineage, asker: Place) -> Map<Place, Int> {
+  claim every other, steps in result { are_joined(lineage, asker, other, steps) }
+  claim every other: Place {
+    every steps: Int {
+      if are_joined(lineage, asker, other, steps) {
+        result.get(other) is some(least) and least <= steps
+      }
+    }
+  }
+
+  links = both_ways(lineage)
+  prove every other: Place {
+    every steps: Int {
+      are_joined(lineage, asker, other, steps) == walk.leads_to([asker], links, other, steps)
+    }
+  } by {
+    paths_join(lineage, links, asker, other, steps)
+  }
+
+  walk.distances([asker], links)
+}
+
+fn both_ways(lineage: Lineage) -> List<Link> {
+  claim go_both_ways(lineage, result)
+
+  lineage.lessons.map(lesson => lesson.link())
+    + lineage.lessons.map(lesson => lesson.link().reversed())
+}
+
+// ## Proofs
+
+spec fn go_both_ways(lineage: Lineage, links: [Link]) -> Bool {
+  (every lesson in lineage.lessons {
+    links.has(lesson.link()) and links.has(lesson.link().reversed())
+  })
+    and every link in links {
+      any lesson in lineage.lessons { link == lesson.link() or link == lesson.link().reversed() }
+    }
+}
+
+proof fn paths_join(lineage: Lineage, links: [Link], asker: Place, other: Place, steps: Int) {
+  require go_both_ways(lineage, links)
+  claim are_joined(lineage, asker, other, steps) == walk.leads_to([asker], links, other, steps)
+
+  if steps > 0 {
+    prove every earlier: Place {
+      are_joined(lineage, asker, earlier, steps - 1)
+        == walk.leads_to([asker], links, earlier, steps - 1)
+    } by {
+      paths_join(lineage, links, asker, earlier, steps - 1)
+    }
+  }
+}
