@@ -10,6 +10,7 @@ import server/db { Db }
 import server/http
 import ./access { Role }
 import ./admissions
+import ./at_risk
 import ./crafts
 import ./database
 import ./lessons
@@ -28,6 +29,7 @@ fn add_routes(edit router: http.Router<Text>) {
   lessons.add_routes(edit router)
   lines.add_routes(edit router)
   permissions.add_routes(edit router)
+  at_risk.add_routes(edit router)
   router.health("/healthz", () => true)
 }
 

@@ -22,13 +22,16 @@ pub fn add_routes(edit router: http.Router<Text>) {
   router.change("DELETE /skills/:skill_id", remove_skill)
 }
 
-data Skill is Json, Row { id: Uuid, craft_id: Int, name: Text, is_restricted: Bool }
-data Filter is http.Query { craft_id: Int? = none }
+pub data Skill is Json, Row { id: Uuid, craft_id: Int, name: Text, is_restricted: Bool }
+pub data Filter is http.Query { craft_id: Int? = none }
+
+pub fn Filter.narrow(self, skills: sql.Rows<Skills>) -> sql.Rows<Skills> {
+  craft_id = @craft_id else return skills
+  skills.where("craft_id = {craft_id}")
+}
 
 fn list_skills(caller: SignedIn<Text>, filter: Filter, paging: owned.Wanted<100>) -> Page<Skill> {
-  var skills = access.visible_skills(caller)
-  if filter.craft_id is some(craft_id) { skills = skills.where("craft_id = {craft_id}") }
-  db.page<Skill>(skills, "name, id", paging.page())
+  db.page<Skill>(filter.narrow(access.visible_skills(caller)), "name, id", paging.page())
 }
 
 fn show_skill(caller: SignedIn<Text>, skill_id: Uuid) -> Skill {

@@ -1,0 +1,46 @@
+import keys
+import server/scenarios
+import ./scenes {
+  elder, new_craft, new_line, new_member, new_person, new_skill, new_variation, with_server,
+}
+
+with scenarios
+with Keys, KeyChecks = scenes.test_keys()
+
+// `list` is "skills" or "variations", and `kind` is the same in the singular.
+fn at_risk(list: Str, kind: Str, query: Str = "") -> List<Text> {
+  reply = elder().get("/at-risk{query}")
+  List.filled_by(reply.int_at("{list}.size"), i => {
+    teacher = "{list}.{i}.only_teacher"
+    who = if reply.json_at(teacher) == "null" { "nobody" } else { reply.text_at("{teacher}.name") }
+    "{reply.text_at("{list}.{i}.{kind}.name")}: {who}"
+  })
+}
+
+test "the elder sees which skills depend on one teacher, or have none" {
+  with_server(() => {
+    (alder, wren, moss) =
+      (new_person("Alder", is_available: false), new_member("Wren"), new_member("Moss"))
+    (folding, kites) = (new_skill(new_craft("Lanterns"), "Folding"), new_craft("Kites"))
+    _ = new_skill(kites, "Tails", is_restricted: true)
+    (plain, round) =
+      (new_variation(folding, "Plain", alder), new_variation(folding, "Round", alder))
+
+    // Wren has two teachers and two variations, and is still one person.
+    _ = new_line(folding, plain, [alder, moss.id, wren.id])
+    for variation in [plain, round] { _ = new_line(folding, variation, [alder, wren.id]) }
+    scenes.permit_all(folding, [alder, wren.id])
+    expect at_risk("skills", "skill") == ["Folding: Wren", "Tails: nobody"]
+    expect at_risk("variations", "variation") == ["Plain: Wren", "Round: Wren"]
+    expect at_risk("skills", "skill", "?craft_id={kites}") == ["Tails: nobody"]
+
+    scenes.permit_all(folding, [moss.id])
+    expect at_risk("skills", "skill") == ["Tails: nobody"]
+    expect at_risk("variations", "variation") == ["Round: Wren"]
+
+    _ = scenes.set_availability(wren.client, wren.id, false)
+    expect at_risk("skills", "skill") == ["Folding: Moss", "Tails: nobody"]
+    expect at_risk("variations", "variation") == ["Plain: Moss", "Round: nobody"]
+    expect wren.client.get("/at-risk").status() == 403
+  })
+}
