@@ -14,6 +14,7 @@ import ./access { Lessons, Viewer }
 import ./authority
 import ./lineage
 import ./people
+import ./quota
 import ./records
 import ./variations
 import ./words { Note }
@@ -84,6 +85,12 @@ fn add_lesson(viewer: Viewer, edit tx: Tx, new: NewLesson) -> Created<Added> {
       authority.lesson_refusal(records.roster_of(edit tx, viewer), viewer.id, lesson)
     )
   }
+
+  used = row.required(tx.one<quota.Used>("""
+    select count(*) as in_all, count(*) filter (where recorded_by = {viewer.id}) as by_caller
+    from {viewer.lessons()}
+    """))
+  quota.lessons.must_have_room(used, viewer)
 
   Created(row.required(tx.execute_one<Added>("""
     insert into {viewer.lessons()}

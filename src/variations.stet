@@ -13,6 +13,7 @@ import server/verbs { Verbs }
 import ./access { Variations, Viewer }
 import ./authority
 import ./people
+import ./quota
 import ./records
 import ./words { Name, Note }
 
@@ -54,6 +55,12 @@ fn add_variation(viewer: Viewer, edit tx: Tx, new: NewVariation) -> Created<Adde
     roster = records.roster_of(edit tx, viewer)
     authority.enforce(authority.variation_refusal(roster, viewer.id, source_id, new.based_on))
   }
+
+  used = row.required(tx.one<quota.Used>("""
+    select count(*) as in_all, count(*) filter (where recorded_by = {viewer.id}) as by_caller
+    from {viewer.variations()}
+    """))
+  quota.variations.must_have_room(used, viewer)
 
   Created(row.required(tx.execute_one<Added>("""
     insert into {viewer.variations()}

@@ -1,0 +1,66 @@
+import keys
+import server/db
+import server/scenarios
+import server/test_db
+import ./scenes {
+  elder, new_craft, new_line, new_member, new_skill, new_variation, post_lesson, post_variation,
+  refusal, with_server,
+}
+
+with scenarios
+with Keys, KeyChecks = scenes.test_keys()
+
+// Each of these adds rows like one that the elder recorded, without a request for each.
+fn add_lessons(count: Int, recorded_by: Int) {
+  with db.Pool = db.new_pool(), db.Db = test_db.of_scene() {
+    _ = db.execute("""
+      insert into lesson (skill_id, variation_id, teacher_id, learner_id, note, recorded_by)
+      select skill_id, variation_id, teacher_id, learner_id, '', {recorded_by}
+      from (select * from lesson where recorded_by = 1 limit 1) sample, generate_series(1, {count}::int)
+      """)
+  }
+}
+
+fn add_variations(count: Int, recorded_by: Int) {
+  with db.Pool = db.new_pool(), db.Db = test_db.of_scene() {
+    _ = db.execute("""
+      insert into variation (skill_id, name, name_key, note, source_id, recorded_by)
+      select skill_id, 'More', recorded_by || ' ' || n || ' ' || {count}::int, '', 1, {recorded_by}
+      from (select * from variation where recorded_by = 1 limit 1) sample, generate_series(1, {count}::int) n
+      """)
+  }
+}
+
+test "a teacher has a share of a skill's lessons, and the skill has a limit" {
+  set_time_limit(120s)
+  with_server(() => {
+    (wren, folding) = (new_member("Wren"), new_skill(new_craft("Lanterns"), "Folding"))
+    plain = new_variation(folding, "Plain", 1)
+    _ = new_line(folding, plain, [1, wren.id])
+    scenes.permit_all(folding, [wren.id])
+
+    add_lessons(9_999, recorded_by: wren.id)
+    expect post_lesson(wren.client, folding, plain, wren.id, 1).status() == 201
+    expect refusal(post_lesson(wren.client, folding, plain, wren.id, 1)) == "409 over_quota"
+
+    add_lessons(39_998, recorded_by: 1)
+    expect post_lesson(elder(), folding, plain, wren.id, 1).status() == 201
+    expect refusal(post_lesson(elder(), folding, plain, wren.id, 1)) == "409 skill_is_full"
+  })
+}
+
+test "a teacher has a share of a skill's variations, and the skill has a limit" {
+  with_server(() => {
+    (wren, folding) = (new_member("Wren"), new_skill(new_craft("Lanterns"), "Folding"))
+    own = new_variation(folding, "Plain", wren.id)
+    scenes.permit_all(folding, [wren.id])
+
+    add_variations(99, recorded_by: wren.id)
+    expect post_variation(wren.client, folding, "Round", wren.id, own).status() == 201
+    expect refusal(post_variation(wren.client, folding, "Tall", wren.id, own)) == "409 over_quota"
+
+    add_variations(398, recorded_by: 1)
+    expect post_variation(elder(), folding, "Tall", 1).status() == 201
+    expect refusal(post_variation(elder(), folding, "Wide", 1)) == "409 skill_is_full"
+  })
+}
