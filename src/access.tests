@@ -1,0 +1,153 @@
+// These find each route by themselves, including any that are added later.
+import keys
+import server/access_test { Customer }
+import server/request_search
+import server/scenarios { anonymous }
+import server/test_db
+import server/two_worlds
+import ./scenes {
+  Member, elder, new_craft, new_line, new_member, new_skill, new_variation, post_lesson,
+  with_server,
+}
+
+with scenarios
+with Keys, KeyChecks = scenes.test_keys()
+
+// Gives a restricted skill a row of every kind, with the teacher admitted to it.
+fn fill(skill: Str, name: Str, teacher: Member, learner_id: Int) {
+  for id in [teacher.id, learner_id] { _ = elder().put("{skill}/admissions/{id}", "") }
+  first = new_variation(skill, "{name} first way", teacher.id)
+  scenes.permit_all(skill, [teacher.id])
+  expect post_lesson(teacher.client, skill, first, teacher.id, learner_id).status() == 201
+  own = scenes.post_variation(teacher.client, skill, "{name} own way", teacher.id, first)
+  expect post_lesson(teacher.client, skill, own.text_at("id"), teacher.id, learner_id).status()
+    == 201
+  expect scenes.permit(teacher.client, skill, learner_id).status() == 204
+}
+
+test "someone who isn't admitted can't tell that a restricted skill exists" {
+  set_time_limit(5m)
+  two_worlds.run(with_server, worlds => {
+    (wren, moss, fern) = (new_member("Wren"), new_member("Moss"), new_member("Fern"))
+    lanterns = new_craft("Lanterns")
+    folding = new_skill(lanterns, "Folding")
+    _ = new_line(folding, new_variation(folding, "Plain", 1), [1, wren.id, moss.id])
+    scenes.permit_all(folding, [wren.id, moss.id])
+
+    // Moss is in the secret line, and has permission there, but is no longer admitted.
+    _ = worlds.secretly(
+      owner: wren.client,
+      outsiders: [moss.client, fern.client, anonymous()],
+      () => {
+        added = scenes.post_skill(lanterns, "Closing knot", is_restricted: true)
+        knot = "/skills/{added.text_at("id")}"
+        fill(knot, "Hidden", wren, moss.id)
+        expect elder().delete("{knot}/admissions/{moss.id}").status() == 204
+        added
+      },
+    )
+
+    _ = new_skill(lanterns, "Gluing")
+    worlds.also_get(["/skills?limit=1", "/skills?craft_id={lanterns}"])
+  })
+}
+
+test "a write's reply isn't repeated once its caller's admission has ended" {
+  with_server(() => {
+    (wren, knot) =
+      (new_member("Wren"), new_skill(new_craft("Lanterns"), "Knot", is_restricted: true))
+    _ = elder().put("{knot}/admissions/{wren.id}", "")
+    own = new_variation(knot, "Plain", wren.id)
+    scenes.permit_all(knot, [wren.id])
+    keyed = wren.client.with_header("idempotency-key", "k")
+    expect post_lesson(keyed, knot, own, wren.id, 1).status() == 201
+
+    _ = elder().delete("{knot}/admissions/{wren.id}")
+    expect scenes.refusal(post_lesson(keyed, knot, own, wren.id, 1)) == "409 already_done"
+  })
+}
+
+test "a teacher who isn't admitted is refused as if the skill didn't exist" {
+  with_server(() => {
+    (wren, knot) =
+      (new_member("Wren"), new_skill(new_craft("Lanterns"), "Knot", is_restricted: true))
+    own = new_variation(knot, "Plain", wren.id)
+    scenes.permit_all(knot, [wren.id])
+    replies = [knot, "/skills/{uuid.nil}"].map(
+      skill => [
+        post_lesson(wren.client, skill, own, wren.id, 1),
+        scenes.post_variation(wren.client, skill, "Plain", wren.id, own),
+        scenes.permit(wren.client, skill, 1),
+        wren.client.post("{skill}/lessons", "not JSON"),
+      ].map(reply => (reply.status(), reply.body))
+    )
+
+    expect replies[0] == replies[1] and replies[0].all(((status, _)) => status == 404)
+  })
+}
+
+test "what's written in a restricted skill goes only to the database" {
+  with_server(() => {
+    (wren, moss, since) = (new_member("Wren"), new_member("Moss"), scenarios.checkpoint())
+    lanterns = new_craft("Lanterns")
+    knot = new_skill(lanterns, "Whispered knot", is_restricted: true)
+    fill(knot, "Whispered", wren, moss.id)
+    expect scenes.post_skill(lanterns, "Whispered knot", true).status() == 409
+    expect scenes.post_variation(elder(), knot, "Whispered own way", 1).status() == 409
+    for text in ["Whispered", "whispered"] { expect since.places_reached(text) == [:peer("sql")] }
+  })
+}
+
+// A "customer" here is the teacher of one restricted skill. People and crafts are for all to see,
+// so their names don't have the customer's in them.
+fn set_up_teacher(name: Str) -> Customer {
+  number = elder().get("/people").int_at("items.size")
+  (teacher, learner) = (new_member("Teacher {number}"), new_member("Learner {number}"))
+  skill = new_skill(new_craft("Craft {number}"), "{name} skill", is_restricted: true)
+  fill(skill, name, teacher, learner.id)
+  for list in ["lessons", "permissions", "variations"] {
+    next = teacher.client.get("{skill}/{list}?limit=1").text_at("next")
+    expect teacher.client.get("{skill}/{list}?after={next}").status() == 200
+  }
+
+  Customer {
+    people: [teacher.client, learner.client],
+    staff: [elder()],
+    staff_only: [
+      "GET /at-risk",
+      "POST /people",
+      "/people/:id/name",
+      "/people/:id/token",
+      "POST PUT /crafts/*",
+      "PATCH DELETE /skills/:skill_id",
+      "/skills/:skill_id/admissions/*",
+      "PATCH DELETE /skills/:skill_id/variations/:id",
+    ],
+    never_changes: [
+      ([teacher.client, learner.client], "select * from admission"),
+      ([learner.client], "select * from lesson where teacher_id = {teacher.id}"),
+      ([teacher.client, learner.client], "select * from permission where decided_by = 1"),
+    ],
+  }
+}
+
+test "each route keeps restricted skills apart, and the elder's routes are hers alone" {
+  set_time_limit(10m)
+  access_test.run(
+    with_server,
+    set_up_teacher,
+    [
+      :shared("GET /people"),
+      :shared("GET /crafts"),
+      // Only the elder can begin a line, and this test can't replay a request of hers. The
+      // outsiders in the tests above try this route.
+      :untested("POST /skills/:skill_id/variations"),
+    ],
+    read_rows: test_db.rows,
+  )
+}
+
+test "no run of requests makes the server fail" (seed: request_search.Seed) {
+  set_time_limit(10m)
+  request_search.run(with_server, seed, set_up_teacher)
+}
