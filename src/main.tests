@@ -1,0 +1,88 @@
+// Callers who act at the same time, and a server or a network that fails under them.
+import keys
+import tasks
+import server/scenarios
+import ./scenes {
+  Member, each_text, elder, new_craft, new_line, new_member, new_skill, new_variation, permit,
+  post_lesson, with_server,
+}
+
+with scenarios
+with Keys, KeyChecks = scenes.test_keys()
+
+// Two teachers with permission, who have both taught one learner.
+data Circle { skill: Text, variation_id: Text, teachers: List<Member>, learner: Member }
+
+fn new_circle() -> Circle {
+  (wren, fern, moss) = (new_member("Wren"), new_member("Fern"), new_member("Moss"))
+  skill = new_skill(new_craft("Lanterns"), "Folding")
+  variation_id = new_variation(skill, "Plain", 1)
+  for id in [wren.id, fern.id] { _ = new_line(skill, variation_id, [1, id, moss.id]) }
+  scenes.permit_all(skill, [wren.id, fern.id])
+  Circle { skill, variation_id, teachers: [wren, fern], learner: moss }
+}
+
+fn Circle.teach(self, client: scenarios.TestClient, teacher_id: Int) -> scenarios.Reply {
+  post_lesson(client, @skill, @variation_id, teacher_id, @learner.id)
+}
+
+fn Circle.teacher_names(self) -> List<Text> {
+  each_text(elder().get("{@skill}/teachers"), "teachers", "person.name")
+}
+
+test "when two teachers give one learner permission at once, the learner counts once" {
+  with_server(() => {
+    circle = new_circle()
+    statuses = simulate(
+      only: [],
+      () => tasks.map_index(
+        2,
+        i => permit(circle.teachers[i].client, circle.skill, circle.learner.id).status(),
+      ),
+    )
+    expect statuses.sorted() == [204, 409]
+    expect circle.teacher_names() == ["Elder", "Wren", "Fern", "Moss"]
+  })
+}
+
+test "the elder's withdrawal stands, whatever a teacher does at the same time" {
+  with_server(() => {
+    circle = new_circle()
+    _ = simulate(
+      only: [],
+      () => tasks.all(
+        () => permit(circle.teachers[0].client, circle.skill, circle.learner.id),
+        () => {
+          expect scenes.withdraw(elder(), circle.skill, circle.learner.id).status() == 204
+        },
+      ),
+    )
+    expect circle.teacher_names() == ["Elder", "Wren", "Fern"]
+  })
+}
+
+test "lessons that are recorded at once are all kept" {
+  with_server(() => {
+    circle = new_circle()
+    statuses = tasks.map_index(
+      12,
+      i => circle.teach(circle.teachers[i % 2].client, circle.teachers[i % 2].id).status(),
+    )
+    expect statuses.all(status => status == 201)
+    expect elder().get("{circle.skill}/lessons").int_at("items.size") == 4 + 12
+  })
+}
+
+test "a retried lesson is recorded once, through lost replies and crashes" {
+  set_time_limit(120s)
+  with_server(() => {
+    circle = new_circle()
+    keyed = circle.teachers[0].client.with_header("idempotency-key", "k")
+    _ = simulate(() => circle.teach(keyed, circle.teachers[0].id))
+    expect scenarios.becomes_true(
+      2m,
+      () => circle.teach(keyed, circle.teachers[0].id).end is :status(201),
+    )
+    expect elder().get("{circle.skill}/lessons").int_at("items.size") == 4 + 1
+  })
+}
