@@ -105,6 +105,9 @@ fn set_up_teacher(name: Str) -> Customer {
   (teacher, learner) = (new_member("Teacher {number}"), new_member("Learner {number}"))
   skill = new_skill(new_craft("Craft {number}"), "{name} skill", is_restricted: true)
   fill(skill, name, teacher, learner.id)
+
+  // One that nothing rests on, so that there's a variation to remove.
+  _ = new_variation(skill, "{name} spare way", teacher.id)
   for list in ["lessons", "permissions", "variations"] {
     next = teacher.client.get("{skill}/{list}?limit=1").text_at("next")
     expect teacher.client.get("{skill}/{list}?after={next}").status() == 200

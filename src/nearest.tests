@@ -1,0 +1,86 @@
+// Compares the suggestion with a slow model that's written from the rule's words. That covers how
+// ties are broken, which no claim does.
+import uuid { Uuid }
+import ./lineage { Lesson, Variation }
+
+// With so few people, drawn lessons often make ties, loops and gaps.
+type Person = Int where 1 <= it <= 6
+type Way = first | branch
+data Taught { way: Way, teacher: Person, learner: Person }
+
+fn Way.id(self) -> Uuid {
+  Uuid { high: 0, low: if self is :first { 1 } else { 2 } }
+}
+
+// Person 1 is the source of the first way, and person 2 made the branch from it.
+const ways: List<Variation> = [
+  Variation { id: Way.first.id(), source_id: 1, based_on: none },
+  Variation { id: Way.branch.id(), source_id: 2, based_on: Way.first.id() },
+]
+
+// Widens a circle by one lesson at a time, until it holds the goal.
+fn lessons_between(lessons: [Taught], start: Int, goal: Int, goes_up_too: Bool) -> Int? {
+  var circle: List<Int> = [start]
+  for steps in 0..6 {
+    if circle.has(goal) { return steps }
+    before = copy circle
+    for lesson in lessons {
+      if before.has(lesson.teacher) { circle.push_unique(lesson.learner) }
+      if goes_up_too and before.has(lesson.learner) { circle.push_unique(lesson.teacher) }
+    }
+  }
+
+  none
+}
+
+fn model(taught: [Taught], unable: [Person], way: Way, asker: Int) -> (Int, Int?)? {
+  in_first = taught.filter(lesson => lesson.way is :first)
+  if way is :branch and lessons_between(in_first, 1, 2, goes_up_too: false) is none { return none }
+
+  lessons = taught.filter(lesson => lesson.way == way)
+  source = if way is :first { 1 } else { 2 }
+  var ranked = List<(Int, Int, Int)>()
+  for person in 1..=6 {
+    if person == asker or unable.has(person) { continue }
+    below_source = lessons_between(lessons, source, person, goes_up_too: false) else continue
+    ranked.push(
+      (lessons_between(lessons, asker, person, goes_up_too: true) else 99, below_source, person)
+    )
+  }
+
+  (_, _, best) = try ranked.min()
+  (best, lessons_between(lessons, asker, best, goes_up_too: true))
+}
+
+test "the suggestion agrees with a slow model" (
+  taught: List<Taught>,
+  away: Person?,
+  unpermitted: Person?,
+  unadmitted: Person?,
+) {
+  roster = Roster {
+    lineage: Lineage {
+      variations: ways,
+      lessons: taught.map(lesson => Lesson {
+        variation_id: lesson.way.id(),
+        teacher_id: lesson.teacher,
+        learner_id: lesson.learner,
+      }),
+    },
+    is_restricted: true,
+    permitted: all_but(unpermitted),
+    admitted: all_but(unadmitted),
+    available: all_but(away),
+  }
+
+  unable = [away, unpermitted, unadmitted].filter_map(person => person)
+  for way in Way.all {
+    for asker in 1..=7 {
+      found = suggest(roster, Place { variation_id: way.id(), person_id: asker })
+      expect found.map(it => (it.teacher.person_id, it.lessons_away))
+        == model(taught, unable, way, asker)
+    }
+  }
+}
+
+fn all_but(left_out: Int?) -> Set<Int> { Set.of([1, 2, 3, 4, 5, 6].filter(id => id != left_out)) }
