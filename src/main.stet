@@ -25,11 +25,16 @@ fn add_routes(edit router: http.Router<Text>) {
   crafts.add_routes(edit router)
   skills.add_routes(edit router)
   admissions.add_routes(edit router)
-  variations.add_routes(edit router)
-  lessons.add_routes(edit router)
-  lines.add_routes(edit router)
-  permissions.add_routes(edit router)
-  at_risk.add_routes(edit router)
+
+  // These follow every line in a skill. For one at its quota, that comes near the usual limit.
+  router.with(http.Options { cpu: 5s }, group => {
+    variations.add_routes(edit group)
+    lessons.add_routes(edit group)
+    permissions.add_routes(edit group)
+    lines.add_routes(edit group)
+    at_risk.add_routes(edit group)
+  })
+
   router.health("/healthz", () => true)
 }
 

@@ -1,0 +1,114 @@
+#!/usr/bin/env python3
+"""Asks the built server every question about a skill that's as full as the quotas allow.
+
+Its lessons make one line of 50,000 people with the longest names, who can all teach. It stands
+among 1,000 small skills. Then several teachers record lessons in one skill at the same time.
+"""
+import json
+import os
+import subprocess
+import time
+import urllib.error
+import urllib.request
+from concurrent.futures import ThreadPoolExecutor
+
+ELDER = "an-invented-token-for-this-test"
+SKILL_ID = "00000000-0000-0000-0000-000000000001"
+PLAIN = "00000000-0000-0000-0000-000000000002"
+SKILL = f"/skills/{SKILL_ID}"
+LAST = 50_000
+
+ROWS = f"""
+insert into person (name, is_available) select repeat('Ꭰ', 200), true from generate_series(2, {LAST});
+insert into craft (name, name_key) values ('Lanterns', 'lanterns');
+insert into skill (craft_id, name, name_key, is_restricted)
+  select 1, n, n, false from generate_series(1, 1000) n;
+insert into variation (skill_id, name, name_key, note, source_id, recorded_by)
+  select id, 'Plain', 'plain', '', 1, 1 from skill;
+insert into lesson (skill_id, variation_id, teacher_id, learner_id, note, recorded_by)
+  select skill_id, id, 1, n, '', 1 from variation, generate_series(2, 21) n;
+insert into permission select id, 1, true, 1 from skill;
+
+insert into skill values ('{SKILL_ID}', 1, 'Folding', 'folding', true);
+insert into variation values ('{PLAIN}', '{SKILL_ID}', repeat('Ꭰ', 200), 'plain', '', 1, null, 1);
+insert into variation (skill_id, name, name_key, note, source_id, based_on, recorded_by)
+  select '{SKILL_ID}', n, n, '', n, '{PLAIN}', 1 from generate_series(2, 500) n;
+insert into lesson (skill_id, variation_id, teacher_id, learner_id, note, recorded_by)
+  select '{SKILL_ID}', '{PLAIN}', n - 1, n, '', 1 from generate_series(2, {LAST}) n;
+insert into permission select '{SKILL_ID}', id, true, 1 from person;
+insert into admission select '{SKILL_ID}', id from person;
+analyze person, skill, variation, lesson, permission, admission;
+"""
+
+
+def call(token, method, path, **body):
+    request = urllib.request.Request(
+        os.environ["URL"] + path,
+        method=method,
+        data=json.dumps(body).encode() if body else None,
+        headers={"Authorization": f"Bearer {token}", "Content-Type": "application/json"},
+    )
+    with urllib.request.urlopen(request, timeout=60) as reply:
+        return json.loads(reply.read() or "null")
+
+
+def timed(token, method, path, **body):
+    began = time.monotonic()
+    reply = call(token, method, path, **body)
+    print(f"{time.monotonic() - began:5.2f} s  {method} {path}", flush=True)
+    return reply
+
+
+def token_of(person):
+    return call(ELDER, "POST", f"/people/{person}/token")["token"]
+
+
+def wait_for_server():
+    for _ in range(300):
+        try:
+            return call(ELDER, "GET", "/me")
+        except urllib.error.URLError:
+            time.sleep(0.2)
+    raise SystemExit("the server didn't start")
+
+
+def ask_about_the_full_skill():
+    last = token_of(LAST)
+    line = timed(last, "GET", f"{SKILL}/line")["line"]
+    assert len(line) == LAST and line[-1]["is_source"] and line[0]["is_unbroken"]
+    assert len(timed(last, "GET", f"{SKILL}/teachers")["teachers"]) == LAST
+    nearest = timed(last, "GET", f"{SKILL}/variations/{PLAIN}/nearest")
+    assert (nearest["teacher"]["id"], nearest["lessons_away"]) == (LAST - 1, 1)
+
+    report = timed(ELDER, "GET", "/at-risk")
+    assert (len(report["skills"]), len(report["variations"])) == (1000, 1000 + 499)
+
+    lesson = timed(last, "POST", f"{SKILL}/lessons", variation_id=PLAIN, learner_id=2, note="Ꭰ" * 2000)
+    timed(last, "DELETE", f"{SKILL}/lessons/{lesson['id']}")
+
+
+def record_lessons_at_once():
+    skill = "/skills/" + call(ELDER, "GET", "/skills?limit=1")["items"][0]["id"]
+    plain = call(ELDER, "GET", f"{skill}/variations")["items"][0]["id"]
+    for person in range(2, 10):
+        call(ELDER, "PUT", f"{skill}/permissions/{person}")
+
+    def teach(token):
+        for _ in range(10):
+            call(token, "POST", f"{skill}/lessons", variation_id=plain, learner_id=30)
+
+    with ThreadPoolExecutor(8) as pool:
+        list(pool.map(teach, [token_of(person) for person in range(2, 10)]))
+    assert len(call(ELDER, "GET", f"{skill}/lessons?learner_id=30")["items"]) == 80
+
+
+server = subprocess.Popen([os.environ["PROGRAM"]], env={**os.environ, "ELDER_TOKEN": ELDER})
+try:
+    wait_for_server()
+    psql = ["psql", "--quiet", "--set=ON_ERROR_STOP=1", os.environ["DATABASE_URL"]]
+    subprocess.run(psql, input=ROWS.encode(), env={**os.environ, "PGCLIENTENCODING": "UTF8"}, check=True)
+    ask_about_the_full_skill()
+    record_lessons_at_once()
+finally:
+    server.terminate()
+    server.wait()
