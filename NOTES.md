@@ -9,6 +9,8 @@ SPEC.md is silent on these. Each has the answer that the service gives today.
   the line. So a fellow learner is two away, and one's own learner is one away.
 - **When a teacher's permission is withdrawn, what happens to their learners?** Nothing. The lessons
   and permissions that they gave stand until someone removes them.
+- **May the elder record what no teacher could?** Yes. She records the past, so her lessons,
+  variations and permissions aren't checked against anyone's permission, line or admission.
 - **Do dates decide whether a line is unbroken?** No. Old lessons often have no date, and a teacher's
   first lessons may be recorded late, so only who taught whom counts.
 - **Should a craft be hidden when all of its skills are restricted?** It isn't. Every member sees the
@@ -21,6 +23,32 @@ SPEC.md is silent on these. Each has the answer that the service gives today.
 3. Each available teacher counts once, however many people taught them, so the elder is never told
    that a skill is safe when it depends on one teacher.
 4. Unless the elder has admitted me, I can't see a restricted skill or tell that it exists.
-5. Nobody but the elder can put themselves in a line, give themselves permission, record a lesson in
+5. Nobody but the elder can join a line on their own word, give themselves permission, record a lesson in
    another's name, or bring back a permission that she withdrew.
 6. Every sample is invented. No real person or real teaching is in this project.
+
+## Other rules
+- A teacher, here, is a member with permission for the skill. They needn't be available to record.
+- A teacher records a lesson only as its teacher, in a variation where their own line is unbroken.
+- A teacher adds a variation only as its source, based on one where their own line is unbroken.
+- A teacher gives permission only to someone they've taught in a variation where their own line is
+  unbroken, and who has no permission on record, whether standing or withdrawn by the elder.
+- In a restricted skill, a teacher gives lessons and permission only to those who are admitted.
+- A teacher removes only the lessons that they recorded and the permissions that they gave.
+- If the elder gives a permission that a teacher already gave, it's then hers alone to withdraw.
+- The elder has permission for each skill that she names, until she withdraws it. She counts as one
+  of its teachers only where she's in a line.
+- Removing a lesson deletes it. Lines that ran only through it are broken until it's recorded again.
+- Of teachers who are equally near, the one fewest lessons below the source is suggested, and then
+  the one who was added first. Someone whom no lessons join to a teacher gets the one nearest the
+  source, with `lessons_away` null.
+- Whoever can see a skill can see all of its lessons and permissions, and anyone's line in it.
+- Ending a token only ends signing in. To stop someone being suggested, mark them unavailable or
+  withdraw their permission.
+- A skill can be removed only while it has no variations, and a variation only while it has no
+  lessons and nothing is based on it.
+- Names of crafts, of a craft's skills and of a skill's variations are unique, whatever their case.
+  People may share a name.
+- A lesson's date can't be a day that hasn't begun anywhere, and nobody is their own teacher.
+- A name has at most 200 characters, and a note 2,000. A skill holds 50,000 lessons and 500
+  variations, of which one teacher may record 10,000 and 100.
