@@ -152,5 +152,10 @@ test "each route keeps restricted skills apart, and the elder's routes are hers 
 
 test "no run of requests makes the server fail" (seed: request_search.Seed) {
   set_time_limit(10m)
-  request_search.run(with_server, seed, set_up_teacher)
+  request_search.run(with_server, seed, set_up_with_elder, requests: 200)
+}
+
+// The search only sends requests as `people`, and many routes are the elder's alone.
+fn set_up_with_elder(name: Str) -> Customer {
+  Customer { people: [elder()] + set_up_teacher(name).people }
 }
