@@ -44,3 +44,17 @@ test "the elder sees which skills depend on one teacher, or have none" {
     expect wren.client.get("/at-risk").status() == 403
   })
 }
+
+test "a restricted skill's teacher doesn't count until they're admitted" {
+  with_server(() => {
+    (wren, knot) =
+      (new_member("Wren"), new_skill(new_craft("Lanterns"), "Knot", is_restricted: true))
+    _ = new_line(knot, new_variation(knot, "Plain", 1), [1, wren.id])
+    scenes.permit_all(knot, [wren.id])
+    expect at_risk("skills", "skill") == ["Knot: Elder"]
+    expect at_risk("variations", "variation") == ["Plain: Elder"]
+
+    _ = elder().put("{knot}/admissions/{wren.id}", "")
+    expect at_risk("skills", "skill") == [] and at_risk("variations", "variation") == []
+  })
+}

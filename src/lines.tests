@@ -17,6 +17,7 @@ test "an apprentice sees whose teaching they carry, and where the record has a g
 
     whole = wren.client.get("{folding}/line")
     expect each_text(whole, "line", "person.name") == ["Wren", "Elder", "Alder"]
+    expect each_text(whole, "line", "steps_back") == ["0", "1", "2"]
     expect each_text(whole, "line", "is_source") == ["false", "false", "true"]
     expect each_text(whole, "line", "is_unbroken") == ["true", "true", "true"]
     expect whole.text_at("line.0.variation.name") == "Plain"

@@ -71,3 +71,18 @@ test "only the elder brings back a permission that she withdrew" {
       == ["Elder", "Moss"]
   })
 }
+
+test "once the elder gives a permission that a teacher gave, it's hers alone to withdraw" {
+  with_server(() => {
+    (wren, moss) = (new_member("Wren"), new_member("Moss"))
+    folding = new_skill(new_craft("Lanterns"), "Folding")
+    _ = new_line(folding, new_variation(folding, "Plain", 1), [1, wren.id, moss.id])
+    scenes.permit_all(folding, [wren.id])
+    expect permit(wren.client, folding, moss.id).status() == 204
+    expect permit(elder(), folding, moss.id).status() == 204
+
+    expect refusal(scenes.withdraw(wren.client, folding, moss.id)) == "403 anothers_name"
+    expect each_text(elder().get("{folding}/teachers"), "teachers", "person.name")
+      == ["Elder", "Wren", "Moss"]
+  })
+}
