@@ -1,0 +1,165 @@
+// A slow, plain model of the service, written from NOTES.md. It calls none of the program's code,
+// so that one slip can't change both. replies.tests compares the server with it.
+import json { Json }
+
+pub const elder = 1
+
+// A person's id is their position here, counting from 1.
+pub const names: List<Text> = ["Elder", "Wren", "Moss", "Fern", "Reed"]
+pub const people: List<Int> = [1, 2, 3, 4, 5]
+
+pub data Way is Json { id: Text, name: Text, source_id: Int, based_on: Text?, recorded_by: Int }
+
+pub data Lesson is Json {
+  id: Text,
+  variation_id: Text,
+  teacher_id: Int,
+  learner_id: Int,
+  recorded_by: Int,
+}
+
+pub data Permission is Json { person_id: Int, is_standing: Bool, decided_by: Int }
+
+pub data Skill {
+  id: Text,
+  name: Text,
+  is_restricted: Bool,
+  admitted: List<Int> = [],
+  ways: List<Way> = [],
+  lessons: List<Lesson> = [],
+  permissions: List<Permission> = [Permission { person_id: 1, is_standing: true, decided_by: 1 }],
+}
+
+// ## Lines
+
+// A person, and the id of a variation.
+pub data Spot { person: Int, way: Text }
+
+// Widens a circle by one step at a time, and says at which step each spot came into it.
+fn spread(starts: [Spot], beyond: fn(Spot) -> List<Spot>) -> Map<Spot, Int> {
+  var circle = Map.of(starts, spot => (copy spot, 0)), steps = 0
+  loop {
+    steps += 1
+    new = circle.keys().flat_map(spot => beyond(spot)).filter(spot => not circle.has(spot))
+    if new.is_empty() { return circle }
+    for spot in new { circle[spot] = steps }
+  }
+}
+
+fn Skill.teachers_of(self, spot: Spot) -> List<Spot> {
+  @lessons
+    .filter(lesson => lesson.variation_id == spot.way and lesson.learner_id == spot.person)
+    .map(lesson => Spot { person: lesson.teacher_id, way: spot.way })
+}
+
+fn Skill.way_begun_at(self, spot: Spot) -> Way? {
+  @ways.first_where(way => way.id == spot.way and way.source_id == spot.person)
+}
+
+// Where the teaching at a spot came from: its teachers, and for a source, what they made it from.
+fn Skill.behind(self, spot: Spot) -> List<Spot> {
+  var spots = @teachers_of(spot)
+  if @way_begun_at(spot) is some(way) and way.based_on is some(older) {
+    spots.push(Spot { person: spot.person, way: older })
+  }
+
+  spots
+}
+
+// The fewest steps back to where a line began, or none if the line is broken.
+fn Skill.generation(self, spot: Spot) -> Int? {
+  spread([spot], later => @behind(later))
+    .filter_map((earlier, steps) => {
+      if @way_begun_at(earlier) is some(way) and way.based_on is none { steps } else { none }
+    })
+    .min()
+}
+
+pub fn Skill.carries(self, person: Int, way: Str) -> Bool {
+  @generation(Spot { person, way }) is not none
+}
+
+// ## Who may do what
+
+pub fn Skill.is_seen_by(self, person: Int) -> Bool {
+  person == elder or not @is_restricted or @admitted.has(person)
+}
+
+fn Skill.permission_of(self, person: Int) -> Permission? {
+  @permissions.first_where(permission => permission.person_id == person)
+}
+
+pub fn Skill.permits(self, person: Int) -> Bool { @permission_of(person)?.is_standing else false }
+
+pub type Change =
+  | restrict(is_restricted: Bool)
+  | admit(person: Int)
+  | end_admission(person: Int)
+  | add_way(name: Text, source: Int, based_on: Text?)
+  | remove_way(Way)
+  | add_lesson(way: Text, teacher: Int, learner: Int)
+  | remove_lesson(Lesson)
+  | give(person: Int)
+  | withdraw(person: Int)
+
+pub fn Skill.allows(self, caller: Int, change: Change) -> Bool {
+  @is_possible(change)
+    and (caller == elder
+      or (@is_seen_by(caller) and @permits(caller) and @teacher_may(caller, change)))
+}
+
+// What holds even for the elder.
+fn Skill.is_possible(self, change: Change) -> Bool {
+  match change {
+    :end_admission(person) => @admitted.has(person)
+    :remove_way(way) => @lessons.all(lesson => lesson.variation_id != way.id)
+      and @ways.all(other => other.based_on != way.id)
+    :add_lesson(_, teacher, learner) => teacher != learner
+    else => true
+  }
+}
+
+fn Skill.teacher_may(self, caller: Int, change: Change) -> Bool {
+  match change {
+    :restrict(_) | :admit(_) | :end_admission(_) | :remove_way(_) => false
+    :add_way(_, source, based_on) =>
+      source == caller and based_on is some(older) and @carries(caller, older)
+    :add_lesson(way, teacher, learner) =>
+      teacher == caller and @carries(caller, way) and @is_seen_by(learner)
+    :remove_lesson(lesson) => lesson.recorded_by == caller
+    :give(person) => @permission_of(person) is none
+      and @is_seen_by(person)
+      and @lessons.any(lesson => {
+        (lesson.teacher_id, lesson.learner_id) == (caller, person)
+          and @carries(caller, lesson.variation_id)
+      })
+    :withdraw(person) => @permission_of(person)?.decided_by == caller
+  }
+}
+
+// `id` is the one that the server gave to a new variation or lesson.
+pub fn Skill.apply(edit self, caller: Int, change: Change, id: Str) {
+  match change {
+    :restrict(is_restricted) => @is_restricted = is_restricted
+    :admit(person) => @admitted.push_unique(person)
+    :end_admission(person) => @admitted.retain(other => other != person)
+    :add_way(name, source_id, based_on) =>
+      @ways.push(Way { id, name, source_id, based_on, recorded_by: caller })
+    :remove_way(way) => @ways.retain(other => other != way)
+    :add_lesson(variation_id, teacher_id, learner_id) =>
+      @lessons.push(Lesson { id, variation_id, teacher_id, learner_id, recorded_by: caller })
+    :remove_lesson(lesson) => @lessons.retain(other => other != lesson)
+    :give(person_id) | :withdraw(person_id) => {
+      @permissions.retain(permission => permission.person_id != person_id)
+      is_standing = change is :give(_)
+      if is_standing or caller == elder {
+        @permissions.push(Permission { person_id, is_standing, decided_by: caller })
+      }
+    }
+  }
+
+  @admitted.sort()
+  @ways.sort_by(way => way.name[..])
+  @lessons.sort_by(lesson => lesson.id[..])
+  @permissions.sort_by(permission => permission.person_id)
+}

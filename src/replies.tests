@@ -1,0 +1,161 @@
+// Makes drawn changes through the server's routes, and compares its replies with model.tests. This
+// covers what the proofs can't see: the SQL, and what the routes feed to the proved rules.
+import json { Json }
+import keys
+import random { Rng }
+import sim
+import uuid
+import server/scenarios { Reply, TestClient }
+import ./model { Change, Lesson, Permission, Skill, Way, people }
+import ./scenes
+
+with scenarios
+with Keys, KeyChecks = scenes.test_keys()
+
+test "the server agrees with a slow model" (seed: sim.Seed) {
+  set_time_limit(5m)
+  scenes.with_server(() => {
+    var world = new_world(), rng = random.new(Int(seed))
+    for step in 0..80 {
+      at = rng.below(world.skills.size)
+      (caller, change) = draw_change(edit rng, world.skills[at], step)
+      world.make(at, caller, change)
+      world.compare_records(world.skills[at], reader: pick(edit rng, people))
+    }
+  })
+}
+
+// The model, and a client for each of its people.
+data World { clients: List<TestClient>, skills: List<Skill> }
+
+fn new_world() -> World {
+  clients = [scenes.elder()] + model.names[1..].map(name => scenes.new_member(name).client)
+  lanterns = scenes.new_craft("Lanterns")
+  skills = [("Folding", false), ("Knot", true)].map(((name, is_restricted)) => Skill {
+    id: scenes.post_skill(lanterns, name, is_restricted).text_at("id"),
+    name,
+    is_restricted,
+  })
+
+  World { clients, skills }
+}
+
+// ## Changes
+
+fn pick<T: Copy>(edit rng: Rng, items: [T]) -> T { items[rng.below(items.size)] }
+
+// Most changes that are drawn blindly would be refused, and the lines would stay short. So this
+// usually looks among several for one that a teacher may make, or else has the elder make it.
+fn draw_change(edit rng: Rng, skill: Skill, step: Int) -> (Int, Change) {
+  kind = rng.weighted(kind_weights) else panic("some kind has a weight")
+  members = people[1..]
+  if rng.chance(0.2) {
+    teachers = members.filter(person => skill.permits(person))
+    caller = pick(edit rng, if teachers.is_empty() or rng.chance(0.3) { members } else { teachers })
+    return (caller, draw_of_kind(edit rng, skill, kind, caller, step))
+  }
+
+  for _ in 0..6 {
+    caller = pick(edit rng, members)
+    change = draw_of_kind(edit rng, skill, kind, caller, step)
+    if skill.allows(caller, change) { return (caller, change) }
+  }
+
+  (model.elder, draw_of_kind(edit rng, skill, kind, pick(edit rng, people), step))
+}
+
+// There's one for each arm below.
+const kind_weights: List<F64> = [1.0, 3.0, 1.0, 2.0, 1.0, 9.0, 2.0, 7.0, 2.0]
+
+// A new variation or lesson is usually in the name of `author`.
+fn draw_of_kind(edit rng: Rng, skill: Skill, kind: Int, author: Int, step: Int) -> Change {
+  person = pick(edit rng, people)
+  named = if rng.chance(0.8) { author } else { pick(edit rng, people) }
+  name = "Way {rng.below(10)}-{step}"
+  way = rng.choice(skill.ways) else return :add_way(name, named, none)
+  match kind {
+    0 => :restrict(rng.chance(0.5))
+    1 => :admit(person)
+    2 => :end_admission(person)
+    3 => :add_way(name, named, if rng.chance(0.7) { way.id } else { none })
+    4 => :remove_way(way)
+    5 => :add_lesson(way.id, named, person)
+    6 => :remove_lesson(rng.choice(skill.lessons) else return :remove_way(way))
+    7 => :give(person)
+    else => :withdraw(person)
+  }
+}
+
+fn send(client: TestClient, skill: Str, change: Change) -> Reply {
+  match change {
+    :restrict(is_restricted) =>
+      client.patch(skill, json.object().put("is_restricted", is_restricted).finish())
+    :admit(person) => client.put("{skill}/admissions/{person}", "")
+    :end_admission(person) => client.delete("{skill}/admissions/{person}")
+    :add_way(name, source, based_on) => scenes.post_variation(client, skill, name, source, based_on)
+    :remove_way(way) => client.delete("{skill}/variations/{way.id}")
+    :add_lesson(way, teacher, learner) => scenes.post_lesson(client, skill, way, teacher, learner)
+    :remove_lesson(lesson) => client.delete("{skill}/lessons/{lesson.id}")
+    :give(person) => scenes.permit(client, skill, person)
+    :withdraw(person) => scenes.withdraw(client, skill, person)
+  }
+}
+
+fn World.make(edit self, at: Int, caller: Int, change: Change) {
+  client = @clients[caller - 1]
+  edit skill = @skills[at]
+  reply = send(client, "/skills/{skill.id}", change)
+  if not skill.is_seen_by(caller) {
+    expect_same(reply, send(client, "/skills/{uuid.nil}", change))
+  } else if not skill.allows(caller, change) {
+    expect reply.status() is 400..=499
+  } else if change is :add_way(_, _, _) | :add_lesson(_, _, _) {
+    expect reply.status() == 201
+    skill.apply(caller, change, reply.text_at("id"))
+  } else {
+    expect reply.status() == 204
+    skill.apply(caller, change, "")
+  }
+}
+
+fn expect_same(reply: Reply, other: Reply) {
+  expect (reply.status(), reply.body) == (other.status(), other.body)
+}
+
+// ## Reads
+
+// Returns none if the skill is hidden from the reader, who is then answered as if it didn't exist.
+fn World.ask(self, reader: Int, skill: Skill, path: Str) -> Reply? {
+  client = @clients[reader - 1]
+  reply = client.get("/skills/{skill.id}{path}")
+  if skill.is_seen_by(reader) { return reply }
+  expect_same(reply, client.get("/skills/{uuid.nil}{path}"))
+  none
+}
+
+fn list_at<T: Json + Owned>(reply: Reply, field: Str) -> List<T> {
+  json.decode<List<T>>(reply.json_at(field))
+}
+
+fn World.compare_records(self, skill: Skill, reader: Int) {
+  expect scenes.each_text(@clients[reader - 1].get("/skills"), "items", "name")
+    == @skills.filter(listed => listed.is_seen_by(reader)).map(listed => listed.name)
+  expect scenes.each_text(scenes.elder().get("/skills/{skill.id}/admissions"), "items", "id")
+    == skill.admitted.map(person => "{person}")
+
+  if @ask(reader, skill, "") is some(reply) {
+    expect reply.json_at("is_restricted") == "{skill.is_restricted}"
+  }
+
+  if @ask(reader, skill, "/variations") is some(reply) {
+    expect list_at<Way>(reply, "items") == skill.ways
+  }
+
+  if @ask(reader, skill, "/lessons") is some(reply) {
+    expect list_at<Lesson>(reply, "items").sorted_by(lesson => lesson.id[..]) == skill.lessons
+  }
+
+  if @ask(reader, skill, "/permissions") is some(reply) {
+    expect list_at<Permission>(reply, "items") == skill.permissions
+  }
+}
