@@ -163,3 +163,87 @@ pub fn Skill.apply(edit self, caller: Int, change: Change, id: Str) {
   @lessons.sort_by(lesson => lesson.id[..])
   @permissions.sort_by(permission => permission.person_id)
 }
+
+// ## Answers
+
+// `away` lists the people who aren't available.
+fn Skill.can_teach(self, away: [Int], person: Int, way: Str) -> Bool {
+  @permits(person) and @carries(person, way) and not away.has(person) and @is_seen_by(person)
+}
+
+// These records have the fields of the server's replies.
+pub data Named<T> { id: T, name: Text }
+
+pub Named<T: Json> is Json
+
+fn named_person(id: Int) -> Named<Int> { Named { id, name: names[id - 1] } }
+
+fn Way.named(self) -> Named<Text> { Named { id: @id, name: @name } }
+
+pub data Forebear is Json {
+  person: Named<Int>,
+  variation: Named<Text>,
+  steps_back: Int,
+  is_source: Bool,
+  is_unbroken: Bool,
+  taught_by: List<Int>,
+}
+
+pub fn Skill.line(self, person: Int) -> List<Forebear> {
+  own = @ways
+    .map(way => Spot { person, way: way.id })
+    .filter(spot => @way_begun_at(spot) is not none or not @teachers_of(spot).is_empty())
+
+  spread(own, spot => @behind(spot))
+    .map((spot, steps_back) => Forebear {
+      person: named_person(spot.person),
+      variation: (@ways.first_where(way => way.id == spot.way) else panic("it's recorded")).named(),
+      steps_back,
+      is_source: @way_begun_at(spot) is not none,
+      is_unbroken: @carries(spot.person, spot.way),
+      taught_by: people.filter(id => @teachers_of(spot).any(teacher => teacher.person == id)),
+    })
+    .sorted_by(forebear => (forebear.steps_back, forebear.person.id, forebear.variation.id[..]))
+}
+
+pub data Teacher is Json { person: Named<Int>, variations: List<Named<Text>> }
+
+pub fn Skill.teachers(self, away: [Int]) -> List<Teacher> {
+  people
+    .map(person => Teacher {
+      person: named_person(person),
+      variations: @ways.filter(way => @can_teach(away, person, way.id)).map(way => way.named()),
+    })
+    .filter(teacher => not teacher.variations.is_empty())
+}
+
+pub data Nearest is Json { teacher: Named<Int>?, lessons_away: Int? }
+
+pub fn Skill.nearest(self, away: [Int], asker: Spot) -> Nearest {
+  spots = people.map(person => Spot { person, way: asker.way })
+  lessons_away = spread(
+    [asker],
+    one => spots.filter(other => @teachers_of(one).has(other) or @teachers_of(other).has(one)),
+  )
+
+  teachers = spots.filter(spot => spot != asker and @can_teach(away, spot.person, spot.way))
+  best = teachers.min_by(
+    spot => (lessons_away.get(spot) else 99, @generation(spot) else 99, spot.person)
+  ) else return Nearest { teacher: none, lessons_away: none }
+
+  Nearest { teacher: named_person(best.person), lessons_away: lessons_away.get(best) }
+}
+
+// `variation` is none if it's the whole skill that's at risk.
+pub data Risk is Json { skill: Named<Text>, variation: Named<Text>?, only_teacher: Named<Int>? }
+
+pub fn Skill.risk(self, away: [Int], only: Way?) -> Risk? {
+  ways = @ways.filter(way => only is none or only == way)
+  teachers = people.filter(person => ways.any(way => @can_teach(away, person, way.id)))
+  if teachers.size > 1 { return none }
+  Risk {
+    skill: Named { id: @id, name: @name },
+    variation: only.map(way => way.named()),
+    only_teacher: teachers.first().map(person => named_person(person)),
+  }
+}

@@ -6,7 +6,9 @@ import random { Rng }
 import sim
 import uuid
 import server/scenarios { Reply, TestClient }
-import ./model { Change, Lesson, Permission, Skill, Way, people }
+import ./model {
+  Change, Forebear, Lesson, Nearest, Permission, Risk, Skill, Spot, Teacher, Way, people,
+}
 import ./scenes
 
 with scenarios
@@ -20,13 +22,20 @@ test "the server agrees with a slow model" (seed: sim.Seed) {
       at = rng.below(world.skills.size)
       (caller, change) = draw_change(edit rng, world.skills[at], step)
       world.make(at, caller, change)
-      world.compare_records(world.skills[at], reader: pick(edit rng, people))
+      if rng.chance(0.2) {
+        world.set_availability(pick(edit rng, people), rng.chance(0.7))
+      }
+
+      (reader, about) = (pick(edit rng, people), pick(edit rng, people))
+      world.compare_records(world.skills[at], reader)
+      world.compare_answers(world.skills[at], reader, about)
+      world.compare_report()
     }
   })
 }
 
 // The model, and a client for each of its people.
-data World { clients: List<TestClient>, skills: List<Skill> }
+data World { clients: List<TestClient>, skills: List<Skill>, away: List<Int> = [] }
 
 fn new_world() -> World {
   clients = [scenes.elder()] + model.names[1..].map(name => scenes.new_member(name).client)
@@ -118,6 +127,12 @@ fn World.make(edit self, at: Int, caller: Int, change: Change) {
   }
 }
 
+fn World.set_availability(edit self, person: Int, is_available: Bool) {
+  expect scenes.set_availability(@clients[person - 1], person, is_available).status() == 204
+  @away.retain(other => other != person)
+  if not is_available { @away.push(person) }
+}
+
 fn expect_same(reply: Reply, other: Reply) {
   expect (reply.status(), reply.body) == (other.status(), other.body)
 }
@@ -158,4 +173,28 @@ fn World.compare_records(self, skill: Skill, reader: Int) {
   if @ask(reader, skill, "/permissions") is some(reply) {
     expect list_at<Permission>(reply, "items") == skill.permissions
   }
+}
+
+fn World.compare_answers(self, skill: Skill, reader: Int, about: Int) {
+  query = if about == reader { "" } else { "?person_id={about}" }
+  if @ask(reader, skill, "/line{query}") is some(reply) {
+    expect list_at<Forebear>(reply, "line") == skill.line(about)
+  }
+
+  if @ask(reader, skill, "/teachers") is some(reply) {
+    expect list_at<Teacher>(reply, "teachers") == skill.teachers(@away)
+  }
+
+  for way in skill.ways {
+    reply = @ask(reader, skill, "/variations/{way.id}/nearest{query}") else break
+    expect json.decode<Nearest>(reply.body)
+      == skill.nearest(@away, Spot { person: about, way: way.id })
+  }
+}
+
+fn World.compare_report(self) {
+  reply = scenes.elder().get("/at-risk")
+  expect list_at<Risk>(reply, "skills") == @skills.filter_map(skill => skill.risk(@away, none))
+  expect list_at<Risk>(reply, "variations")
+    == @skills.flat_map(skill => skill.ways.filter_map(way => skill.risk(@away, way)))
 }
