@@ -69,29 +69,134 @@ pub fn Lineage.generations(self) -> Map<Place, Int> {
 // A place in someone's line. `taught_by` names each of the teachers there once.
 pub data Forebear { place: Place, steps_back: Int, is_unbroken: Bool, taught_by: List<Int> }
 
+// Whether a person's teaching came through a place, this many steps back. At no steps, it's a place
+// of their own: they were taught that variation, or are its source.
+pub spec fn came_through(lineage: Lineage, person_id: Int, place: Place, steps: Int) -> Bool {
+  if steps <= 0 {
+    return steps == 0 and place.person_id == person_id and is_held(lineage, place)
+  }
+
+  taught_on = any lesson in lineage.lessons {
+    lesson.variation_id == place.variation_id
+      and lesson.teacher_id == place.person_id
+      and came_through(
+        lineage,
+        person_id,
+        Place { ..place, person_id: lesson.learner_id },
+        steps - 1,
+      )
+  }
+
+  made_from = any variation in lineage.variations {
+    variation.based_on == place.variation_id
+      and variation.source_id == place.person_id
+      and came_through(lineage, person_id, Place { ..place, variation_id: variation.id }, steps - 1)
+  }
+
+  taught_on or made_from
+}
+
+spec fn is_held(lineage: Lineage, place: Place) -> Bool {
+  (any variation in lineage.variations { is_source(variation, place) })
+    or any lesson in lineage.lessons {
+      lesson.variation_id == place.variation_id and lesson.learner_id == place.person_id
+    }
+}
+
+pub spec fn has_taught(lessons: [Lesson], teacher_id: Int, place: Place) -> Bool {
+  any lesson in lessons {
+    lesson.variation_id == place.variation_id
+      and lesson.teacher_id == teacher_id
+      and lesson.learner_id == place.person_id
+  }
+}
+
 // Returns the person's own places, and then each place that their teaching came through, nearest
 // first. A broken line is followed as far as the records go.
 pub fn Lineage.trace(self, person_id: Int) -> List<Forebear> {
-  var teachers = Map<Place, Set<Int>>()
-  for variation in @variations { teachers[variation.start()] = Set() }
-  for lesson in @lessons {
-    teachers.get_or_insert(lesson.link().to, Set()).add(lesson.teacher_id)
+  claim every forebear in result {
+    came_through(self, person_id, forebear.place, forebear.steps_back)
+      and forebear.is_unbroken == is_unbroken(self, forebear.place)
+      and every id: Int {
+        forebear.taught_by.has(id) == has_taught(@lessons, id, forebear.place)
+      }
   }
 
+  // Nobody is left out, put farther back than they are, or shown twice.
+  claim every place: Place {
+    every steps: Int {
+      if came_through(self, person_id, place, steps) {
+        any forebear in result { forebear.place == place and forebear.steps_back <= steps }
+      }
+    }
+  }
+
+  claim every later in 0..result.size {
+    every earlier in 0..later {
+      result[earlier].place != result[later].place
+        and result[earlier].steps_back <= result[later].steps_back
+    }
+  }
+
+  teachers = @teachers_by_place()
   own_places = teachers.keys().filter(place => place.person_id == person_id)
+  links_back = @links().map(link => link.reversed())
+  prove every place: Place {
+    every steps: Int {
+      came_through(self, person_id, place, steps)
+        == walk.leads_to(own_places, links_back, place, steps)
+    }
+  } by {
+    paths_lead_back(self, person_id, own_places, links_back, place, steps)
+  }
+
   generations = @generations()
-  var forebears = walk.distances(own_places, @links().map(link => link.reversed()))
-    .map((place, steps_back) => Forebear {
-      place,
-      steps_back,
-      is_unbroken: generations.has(place),
-      taught_by: teachers.get(place).map(ids => ids.keys().sorted()) else [],
-    })
+  var forebears = walk.distances(own_places, links_back).map((place, steps_back) => Forebear {
+    place,
+    steps_back,
+    is_unbroken: generations.has(place),
+    taught_by: sorted_ids(teachers, place),
+  })
 
   forebears.sort_by(
     forebear => (forebear.steps_back, forebear.place.person_id, forebear.place.variation_id.bytes())
   )
   forebears
+}
+
+// Returns each place that someone holds, with those who taught them there.
+fn Lineage.teachers_by_place(self) -> Map<Place, Set<Int>> {
+  claim every place: Place { result.has(place) == is_held(self, place) }
+  claim every place, ids in result {
+    every id: Int { ids.has(id) == has_taught(@lessons, id, place) }
+  }
+
+  var teachers = Map<Place, Set<Int>>()
+  for variation in @variations {
+    invariant every _, ids in teachers { ids.is_empty() }
+
+    teachers[variation.start()] = Set()
+  }
+
+  for at, lesson in @lessons {
+    invariant every place: Place {
+      every id: Int {
+        (teachers.get(place) is some(ids) and ids.has(id)) == has_taught(@lessons[..at], id, place)
+      }
+    }
+
+    teachers.get_or_insert(lesson.link().to, Set()).add(lesson.teacher_id)
+  }
+
+  teachers
+}
+
+fn sorted_ids(teachers: Map<Place, Set<Int>>, place: Place) -> List<Int> {
+  claim every id: Int {
+    result.has(id) == (teachers.get(place) is some(ids) and ids.has(id))
+  }
+
+  teachers.get(place).map(ids => ids.keys().sorted()) else []
 }
 
 fn Lineage.roots(self) -> List<Place> {
@@ -130,11 +235,12 @@ spec fn are_roots(lineage: Lineage, roots: [Place]) -> Bool {
 }
 
 spec fn are_links(lineage: Lineage, links: [Link]) -> Bool {
-  every link: Link {
-    links.has(link)
-      == ((any lesson in lineage.lessons { lesson.link() == link })
-        or (any variation in lineage.variations { variation.branching() == link }))
-  }
+  every link: Link { links.has(link) == is_link(lineage, link) }
+}
+
+spec fn is_link(lineage: Lineage, link: Link) -> Bool {
+  (any lesson in lineage.lessons { lesson.link() == link })
+    or (any variation in lineage.variations { variation.branching() == link })
 }
 
 proof fn paths_are_lines(
@@ -157,6 +263,37 @@ proof fn paths_are_lines(
     prove every lesson in lineage.lessons { links.has(lesson.link()) }
     prove every variation in lineage.variations {
       if variation.branching() is some(link) { links.has(link) }
+    }
+  }
+}
+
+proof fn paths_lead_back(
+  lineage: Lineage,
+  person_id: Int,
+  own_places: [Place],
+  links_back: [Link],
+  place: Place,
+  steps: Int,
+) {
+  require every own: Place {
+    own_places.has(own) == came_through(lineage, person_id, own, 0)
+  }
+
+  require every link: Link { links_back.has(link) == is_link(lineage, link.reversed()) }
+  claim came_through(lineage, person_id, place, steps)
+    == walk.leads_to(own_places, links_back, place, steps)
+
+  if steps > 0 {
+    prove every later: Place {
+      came_through(lineage, person_id, later, steps - 1)
+        == walk.leads_to(own_places, links_back, later, steps - 1)
+    } by {
+      paths_lead_back(lineage, person_id, own_places, links_back, later, steps - 1)
+    }
+
+    prove every lesson in lineage.lessons { links_back.has(lesson.link().reversed()) }
+    prove every variation in lineage.variations {
+      if variation.branching() is some(link) { links_back.has(link.reversed()) }
     }
   }
 }
