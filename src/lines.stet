@@ -5,9 +5,11 @@ import server/db { Tx }
 import server/http
 import server/verbs { Verbs }
 import ./access { Viewer }
-import ./nearest
+import ./lineage { Lineage }
+import ./nearest { are_joined, could_be_asked }
 import ./people
-import ./records { NamedPerson, NamedVariation }
+import ./records { NamedPerson, NamedVariation, Names }
+import ./roster { Roster, can_teach }
 import ./variations
 import ./walk { Place }
 
@@ -39,11 +41,28 @@ data Line is Json { line: List<Forebear> }
 
 // Whose teaching do I carry?
 fn show_line(viewer: Viewer, edit tx: Tx, about: About) -> Line {
+  claim if succeeds {
+    any records.lineage_of(_, reader) returned recorded {
+      reader == viewer
+        and any Lineage.trace(traced, whose) returned forebears {
+          traced == recorded
+            and whose == (about.person_id else viewer.id)
+            and shows(result, recorded, forebears)
+        }
+    }
+  }
+
   person_id = about.person(edit tx, viewer)
-  lineage = records.lineage_of(edit tx, viewer)
-  forebears = lineage.trace(person_id)
-  sources = Set.of(lineage.variations.map(variation => variation.start()))
+  recorded = records.lineage_of(edit tx, viewer)
+  forebears = recorded.trace(person_id)
   names = records.names_of(edit tx, viewer, forebears.map(forebear => forebear.place.person_id))
+  named_line(recorded, forebears, names)
+}
+
+fn named_line(recorded: Lineage, forebears: [lineage.Forebear], names: Names) -> Line {
+  claim shows(result, recorded, forebears)
+
+  sources = Set.of(recorded.variations.map(variation => variation.start()))
   Line {
     line: forebears.map(forebear => Forebear {
       person: names.person(forebear.place.person_id),
@@ -61,17 +80,43 @@ data Teachers is Json { teachers: List<Teacher> }
 
 // Who can teach this today?
 fn list_teachers(viewer: Viewer, edit tx: Tx) -> Teachers {
+  claim if succeeds {
+    any records.roster_of(_, reader) returned roster {
+      reader == viewer and are_teachers_in(roster, result.teachers)
+    }
+  }
+
   teachers = records.roster_of(edit tx, viewer).teachers()
-  ids = teachers.keys().sorted()
-  names = records.names_of(edit tx, viewer, ids)
+  named_teachers(teachers, records.names_of(edit tx, viewer, teachers.keys()))
+}
+
+fn named_teachers(teachers: Map<Int, Set<Uuid>>, names: Names) -> Teachers {
+  claim every teacher in result.teachers {
+    teachers.get(teacher.person.id) is some(ids) and are_named(ids, teacher.variations)
+  }
+
+  claim every id, _ in teachers {
+    any teacher in result.teachers { teacher.person.id == id }
+  }
+
+  claim every later in 0..result.teachers.size {
+    every earlier in 0..later {
+      result.teachers[earlier].person.id != result.teachers[later].person.id
+    }
+  }
+
   Teachers {
-    teachers: ids.map(id => Teacher {
+    teachers: teachers.keys().sorted().map(id => Teacher {
       person: names.person(id),
-      variations: teachers[id]
-        .map(each => names.variation(each))
-        .sorted_by(named => named.name[..]),
+      variations: named_variations(teachers[id], names),
     }),
   }
+}
+
+fn named_variations(ids: Set<Uuid>, names: Names) -> List<NamedVariation> {
+  claim are_named(ids, result)
+
+  ids.map(id => names.variation(id)).sorted_by(named => named.name[..])
 }
 
 data Nearest { teacher: NamedPerson?, lessons_away: Int? }
@@ -79,6 +124,17 @@ Nearest is Json { writes_null = true }
 
 // Whom do I ask next?
 fn show_nearest(viewer: Viewer, edit tx: Tx, variation_id: Uuid, about: About) -> Nearest {
+  claim if succeeds {
+    any records.roster_of(_, reader) returned roster {
+      reader == viewer
+        and is_nearest(
+          roster,
+          Place { variation_id, person_id: about.person_id else viewer.id },
+          result,
+        )
+    }
+  }
+
   variations.must_exist(edit tx, viewer, variation_id)
   asker = Place { variation_id, person_id: about.person(edit tx, viewer) }
   found = nearest.suggest(records.roster_of(edit tx, viewer), asker)
@@ -89,4 +145,66 @@ fn show_nearest(viewer: Viewer, edit tx: Tx, variation_id: Uuid, about: About) -
     teacher: records.names_of(edit tx, viewer, [id]).person(id),
     lessons_away: found.lessons_away,
   }
+}
+
+// ## What each reply has to be
+
+spec fn shows(reply: Line, recorded: Lineage, forebears: [lineage.Forebear]) -> Bool {
+  reply.line.size == forebears.size and every i, shown in reply.line {
+    shown.person.id == forebears[i].place.person_id
+      and shown.variation.id == forebears[i].place.variation_id
+      and shown.steps_back == forebears[i].steps_back
+      and shown.is_unbroken == forebears[i].is_unbroken
+      and shown.taught_by == forebears[i].taught_by
+      and shown.is_source == any variation in recorded.variations {
+        variation.id == shown.variation.id and variation.source_id == shown.person.id
+      }
+  }
+}
+
+spec fn are_named(ids: Set<Uuid>, variations: [NamedVariation]) -> Bool {
+  variations.size == ids.size
+    and (every variation in variations { ids.has(variation.id) })
+    and every id in ids {
+      any variation in variations { variation.id == id }
+    }
+}
+
+spec fn are_teachers_in(roster: Roster, teachers: [Teacher]) -> Bool {
+  all_can_teach = every teacher in teachers {
+    teacher.variations.size > 0 and every variation in teacher.variations {
+      can_teach(roster, Place { variation_id: variation.id, person_id: teacher.person.id })
+    }
+  }
+
+  is_whole = every place: Place {
+    if can_teach(roster, place) {
+      any teacher in teachers {
+        teacher.person.id == place.person_id
+          and any variation in teacher.variations { variation.id == place.variation_id }
+      }
+    }
+  }
+
+  has_each_once = every later in 0..teachers.size {
+    every earlier in 0..later { teachers[earlier].person.id != teachers[later].person.id }
+  }
+
+  all_can_teach and is_whole and has_each_once
+}
+
+spec fn is_nearest(roster: Roster, asker: Place, reply: Nearest) -> Bool {
+  person = reply.teacher else return every other: Place { not could_be_asked(roster, asker, other) }
+
+  teacher = Place { ..asker, person_id: person.id }
+  could_be_asked(roster, asker, teacher)
+    and (if reply.lessons_away is some(steps) { are_joined(roster.lineage, asker, teacher, steps) })
+    and every other: Place {
+      every steps: Int {
+        if could_be_asked(roster, asker, other)
+            and are_joined(roster.lineage, asker, other, steps) {
+          reply.lessons_away is some(least) and least <= steps
+        }
+      }
+    }
 }

@@ -28,7 +28,7 @@ pub spec fn are_joined(lineage: Lineage, asker: Place, other: Place, steps: Int)
   }
 }
 
-spec fn could_be_asked(roster: Roster, asker: Place, other: Place) -> Bool {
+pub spec fn could_be_asked(roster: Roster, asker: Place, other: Place) -> Bool {
   other.variation_id == asker.variation_id
     and other.person_id != asker.person_id
     and can_teach(roster, other)
