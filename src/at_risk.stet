@@ -4,8 +4,9 @@ import server/db { Tx }
 import server/http { Staff }
 import server/verbs { Verbs }
 import ./access
-import ./cover { Cover }
+import ./cover { Cover, is_true }
 import ./records { NamedPerson, NamedVariation, Names }
+import ./roster { Roster }
 import ./skills { Skill }
 
 pub fn add_routes(edit router: http.Router<Text>) { router.query("GET /at-risk", show_at_risk) }
@@ -20,26 +21,75 @@ VariationAtRisk is Json { writes_null = true }
 data Report is Json { skills: List<SkillAtRisk> = [], variations: List<VariationAtRisk> = [] }
 
 fn show_at_risk(elder: Staff<Text>, edit tx: Tx, filter: skills.Filter) -> Report {
-  chosen = filter.narrow(access.skills_for_elder(elder).read_only())
-  var report = Report {}
-  for skill in tx.all<Skill>("select * from {chosen} order by craft_id, name, id") {
-    viewer = access.elder_viewing(elder, skill.id, skill.is_restricted)
-    roster = records.roster_of(edit tx, viewer)
-    names = records.names_of(edit tx, viewer, roster.available.keys())
-    assessment = cover.assess(roster)
-    if assessment.skill is not :several {
-      report.skills.push(SkillAtRisk { skill, only_teacher: only_teacher(assessment.skill, names) })
-    }
-
-    for variation in assessment.variations {
-      if variation.cover is :several { continue }
-      report.variations.push(VariationAtRisk {
-        skill,
-        variation: names.variation(variation.id),
-        only_teacher: only_teacher(variation.cover, names),
-      })
+  // No skill is passed over, and nothing that's found about one is dropped.
+  claim if succeeds {
+    any chosen_skills(_, _, _) returned chosen {
+      every skill in chosen {
+        any risks_of(_, _, asked) returned risks { asked == skill and result.includes(risks) }
+      }
     }
   }
+
+  to_assess = chosen_skills(elder, edit tx, filter)
+  var report = Report {}
+  for at, skill in to_assess {
+    invariant every done in to_assess[..at] {
+      any risks_of(_, _, asked) returned risks { asked == done and report.includes(risks) }
+    }
+
+    report.add(risks_of(elder, edit tx, skill))
+  }
+
+  report
+}
+
+fn Report.add(edit self, part: Report) {
+  claim @includes(part) and @includes(old self)
+
+  @skills.extend(part.skills)
+  @variations.extend(part.variations)
+}
+
+spec fn Report.includes(self, part: Report) -> Bool {
+  (every risk in part.skills { @skills.has(risk) })
+    and every risk in part.variations { @variations.has(risk) }
+}
+
+fn chosen_skills(elder: Staff<Text>, edit tx: Tx, filter: skills.Filter) -> List<Skill> {
+  chosen = filter.narrow(access.skills_for_elder(elder).read_only())
+  tx.all<Skill>("select * from {chosen} order by craft_id, name, id")
+}
+
+fn risks_of(elder: Staff<Text>, edit tx: Tx, skill: Skill) -> Report {
+  claim if succeeds {
+    any records.roster_of(_, viewer) returned roster {
+      viewer.skill_id == skill.id
+        and roster.is_restricted == skill.is_restricted
+        and is_report_on(skill, roster, result)
+    }
+  }
+
+  viewer = access.elder_viewing(elder, skill.id, skill.is_restricted)
+  roster = records.roster_of(edit tx, viewer)
+  report_on(skill, roster, records.names_of(edit tx, viewer, roster.available.keys()))
+}
+
+fn report_on(skill: Skill, roster: Roster, names: Names) -> Report {
+  claim is_report_on(skill, roster, result)
+
+  assessment = cover.assess(roster)
+  var report = Report {}
+  if assessment.skill is not :several {
+    report.skills.push(SkillAtRisk { skill, only_teacher: only_teacher(assessment.skill, names) })
+  }
+
+  report.variations = assessment.variations
+    .filter(variation => variation.cover is not :several)
+    .map(variation => VariationAtRisk {
+      skill,
+      variation: names.variation(variation.id),
+      only_teacher: only_teacher(variation.cover, names),
+    })
 
   report
 }
@@ -47,4 +97,26 @@ fn show_at_risk(elder: Staff<Text>, edit tx: Tx, filter: skills.Filter) -> Repor
 fn only_teacher(found: Cover, names: Names) -> NamedPerson? {
   :one_teacher(id) = found else return none
   names.person(id)
+}
+
+// ## What the report has to be
+
+// The skill, and each of its variations, is left out only if two different people can teach it.
+// What's listed names the one who can, or says truly that nobody can.
+spec fn is_report_on(skill: Skill, roster: Roster, report: Report) -> Bool {
+  (report.skills.size > 0 or is_true(:several, roster, none))
+    and (every risk in report.skills {
+      risk.skill == skill and is_true(as_cover(risk.only_teacher), roster, none)
+    })
+    and (every variation in roster.lineage.variations {
+      is_true(:several, roster, variation.id)
+        or any risk in report.variations { risk.variation.id == variation.id }
+    })
+    and every risk in report.variations {
+      risk.skill == skill and is_true(as_cover(risk.only_teacher), roster, risk.variation.id)
+    }
+}
+
+spec fn as_cover(teacher: NamedPerson?) -> Cover {
+  if teacher is some(person) { :one_teacher(person.id) } else { :no_teacher }
 }

@@ -14,7 +14,7 @@ spec fn counts(roster: Roster, only: Uuid?, place: Place) -> Bool {
 }
 
 // It takes two different people to make several, however many lessons and variations one has.
-spec fn is_true(cover: Cover, roster: Roster, only: Uuid?) -> Bool {
+pub spec fn is_true(cover: Cover, roster: Roster, only: Uuid?) -> Bool {
   match cover {
     :no_teacher => every place: Place { not counts(roster, only, place) }
     :one_teacher(id) => (any place: Place { counts(roster, only, place) }) and every place: Place {

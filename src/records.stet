@@ -19,6 +19,8 @@ pub fn lineage_of(edit tx: Tx, viewer: Viewer) -> Lineage {
 }
 
 pub fn roster_of(edit tx: Tx, viewer: Viewer) -> Roster {
+  claim if succeeds { result.is_restricted == viewer.is_restricted }
+
   permitted = tx.all<Int>("select person_id from {viewer.permissions()} where is_standing")
   available =
     tx.all<Int>("select id from {access.people()} where is_available and id = any({permitted})")
