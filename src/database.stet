@@ -1,5 +1,6 @@
 // The tables. Every statement in the program is checked against them.
 import server/db
+import server/db_rules
 import server/idempotency_sql
 
 pub type Migrations {}
@@ -101,5 +102,54 @@ pub Migrations is db.Schema {
           primary key (skill_id, person_id))
         """,
     ),
+    // Postgres checks these at each commit, whichever route made the change. Person 1 is the elder.
+    // They leave unbroken lines to authority.stet, since following one would double a write's work.
+    // The builds before them keep them too, so going back to one is safe.
+    db_rules.on_insert(
+      "teacher_records_own_lesson",
+      "lesson",
+      """
+        new.recorded_by = 1 or (
+          new.recorded_by = new.teacher_id
+          and exists (select 1 from permission
+            where skill_id = new.skill_id and person_id = new.recorded_by and is_standing))
+        """,
+    ).ignorable(),
+    db_rules.on_update("lesson_is_never_changed", "lesson", "false").ignorable(),
+    db_rules.on_insert(
+      "teacher_adds_own_branch",
+      "variation",
+      """
+        new.recorded_by = 1 or (
+          new.recorded_by = new.source_id
+          and new.based_on is not null
+          and exists (select 1 from permission
+            where skill_id = new.skill_id and person_id = new.recorded_by and is_standing))
+        """,
+    ).ignorable(),
+    db_rules.on_insert(
+      "teacher_permits_own_learner",
+      "permission",
+      """
+        new.decided_by = 1 or (
+          new.is_standing
+          and exists (select 1 from permission givers
+            where givers.skill_id = new.skill_id and givers.person_id = new.decided_by
+              and givers.is_standing)
+          and exists (select 1 from lesson
+            where skill_id = new.skill_id and teacher_id = new.decided_by
+              and learner_id = new.person_id))
+        """,
+    ).ignorable(),
+    db_rules.on_update(
+      "only_elder_changes_permission",
+      "permission",
+      "new.decided_by = 1 and new.skill_id = old.skill_id and new.person_id = old.person_id",
+    ).ignorable(),
+    db_rules.on_delete(
+      "elders_word_lasts_as_long_as_skill",
+      "permission",
+      "old.decided_by <> 1 or not exists (select 1 from skill where id = old.skill_id)",
+    ).ignorable(),
   ]
 }

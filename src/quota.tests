@@ -10,13 +10,13 @@ import ./scenes {
 with scenarios
 with Keys, KeyChecks = scenes.test_keys()
 
-// Each of these adds rows like one that the elder recorded, without a request for each.
-fn add_lessons(count: Int, recorded_by: Int) {
+// Each of these adds rows in the recorder's own name, without a request for each.
+fn add_lessons(count: Int, recorded_by: Int, learner_id: Int) {
   with db.Pool = db.new_pool(), db.Db = test_db.of_scene() {
     _ = db.execute("""
       insert into lesson (skill_id, variation_id, teacher_id, learner_id, note, recorded_by)
-      select skill_id, variation_id, teacher_id, learner_id, '', {recorded_by}
-      from (select * from lesson where recorded_by = 1 limit 1) sample, generate_series(1, {count}::int)
+      select skill_id, id, {recorded_by}, {learner_id}, '', {recorded_by}
+      from variation, generate_series(1, {count}::int)
       """)
   }
 }
@@ -24,9 +24,9 @@ fn add_lessons(count: Int, recorded_by: Int) {
 fn add_variations(count: Int, recorded_by: Int) {
   with db.Pool = db.new_pool(), db.Db = test_db.of_scene() {
     _ = db.execute("""
-      insert into variation (skill_id, name, name_key, note, source_id, recorded_by)
-      select skill_id, 'More', recorded_by || ' ' || n || ' ' || {count}::int, '', 1, {recorded_by}
-      from (select * from variation where recorded_by = 1 limit 1) sample, generate_series(1, {count}::int) n
+      insert into variation (skill_id, name, name_key, note, source_id, based_on, recorded_by)
+      select skill_id, 'More', n || ' of ' || {count}::int, '', {recorded_by}, id, {recorded_by}
+      from variation, generate_series(1, {count}::int) n where name = 'Plain'
       """)
   }
 }
@@ -39,11 +39,11 @@ test "a teacher has a share of a skill's lessons, and the skill has a limit" {
     _ = new_line(folding, plain, [1, wren.id])
     scenes.permit_all(folding, [wren.id])
 
-    add_lessons(9_999, recorded_by: wren.id)
+    add_lessons(9_999, recorded_by: wren.id, learner_id: 1)
     expect post_lesson(wren.client, folding, plain, wren.id, 1).status() == 201
     expect refusal(post_lesson(wren.client, folding, plain, wren.id, 1)) == "409 over_quota"
 
-    add_lessons(39_998, recorded_by: 1)
+    add_lessons(39_998, recorded_by: 1, learner_id: wren.id)
     expect post_lesson(elder(), folding, plain, wren.id, 1).status() == 201
     expect refusal(post_lesson(elder(), folding, plain, wren.id, 1)) == "409 skill_is_full"
   })

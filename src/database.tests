@@ -1,0 +1,109 @@
+// No route should be able to break the database's rules, so these send plain statements.
+import keys
+import sql
+import server/scenarios
+import server/test_db
+import ./scenes { elder, new_craft, new_line, new_member, new_skill, new_variation }
+
+with scenarios
+with Keys, KeyChecks = scenes.test_keys()
+
+const wren = 2
+const moss = 3
+const fern = 4
+const reed = 5
+
+// The elder taught Wren and Fern, and they both taught Moss. Wren has permission. The elder
+// withdrew Fern's, who has it only for another skill. Reed was taught by Wren in that other skill
+// alone.
+fn with_one_line(scene: fn()) {
+  scenes.with_server(() => {
+    for name in ["Wren", "Moss", "Fern", "Reed"] { _ = new_member(name) }
+    lanterns = new_craft("Lanterns")
+    (folding, gluing) = (new_skill(lanterns, "Folding"), new_skill(lanterns, "Gluing"))
+    plain = new_variation(folding, "Plain", 1)
+    for teacher in [wren, fern] { _ = new_line(folding, plain, [1, teacher, moss]) }
+    scenes.permit_all(folding, [wren])
+    expect scenes.withdraw(elder(), folding, fern).status() == 204
+
+    _ = new_line(gluing, new_variation(gluing, "Thin", 1), [1, wren, reed])
+    scenes.permit_all(gluing, [fern])
+    scene()
+  })
+}
+
+fn outcome(statement: sql.Statement) -> Text {
+  with db.Pool = db.new_pool(), db.Db = test_db.of_scene() {
+    _ = db.execute(statement) catch e { return "{e.detail()}" }
+  }
+
+  "saved"
+}
+
+fn add_lesson(recorded_by: Int, teacher_id: Int, learner_id: Int) -> Text {
+  outcome("""
+    insert into lesson (skill_id, variation_id, teacher_id, learner_id, note, recorded_by)
+    select skill_id, id, {teacher_id}, {learner_id}, '', {recorded_by}
+    from variation where name = 'Plain'
+    """)
+}
+
+test "a teacher's lesson is saved only in their own name, with permission" {
+  with_one_line(() => {
+    rule = "teacher_records_own_lesson"
+    expect add_lesson(recorded_by: wren, teacher_id: 1, learner_id: wren).contains(rule)
+    expect add_lesson(recorded_by: fern, teacher_id: fern, learner_id: reed).contains(rule)
+    expect add_lesson(recorded_by: moss, teacher_id: moss, learner_id: reed).contains(rule)
+    expect add_lesson(recorded_by: wren, teacher_id: wren, learner_id: reed) == "saved"
+    expect outcome("update lesson set learner_id = {reed}").contains("lesson_is_never_changed")
+  })
+}
+
+fn add_variation(recorded_by: Int, source_id: Int, is_branch: Bool) -> Text {
+  outcome("""
+    insert into variation (skill_id, name, name_key, note, source_id, based_on, recorded_by)
+    select skill_id, 'Round', 'round', '', {source_id}, case when {is_branch} then id end,
+      {recorded_by}
+    from variation where name = 'Plain'
+    """)
+}
+
+test "a teacher's variation is saved only as their own branch, with permission" {
+  with_one_line(() => {
+    rule = "teacher_adds_own_branch"
+    expect add_variation(recorded_by: wren, source_id: wren, is_branch: false).contains(rule)
+    expect add_variation(recorded_by: wren, source_id: moss, is_branch: true).contains(rule)
+    expect add_variation(recorded_by: fern, source_id: fern, is_branch: true).contains(rule)
+    expect add_variation(recorded_by: wren, source_id: wren, is_branch: true) == "saved"
+  })
+}
+
+fn add_permission(decided_by: Int, person_id: Int, is_standing: Bool = true) -> Text {
+  outcome("""
+    insert into permission (skill_id, person_id, is_standing, decided_by)
+    select id, {person_id}, {is_standing}, {decided_by} from skill where name = 'Folding'
+    """)
+}
+
+test "a teacher's permission is saved only for their own learner" {
+  with_one_line(() => {
+    rule = "teacher_permits_own_learner"
+    expect add_permission(decided_by: moss, person_id: moss).contains(rule)
+    expect add_permission(decided_by: fern, person_id: moss).contains(rule)
+    expect add_permission(decided_by: wren, person_id: reed).contains(rule)
+    expect add_permission(decided_by: wren, person_id: moss, is_standing: false).contains(rule)
+    expect add_permission(decided_by: wren, person_id: moss) == "saved"
+  })
+}
+
+test "the elder's withdrawal can't be overwritten by a teacher, moved or deleted" {
+  with_one_line(() => {
+    expect outcome(
+      "update permission set is_standing = true, decided_by = {wren} where not is_standing"
+    ).contains("only_elder_changes_permission")
+    expect outcome("update permission set person_id = {reed} where not is_standing")
+      .contains("only_elder_changes_permission")
+    expect outcome("delete from permission where not is_standing")
+      .contains("elders_word_lasts_as_long_as_skill")
+  })
+}
