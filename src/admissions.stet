@@ -19,6 +19,8 @@ fn list_admitted(viewer: Viewer, edit tx: Tx, paging: owned.Wanted<100>) -> Page
 }
 
 fn admit(viewer: Viewer, edit tx: Tx, person_id: Int) {
+  claim if succeeds { viewer.id == access.elder_id }
+
   admissions = viewer.admissions_for_elder()
   people.must_exist(edit tx, person_id)
   tx.execute("""
@@ -28,5 +30,7 @@ fn admit(viewer: Viewer, edit tx: Tx, person_id: Int) {
 }
 
 fn end_admission(viewer: Viewer, edit tx: Tx, person_id: Int) {
+  claim if succeeds { viewer.id == access.elder_id }
+
   tx.must_change("delete from {viewer.admissions_for_elder()} where person_id = {person_id}")
 }

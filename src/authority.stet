@@ -40,15 +40,18 @@ pub fn enforce(refusal: Refusal?) {
 }
 
 // A teacher records their own lesson, in a variation that they carry.
+pub spec fn may_add_lesson(roster: Roster, caller_id: Int, lesson: Lesson) -> Bool {
+  lesson.teacher_id == caller_id
+    and roster.permitted.has(caller_id)
+    and is_unbroken(roster.lineage, Place {
+      variation_id: lesson.variation_id,
+      person_id: caller_id,
+    })
+    and (roster.admitted.has(lesson.learner_id) or not roster.is_restricted)
+}
+
 pub fn lesson_refusal(roster: Roster, caller_id: Int, lesson: Lesson) -> Refusal? {
-  claim (result is none)
-    == (lesson.teacher_id == caller_id
-      and roster.permitted.has(caller_id)
-      and is_unbroken(roster.lineage, Place {
-        variation_id: lesson.variation_id,
-        person_id: caller_id,
-      })
-      and (roster.admitted.has(lesson.learner_id) or not roster.is_restricted))
+  claim (result is none) == may_add_lesson(roster, caller_id, lesson)
 
   if lesson.teacher_id != caller_id { return :anothers_name }
   if not roster.permitted.has(caller_id) { return :no_permission }
@@ -58,17 +61,25 @@ pub fn lesson_refusal(roster: Roster, caller_id: Int, lesson: Lesson) -> Refusal
 }
 
 // A teacher makes their own variation, from one that they carry.
+pub spec fn may_add_variation(
+  roster: Roster,
+  caller_id: Int,
+  source_id: Int,
+  based_on: Uuid?,
+) -> Bool {
+  source_id == caller_id
+    and roster.permitted.has(caller_id)
+    and based_on is some(older)
+    and is_unbroken(roster.lineage, Place { variation_id: older, person_id: caller_id })
+}
+
 pub fn variation_refusal(
   roster: Roster,
   caller_id: Int,
   source_id: Int,
   based_on: Uuid?,
 ) -> Refusal? {
-  claim (result is none)
-    == (source_id == caller_id
-      and roster.permitted.has(caller_id)
-      and based_on is some(older)
-      and is_unbroken(roster.lineage, Place { variation_id: older, person_id: caller_id }))
+  claim (result is none) == may_add_variation(roster, caller_id, source_id, based_on)
 
   if source_id != caller_id { return :anothers_name }
   if not roster.permitted.has(caller_id) { return :no_permission }
@@ -81,26 +92,28 @@ pub fn variation_refusal(
 }
 
 // A teacher gives permission to someone whom they've taught, in a variation that they carry.
-// `was_decided` says whether that person has a permission on record, standing or withdrawn.
+pub spec fn may_permit(roster: Roster, caller_id: Int, learner_id: Int) -> Bool {
+  roster.permitted.has(caller_id)
+    and not roster.permitted.has(learner_id)
+    and (roster.admitted.has(learner_id) or not roster.is_restricted)
+    and any lesson in roster.lineage.lessons {
+      lesson.teacher_id == caller_id
+        and lesson.learner_id == learner_id
+        and is_unbroken(roster.lineage, Place {
+          variation_id: lesson.variation_id,
+          person_id: caller_id,
+        })
+    }
+}
+
+// `was_decided` says whether the learner has a permission on record, standing or withdrawn.
 pub fn permission_refusal(
   roster: Roster,
   caller_id: Int,
   learner_id: Int,
   was_decided: Bool,
 ) -> Refusal? {
-  claim (result is none)
-    == (roster.permitted.has(caller_id)
-      and not roster.permitted.has(learner_id)
-      and not was_decided
-      and (roster.admitted.has(learner_id) or not roster.is_restricted)
-      and any lesson in roster.lineage.lessons {
-        lesson.teacher_id == caller_id
-          and lesson.learner_id == learner_id
-          and is_unbroken(roster.lineage, Place {
-            variation_id: lesson.variation_id,
-            person_id: caller_id,
-          })
-      })
+  claim (result is none) == (may_permit(roster, caller_id, learner_id) and not was_decided)
 
   // Nobody gives themselves permission.
   claim if learner_id == caller_id { result is not none }

@@ -74,16 +74,10 @@ fn add_lesson(viewer: Viewer, edit tx: Tx, new: NewLesson) -> Created<Added> {
   variations.must_exist(edit tx, viewer, new.variation_id)
   people.must_exist(edit tx, teacher_id)
   people.must_exist(edit tx, new.learner_id)
+  lesson = lineage.Lesson { variation_id: new.variation_id, teacher_id, learner_id: new.learner_id }
   if not viewer.is_elder() {
-    lesson = lineage.Lesson {
-      variation_id: new.variation_id,
-      teacher_id,
-      learner_id: new.learner_id,
-    }
-
-    authority.enforce(
-      authority.lesson_refusal(records.roster_of(edit tx, viewer), viewer.id, lesson)
-    )
+    roster = records.roster_of(edit tx, viewer)
+    authority.enforce(authority.lesson_refusal(roster, viewer.id, lesson))
   }
 
   used = row.required(tx.one<quota.Used>("""
@@ -91,14 +85,23 @@ fn add_lesson(viewer: Viewer, edit tx: Tx, new: NewLesson) -> Created<Added> {
     from {viewer.lessons()}
     """))
   quota.lessons.must_have_room(used, viewer)
+  Created(insert(edit tx, viewer, lesson, new.taught_on, new.note))
+}
 
-  Created(row.required(tx.execute_one<Added>("""
+fn insert(
+  edit tx: Tx,
+  viewer: Viewer,
+  lesson: lineage.Lesson,
+  taught_on: Date?,
+  note: Str,
+) -> Added {
+  row.required(tx.execute_one<Added>("""
     insert into {viewer.lessons()}
       (skill_id, variation_id, teacher_id, learner_id, taught_on, note, recorded_by)
-    values ({viewer.skill_id}, {new.variation_id}, {teacher_id}, {new.learner_id}, {new.taught_on},
-      {new.note}, {viewer.id})
+    values ({viewer.skill_id}, {lesson.variation_id}, {lesson.teacher_id}, {lesson.learner_id},
+      {taught_on}, {note}, {viewer.id})
     returning id
-    """)))
+    """))
 }
 
 // Whether the day has begun anywhere. No time zone is more than 14 hours ahead of UTC.
@@ -106,11 +109,17 @@ fn has_begun(day: Date, now: Moment) -> Bool { day.start_of_day() <= now + 14h }
 
 // This is for a mistake. It breaks each line that ran through this lesson alone.
 fn remove_lesson(viewer: Viewer, edit tx: Tx, id: Uuid) {
-  lesson = error.found(tx.find<Lesson>(viewer.lessons(), id))
+  lesson = error.found(find(edit tx, viewer, id))
   if not viewer.is_elder() {
     roster = records.roster_of(edit tx, viewer)
     authority.enforce(authority.removal_refusal(roster, viewer.id, lesson.recorded_by))
   }
 
+  delete(edit tx, viewer, id)
+}
+
+fn find(edit tx: Tx, viewer: Viewer, id: Uuid) -> Lesson? { tx.find<Lesson>(viewer.lessons(), id) }
+
+fn delete(edit tx: Tx, viewer: Viewer, id: Uuid) {
   tx.must_change("delete from {viewer.lessons()} where id = {id}")
 }

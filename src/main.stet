@@ -8,15 +8,17 @@ import system
 import server/config
 import server/db { Db }
 import server/http
-import ./access { Role }
+import ./access { Role, elder_id }
 import ./admissions
 import ./at_risk
+import ./authority
 import ./crafts
 import ./database
 import ./lessons
 import ./lines
 import ./people
 import ./permissions
+import ./records
 import ./skills
 import ./variations
 
@@ -72,4 +74,78 @@ fn main() {
       )
     }
   })
+}
+
+// ## What every route has to check before it writes
+
+// Only these functions write to the database. List a new one here once you've decided on its rule.
+claim never uses Db.write except [
+  // The rules below say when a teacher reaches these.
+  lessons.insert,
+  lessons.delete,
+  variations.insert,
+  permissions.insert,
+  permissions.delete,
+  // These claim that they succeed only for the elder.
+  admissions.admit,
+  admissions.end_admission,
+  permissions.decide,
+  variations.change_variation,
+  variations.remove_variation,
+  // These take a `Staff`, which only the elder has.
+  crafts.add_craft,
+  crafts.rename_craft,
+  skills.add_skill,
+  skills.change_skill,
+  skills.remove_skill,
+  people.add_person,
+  people.rename_person,
+  people.replace_token,
+  people.end_token,
+  // This changes no skill's records.
+  people.set_availability,
+]
+
+// Each of a teacher's writes is allowed by that skill's records, as read in the same transaction.
+claim before lessons.insert(_, viewer, lesson, _, _) inside db.change {
+  viewer.id == elder_id or any records.roster_of(_, reader) returned roster {
+    reader == viewer and authority.may_add_lesson(roster, viewer.id, lesson)
+  }
+}
+
+claim before variations.insert(_, viewer, source_id, new) inside db.change {
+  viewer.id == elder_id or any records.roster_of(_, reader) returned roster {
+    reader == viewer and authority.may_add_variation(roster, viewer.id, source_id, new.based_on)
+  }
+}
+
+claim before permissions.insert(_, viewer, person_id) inside db.change {
+  person_id != viewer.id
+    and (any permissions.find(_, reader, whose) returned found {
+      reader == viewer and whose == person_id and found is none
+    })
+    and any records.roster_of(_, reader) returned roster {
+      reader == viewer and authority.may_permit(roster, viewer.id, person_id)
+    }
+}
+
+// A teacher removes only their own word, and only while they have permission.
+claim before lessons.delete(_, viewer, id) inside db.change {
+  viewer.id == elder_id
+    or ((any lessons.find(_, reader, which) returned found {
+      reader == viewer and which == id and found?.recorded_by == viewer.id
+    })
+      and any records.roster_of(_, reader) returned roster {
+        reader == viewer and roster.permitted.has(viewer.id)
+      })
+}
+
+claim before permissions.delete(_, viewer, person_id) inside db.change {
+  viewer.id != elder_id
+    and (any permissions.find(_, reader, whose) returned found {
+      reader == viewer and whose == person_id and found?.decided_by == viewer.id
+    })
+    and any records.roster_of(_, reader) returned roster {
+      reader == viewer and roster.permitted.has(viewer.id)
+    }
 }

@@ -28,12 +28,23 @@ fn find(edit tx: Tx, viewer: Viewer, person_id: Int) -> Permission? {
 }
 
 fn give(viewer: Viewer, edit tx: Tx, person_id: Int) {
+  // The elder's word is always saved, even if a teacher has given the same permission.
+  claim if succeeds and viewer.id == access.elder_id {
+    any decide(_, by, whose, is_standing) returned _ {
+      by == viewer and whose == person_id and is_standing
+    }
+  }
+
   people.must_exist(edit tx, person_id)
   if viewer.is_elder() { return decide(edit tx, viewer, person_id, is_standing: true) }
 
   was_decided = find(edit tx, viewer, person_id) is not none
   roster = records.roster_of(edit tx, viewer)
   authority.enforce(authority.permission_refusal(roster, viewer.id, person_id, was_decided))
+  insert(edit tx, viewer, person_id)
+}
+
+fn insert(edit tx: Tx, viewer: Viewer, person_id: Int) {
   tx.execute("""
     insert into {viewer.permissions()} (skill_id, person_id, is_standing, decided_by)
     values ({viewer.skill_id}, {person_id}, true, {viewer.id})
@@ -42,6 +53,12 @@ fn give(viewer: Viewer, edit tx: Tx, person_id: Int) {
 
 // The elder's withdrawal stays on record, so that no teacher can undo it. A teacher's doesn't.
 fn withdraw(viewer: Viewer, edit tx: Tx, person_id: Int) {
+  claim if succeeds and viewer.id == access.elder_id {
+    any decide(_, by, whose, is_standing) returned _ {
+      by == viewer and whose == person_id and not is_standing
+    }
+  }
+
   people.must_exist(edit tx, person_id)
   if viewer.is_elder() {
     return decide(edit tx, viewer, person_id, is_standing: false)
@@ -50,11 +67,17 @@ fn withdraw(viewer: Viewer, edit tx: Tx, person_id: Int) {
   permission = error.found(find(edit tx, viewer, person_id))
   roster = records.roster_of(edit tx, viewer)
   authority.enforce(authority.removal_refusal(roster, viewer.id, permission.decided_by))
+  delete(edit tx, viewer, person_id)
+}
+
+fn delete(edit tx: Tx, viewer: Viewer, person_id: Int) {
   tx.must_change("delete from {viewer.permissions()} where person_id = {person_id}")
 }
 
 // The elder's word replaces whatever was decided before.
 pub fn decide(edit tx: Tx, viewer: Viewer, person_id: Int, is_standing: Bool) {
+  claim if succeeds { viewer.id == access.elder_id }
+
   viewer.must_be_elder()
   tx.execute("""
     insert into {viewer.permissions()} (skill_id, person_id, is_standing, decided_by)

@@ -61,19 +61,24 @@ fn add_variation(viewer: Viewer, edit tx: Tx, new: NewVariation) -> Created<Adde
     from {viewer.variations()}
     """))
   quota.variations.must_have_room(used, viewer)
+  Created(insert(edit tx, viewer, source_id, new))
+}
 
-  Created(row.required(tx.execute_one<Added>("""
+fn insert(edit tx: Tx, viewer: Viewer, source_id: Int, new: NewVariation) -> Added {
+  row.required(tx.execute_one<Added>("""
     insert into {viewer.variations()}
       (skill_id, name, name_key, note, source_id, based_on, recorded_by)
     values ({viewer.skill_id}, {new.name}, {unicode.name_key(new.name)}, {new.note}, {source_id},
       {new.based_on}, {viewer.id})
     returning id
-    """)))
+    """))
 }
 
 data Wording is Json, Row { name: Name, note: Note }
 
 fn change_variation(viewer: Viewer, edit tx: Tx, id: Uuid, patch: http.Patch<Wording>) {
+  claim if succeeds { viewer.id == access.elder_id }
+
   viewer.must_be_elder()
   current = tx.one<Wording>("select name, note from {viewer.variations()} where id = {id}")
   new = patch.applied_to(error.found(current))
@@ -87,6 +92,8 @@ fn change_variation(viewer: Viewer, edit tx: Tx, id: Uuid, patch: http.Patch<Wor
 // This is for a mistake. Once anything refers to the variation, a foreign key makes the reply
 // a 409.
 fn remove_variation(viewer: Viewer, edit tx: Tx, id: Uuid) {
+  claim if succeeds { viewer.id == access.elder_id }
+
   viewer.must_be_elder()
   tx.must_change("delete from {viewer.variations()} where id = {id}")
 }
