@@ -6,7 +6,7 @@ import keys
 import sql { Row }
 import uuid { Uuid }
 import server/auth
-import server/db { Tx }
+import server/db { Db, Tx }
 import server/http { MaybeStaff, SignedIn, Staff }
 import server/row_ids
 import server/tables
@@ -82,7 +82,23 @@ pub Skills is row_ids.Table {
 
 pub fn skills_for_elder(_: Staff<Text>) -> sql.Writable<Skills, sql.Everyone> { Skills.rows() }
 
-// The one rule for who may know of a skill.
+// Whether a skill is restricted, and whether the elder has admitted one person to it.
+data SkillAccess is Row { is_restricted: Bool, is_admitted: Bool }
+
+// The brief's rule. `found` is none if there's no such skill.
+spec fn may_know(id: Int, found: SkillAccess?) -> Bool {
+  found is some(skill) and (id == elder_id or not skill.is_restricted or skill.is_admitted)
+}
+
+fn access_to(edit tx: Tx, skill_id: Uuid, id: Int) -> SkillAccess? {
+  admitted = Admissions.rows().where("skill_id = {skill_id} and person_id = {id}")
+  tx.one<SkillAccess>("""
+    select is_restricted, exists (select 1 from {admitted}) as is_admitted
+    from {Skills.rows()} where id = {skill_id}
+    """)
+}
+
+// The same rule for a list, where Postgres has to apply it, so that pages show no gaps.
 pub fn visible_skills(caller: SignedIn<Text>) -> sql.Rows<Skills> {
   all = Skills.rows().read_only()
   if person_id(caller) == elder_id { return all }
@@ -99,13 +115,39 @@ pub check Viewer {
 }
 
 pub data InSkill { skill_id: Uuid }
-data SkillAccess is Row { id: Uuid, is_restricted: Bool }
 
 pub Viewer is verbs.Caller<Text> {
   checks = ["sees the skill"]
   fn admit(take by: SignedIn<Text>, given: InSkill, edit tx: Tx) -> Viewer {
-    skill = error.found(tx.find<SkillAccess>(visible_skills(by), given.skill_id))
-    Viewer { id: person_id(by), skill_id: skill.id, is_restricted: skill.is_restricted }
+    // A hidden skill and a missing one get the very same failure, and nobody else is refused.
+    claim every access_to(_, _, _) returned found {
+      if may_know(person_id(old by), found) {
+        succeeds
+      } else {
+        fails error.Error(refusal) and identical(refusal, error.not_found())
+      }
+    }
+
+    claim before access_to(_, skill_id, id) {
+      (skill_id, id) == (given.skill_id, person_id(old by))
+    }
+
+    claim access_to called
+
+    claim if succeeds {
+      any access_to(_, skill_id, id) returned found {
+        (result.skill_id, result.id) == (skill_id, id)
+          and found?.is_restricted == result.is_restricted
+      }
+    }
+
+    // Nothing else is read, so no refusal can depend on what a hidden skill holds.
+    claim never uses Db except [access_to]
+
+    id = person_id(by)
+    skill = access_to(edit tx, given.skill_id, id) else fail error.not_found()
+    if skill.is_restricted and not skill.is_admitted and id != elder_id { fail error.not_found() }
+    Viewer { id, skill_id: given.skill_id, is_restricted: skill.is_restricted }
   }
 }
 
@@ -117,6 +159,10 @@ pub fn Viewer.is_elder(self) -> Bool { @id == elder_id }
 
 pub fn Viewer.must_be_elder(self) {
   if not @is_elder() { fail error.forbidden() }
+}
+
+pub fn Viewer.skill(self) -> sql.Rows<Skills> {
+  Skills.rows().read_only().where("id = {@skill_id}")
 }
 
 // ## What's under a skill

@@ -10,13 +10,13 @@ import server/owned
 import server/row
 import server/row_ids { Id }
 import server/verbs { Verbs }
-import ./access { Skills }
+import ./access { Skills, Viewer }
 import ./permissions
 import ./words { Name }
 
 pub fn add_routes(edit router: http.Router<Text>) {
   router.read("GET /skills", list_skills)
-  router.read("GET /skills/:skill_id", show_skill)
+  router.query("GET /skills/:skill_id", show_skill)
   router.change("POST /crafts/:craft_id/skills", add_skill)
   router.change("PATCH /skills/:skill_id", change_skill)
   router.change("DELETE /skills/:skill_id", remove_skill)
@@ -34,8 +34,8 @@ fn list_skills(caller: SignedIn<Text>, filter: Filter, paging: owned.Wanted<100>
   db.page<Skill>(filter.narrow(access.visible_skills(caller)), "name, id", paging.page())
 }
 
-fn show_skill(caller: SignedIn<Text>, skill_id: Uuid) -> Skill {
-  error.found(db.find<Skill>(access.visible_skills(caller), skill_id))
+fn show_skill(viewer: Viewer, edit tx: Tx) -> Skill {
+  row.required(tx.one<Skill>("select * from {viewer.skill()}"))
 }
 
 // `is_restricted` has no default, so that no skill is shown by an oversight.
