@@ -13,10 +13,10 @@ import ./scenes {
 with scenarios
 with Keys, KeyChecks = scenes.test_keys()
 
-// Gives a restricted skill a row of every kind, with the teacher admitted to it.
-fn fill(skill: Str, name: Str, teacher: Member, learner_id: Int) {
+// Gives a restricted skill a row of every kind, with the teacher admitted to it. `first` is a
+// variation whose source is that teacher.
+fn fill(skill: Str, first: Str, name: Str, teacher: Member, learner_id: Int) {
   for id in [teacher.id, learner_id] { _ = elder().put("{skill}/admissions/{id}", "") }
-  first = new_variation(skill, "{name} first way", teacher.id)
   scenes.permit_all(skill, [teacher.id])
   expect post_lesson(teacher.client, skill, first, teacher.id, learner_id).status() == 201
   own = scenes.post_variation(teacher.client, skill, "{name} own way", teacher.id, first)
@@ -41,7 +41,7 @@ test "someone who isn't admitted can't tell that a restricted skill exists" {
       () => {
         added = scenes.post_skill(lanterns, "Closing knot", is_restricted: true)
         knot = "/skills/{added.text_at("id")}"
-        fill(knot, "Hidden", wren, moss.id)
+        fill(knot, new_variation(knot, "Hidden first way", wren.id), "Hidden", wren, moss.id)
         expect elder().delete("{knot}/admissions/{moss.id}").status() == 204
         added
       },
@@ -91,11 +91,25 @@ test "what's written in a restricted skill goes only to the database" {
     (wren, moss, since) = (new_member("Wren"), new_member("Moss"), scenarios.checkpoint())
     lanterns = new_craft("Lanterns")
     knot = new_skill(lanterns, "Whispered knot", is_restricted: true)
-    fill(knot, "Whispered", wren, moss.id)
+    fill(knot, new_variation(knot, "Whispered first way", wren.id), "Whispered", wren, moss.id)
     expect scenes.post_skill(lanterns, "Whispered knot", true).status() == 409
     expect scenes.post_variation(elder(), knot, "Whispered own way", 1).status() == 409
     for text in ["Whispered", "whispered"] { expect since.places_reached(text) == [:peer("sql")] }
   })
+}
+
+// The access test won't try a route that the set-up has sent as the elder, unless it's hers alone.
+fn begin_line_in_database(skill: Str, name: Str, source_id: Int) -> Text {
+  with db.Pool = db.new_pool(), db.Db = test_db.of_scene() {
+    _ = db.execute("""
+      insert into variation (skill_id, name, name_key, note, source_id, recorded_by)
+      values ({skill.trim_prefix("/skills/")}::text::uuid, {name}, {name}, '', {source_id}, 1)
+      """) catch e {
+      panic("the first variation wasn't saved: {e}")
+    }
+  }
+
+  elder().get("{skill}/variations").text_at("items.0.id")
 }
 
 // A "customer" here is the teacher of one restricted skill. People and crafts are for all to see,
@@ -104,10 +118,13 @@ fn set_up_teacher(name: Str) -> Customer {
   number = elder().get("/people").int_at("items.size")
   (teacher, learner) = (new_member("Teacher {number}"), new_member("Learner {number}"))
   skill = new_skill(new_craft("Craft {number}"), "{name} skill", is_restricted: true)
-  fill(skill, name, teacher, learner.id)
+  first = begin_line_in_database(skill, "{name} first way", teacher.id)
+  fill(skill, first, name, teacher, learner.id)
 
   // One that nothing rests on, so that there's a variation to remove.
-  _ = new_variation(skill, "{name} spare way", teacher.id)
+  expect scenes.post_variation(teacher.client, skill, "{name} spare way", teacher.id, first)
+      .status()
+    == 201
   for list in ["lessons", "permissions", "variations"] {
     next = teacher.client.get("{skill}/{list}?limit=1").text_at("next")
     expect teacher.client.get("{skill}/{list}?after={next}").status() == 200
@@ -139,13 +156,7 @@ test "each route keeps restricted skills apart, and the elder's routes are hers 
   access_test.run(
     with_server,
     set_up_teacher,
-    [
-      :shared("GET /people"),
-      :shared("GET /crafts"),
-      // Only the elder can begin a line, and this test can't replay a request of hers. The
-      // outsiders in the tests above try this route.
-      :untested("POST /skills/:skill_id/variations"),
-    ],
+    [:shared("GET /people"), :shared("GET /crafts")],
     read_rows: test_db.rows,
   )
 }
@@ -157,5 +168,8 @@ test "no run of requests makes the server fail" (seed: request_search.Seed) {
 
 // The search only sends requests as `people`, and many routes are the elder's alone.
 fn set_up_with_elder(name: Str) -> Customer {
-  Customer { people: [elder()] + set_up_teacher(name).people }
+  people = set_up_teacher(name).people
+  skill_id = people[0].get("/skills").text_at("items.0.id")
+  _ = new_variation("/skills/{skill_id}", "{name} elder's way", 1)
+  Customer { people: [elder()] + people }
 }
