@@ -130,8 +130,15 @@ fn set_up_teacher(name: Str) -> Customer {
     expect teacher.client.get("{skill}/{list}?after={next}").status() == 200
   }
 
+  // Once this teacher's admission ends, their line and permission mustn't show them anything.
+  leaver = new_member("Leaver {number}")
+  _ = elder().put("{skill}/admissions/{leaver.id}", "")
+  expect post_lesson(teacher.client, skill, first, teacher.id, leaver.id).status() == 201
+  scenes.permit_all(skill, [leaver.id])
+
   Customer {
     people: [teacher.client, learner.client],
+    leavers: [(leaver.client, elder().new_request("DELETE", "{skill}/admissions/{leaver.id}", ""))],
     staff: [elder()],
     staff_only: [
       "GET /at-risk",
