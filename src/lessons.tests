@@ -101,3 +101,21 @@ test "a teacher removes only what they recorded, and only while they may teach" 
     expect refusal(wren.client.delete("{folding}/lessons/{own[1]}")) == "403 no_permission"
   })
 }
+
+test "a lesson is the caller's unless it names a teacher, and keeps a note of 2,000 characters" {
+  with_server(() => {
+    (wren, folding) = (new_member("Wren"), new_skill(new_craft("Lanterns"), "Folding"))
+    own = new_variation(folding, "Plain", wren.id)
+    scenes.permit_all(folding, [wren.id])
+    for (size, status) in [(2_001, 400), (2_000, 201)] {
+      body = json.object().put("variation_id", own).put("learner_id", 1)
+      expect wren.client.post("{folding}/lessons", body.put("note", "é".repeat(size)).finish())
+          .status()
+        == status
+    }
+
+    saved = wren.client.get("{folding}/lessons")
+    expect saved.int_at("items.0.teacher_id") == wren.id
+    expect saved.text_at("items.0.note") == "é".repeat(2_000)
+  })
+}

@@ -118,3 +118,17 @@ test "an apprentice is sent to the nearest available teacher in the same line" {
     expect moss.client.get("{gluing}/variations/{plain}/nearest").status() == 404
   })
 }
+
+test "two teachers may share a name, and one whose token has ended is still suggested" {
+  with_server(() => {
+    (wren, namesake) = (new_member("Wren"), new_person("Wren", is_available: true))
+    folding = new_skill(new_craft("Lanterns"), "Folding")
+    plain = new_variation(folding, "Plain", wren.id)
+    _ = new_line(folding, plain, [wren.id, namesake])
+    scenes.permit_all(folding, [wren.id, namesake])
+    expect elder().delete("/people/{wren.id}/token").status() == 204
+
+    expect teachers_of(folding) == ["Wren", "Wren"]
+    expect elder().get("{folding}/variations/{plain}/nearest").int_at("teacher.id") == wren.id
+  })
+}

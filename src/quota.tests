@@ -46,6 +46,13 @@ test "a teacher has a share of a skill's lessons, and the skill has a limit" {
     add_lessons(39_998, recorded_by: 1, learner_id: wren.id)
     expect post_lesson(elder(), folding, plain, wren.id, 1).status() == 201
     expect refusal(post_lesson(elder(), folding, plain, wren.id, 1)) == "409 skill_is_full"
+
+    // Another skill has its own room, so a refusal shows nothing of a hidden one.
+    tails = new_skill(new_craft("Kites"), "Tails")
+    scenes.permit_all(tails, [wren.id])
+    expect post_lesson(wren.client, tails, new_variation(tails, "Long", wren.id), wren.id, 1)
+        .status()
+      == 201
   })
 }
 
@@ -62,5 +69,10 @@ test "a teacher has a share of a skill's variations, and the skill has a limit" 
     add_variations(398, recorded_by: 1)
     expect post_variation(elder(), folding, "Tall", 1).status() == 201
     expect refusal(post_variation(elder(), folding, "Wide", 1)) == "409 skill_is_full"
+
+    tails = new_skill(new_craft("Kites"), "Tails")
+    scenes.permit_all(tails, [wren.id])
+    long = new_variation(tails, "Long", wren.id)
+    expect post_variation(wren.client, tails, "Short", wren.id, long).status() == 201
   })
 }

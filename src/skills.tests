@@ -40,3 +40,17 @@ test "a skill is hidden for as long as it's restricted" {
     expect wren.client.get(knot).status() == 404
   })
 }
+
+test "a renamed skill or variation keeps a name of its own, whatever its case" {
+  with_server(() => {
+    lanterns = new_craft("Lanterns")
+    (folding, gluing) = (new_skill(lanterns, "Folding"), new_skill(lanterns, "Gluing"))
+    ways = ["Plain", "Round"].map(name => scenes.new_variation(folding, name, 1))
+    plain = "{folding}/variations/{ways[0]}"
+    round = "{folding}/variations/{ways[1]}"
+    for (first, second) in [(folding, gluing), (plain, round)] {
+      expect elder().patch(first, scenes.named("Tall")).status() == 204
+      expect elder().patch(second, scenes.named("TALL")).status() == 409
+    }
+  })
+}
