@@ -61,6 +61,40 @@ test "the elder's withdrawal stands, whatever a teacher does at the same time" {
   })
 }
 
+test "a permission that the elder gives stands, even if its teacher withdraws it at the same time" {
+  with_server(() => {
+    circle = new_circle()
+    giver = circle.teachers[0].client
+    expect permit(giver, circle.skill, circle.learner.id).status() == 204
+    (by_teacher, by_elder) = simulate(
+      only: [],
+      () => tasks.all(
+        () => scenes.withdraw(giver, circle.skill, circle.learner.id).status(),
+        () => permit(elder(), circle.skill, circle.learner.id).status(),
+      ),
+    )
+    expect by_teacher is 204 | 403 and by_elder == 204
+    expect circle.teacher_names() == ["Elder", "Wren", "Fern", "Moss"]
+  })
+}
+
+// The database's rules look at the permission again, and mustn't turn either order into a 500.
+test "a lesson that's sent as its teacher's permission ends is either saved or plainly refused" {
+  with_server(() => {
+    circle = new_circle()
+    teacher = circle.teachers[0]
+    (taught, withdrawn) = simulate(
+      only: [],
+      () => tasks.all(
+        () => circle.teach(teacher.client, teacher.id).status(),
+        () => scenes.withdraw(elder(), circle.skill, teacher.id).status(),
+      ),
+    )
+    lessons = elder().get("{circle.skill}/lessons").int_at("items.size")
+    expect (taught, lessons) is (201, 5) | (403, 4) and withdrawn == 204
+  })
+}
+
 test "lessons that are recorded at once are all kept" {
   with_server(() => {
     circle = new_circle()
