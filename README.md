@@ -54,16 +54,37 @@ These are under `/skills/:id`. If the skill is restricted, they're for the elder
 `person_id` in a query defaults to the caller. A list of records has `items`, and a `next` to pass as `after` if there are more than `limit` (100 at most). A write that's repeated with the same `Idempotency-Key` header is done once.
 
 ## What's proved
-These hold for any records of one skill, including gaps and loops. Reading the records from Postgres, picking out that skill's, and turning the answers into replies are only tested.
+A proof can't see what a SQL statement does. So these begin at the records that a route has read, which may have any gaps and loops, and end at its reply's fields or at the call that saves. They take for granted that the caller is who their token says.
 
-- A line counts as unbroken exactly when recorded lessons in that variation lead back to its source, and from there through each variation that it was based on (src/lineage.stet).
-- Someone counts as a teacher exactly when they have permission, have an unbroken line, are available and may see the skill. Each counts once (src/roster.stet).
-- The suggested teacher is one of those, for the variation that was asked about, and isn't the asker. There's a suggestion whenever there's such a teacher, and no other is fewer lessons away (src/nearest.stet).
-- A skill or a variation is judged to have several teachers only if two different people can teach it, and otherwise to have the one who can, or none (src/cover.stet).
-- The checks on what a teacher records allow just what NOTES.md says a teacher may do (src/authority.stet). That each route makes its check is only tested.
+**What an apprentice is told** (src/lines.stet), if the request succeeds:
+- A line counts as unbroken exactly when recorded lessons in that variation lead back to its source, and from there through each variation that it was based on.
+- `/line` has just the people and variations that the person's teaching came through, each once and nearest first. Each has its fewest steps back, who taught them, and whether they're a source and their line is unbroken.
+- `/teachers` lists someone, once, exactly when they have permission, have an unbroken line, are available and may see the skill. It gives just the variations that they can teach.
+- `/nearest` names one of those, for the variation that was asked about, and never the person whom it's for. It names someone whenever there's such a teacher, and no other is fewer lessons away.
+
+**What the elder is told** (src/at_risk.stet), if the request succeeds:
+- Each skill that `/at-risk` reads, and each of its variations, is in the report with its one teacher or none, unless two different people can teach it. That the report has nothing else is only tested.
+
+**Who can reach a restricted skill** (src/access.stet):
+- A member's route under `/skills/:id` first makes one check, which lets in the elder, anyone if the skill is open, and otherwise just those who are admitted. Anyone else gets the very same failure as for a skill that doesn't exist, and the check reads nothing more. The compiler gives a route no way to a skill's records but that check, or being the elder's alone.
+- The list at `GET /skills` is filtered by SQL, so it's only tested.
+
+**What a teacher can change** (the end of src/main.stet), by any route, including one that's added later:
+- A teacher's lesson, variation or permission is saved only if NOTES.md allows it, going by that skill's records as read in the same transaction. A teacher removes only what they recorded or gave, and only while they have permission.
+- When the elder gives or withdraws a permission, it's always saved as her own word, even if a teacher had given it.
+- Only a listed set of functions writes to the database. Those that admit people, or reword or remove a variation, succeed only for the elder.
+
+## What's checked at each commit
+Postgres refuses these, whichever route or program sends them (src/database.stet). It goes by whom a row names as its recorder.
+
+- A teacher's lesson or variation that's in another's name or without their standing permission, or a variation of theirs that isn't based on another.
+- A teacher's permission for someone they haven't taught in that skill, or while they have none themselves.
+- Changing a lesson, changing a permission in any name but the elder's, or deleting one of her decisions while its skill remains.
 
 ## What's only tested
-- Restricted skills stay hidden. One test compares what outsiders are sent with and without such a skill, and another tries the routes as another skill's teacher. Neither compares how long a reply takes.
-- Ties between teachers, against a slow model, and the order and contents of `/line`.
-- Tokens, the elder's own routes, quotas, callers who act at once, and retries through crashes.
+- The SQL, the names in replies, ties between teachers, and that a change which is allowed is accepted. src/replies.tests makes drawn changes through the routes, and compares the records, lines, teachers, suggestions and report with a slow model.
+- That nothing else gives a restricted skill away. One test compares what outsiders are sent with and without such a skill. Another tries the routes as another skill's teacher, and as a teacher whose admission has ended. Neither compares how long a reply takes.
+- Tokens, people, crafts, the limits on names, dates and notes, quotas, callers who act at once, and retries through crashes.
 - Size. With a line of 50,000 people among 1,000 other skills, the answers above took under a second each.
+
+No check can tell that a sample is invented. That rests on whoever writes one.
