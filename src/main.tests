@@ -95,6 +95,40 @@ test "a lesson that's sent as its teacher's permission ends is either saved or p
   })
 }
 
+test "a request that's on its way when its token is ended or replaced does nothing" {
+  with_server(() => {
+    circle = new_circle()
+    teacher = circle.teachers[0]
+    lesson = "{circle.skill}/lessons/{circle.teach(teacher.client, teacher.id).text_at("id")}"
+    requests = [
+      ("DELETE", lesson[..], "\{}"),
+      ("PUT", "{circle.skill}/permissions/{circle.learner.id}", "\{}"),
+      ("PUT", "/people/{teacher.id}/availability", `{"is_available":false}`),
+      ("GET", "{circle.skill}/lessons", "\{}"),
+      ("GET", "/skills", "\{}"),
+      ("GET", "/crafts", "\{}"),
+      ("GET", "/people", "\{}"),
+      ("GET", "/me", "\{}"),
+    ]
+
+    token = "/people/{teacher.id}/token"
+    for ending in ["DELETE", "POST"] {
+      slow = scenes.with_token("Wren", elder().post(token, "").text_at("token")).with_slow_body(1s)
+      (statuses, _) = tasks.all(
+        () => tasks.map(requests, ((method, path, body)) => slow.call(method, path, body).status()),
+        () => {
+          scenarios.wait(200ms)
+          expect elder().call(ending, token, "").status() is 201 | 204
+        },
+      )
+
+      expect statuses == List.filled(requests.size, 401)
+      expect elder().get("{circle.skill}/lessons").int_at("items.size") == 4 + 1
+      expect circle.teacher_names() == ["Elder", "Wren", "Fern"]
+    }
+  })
+}
+
 test "lessons that are recorded at once are all kept" {
   with_server(() => {
     circle = new_circle()
