@@ -20,27 +20,31 @@ pub type Role = member | elder
 // The first migration adds this person.
 pub const elder_id = 1
 
+// Who signed in, and by which token. The elder has no `token_hash`, since her token is a setting.
+pub type Bearer { person_id: Int, token_hash: [u8; 32]? }
+
+fn Bearer.account(self) -> Text { "{@person_id}" }
+
 data TokenOwner is Row { id: Int }
 
-// The elder's token is a setting. Every other is a member's, and is stored as its hash.
-pub fn sign_in(request: http.SignInRequest, elder_token: keys.Key) -> auth.SignIn<Text> {
+// Every token but the elder's is a member's, and is stored as its hash.
+pub fn sign_in(request: http.SignInRequest, elder_token: keys.Key) -> auth.SignIn<Bearer> {
   proof = auth.verify_key("ELDER_TOKEN", request.bearer(), elder_token) catch e {
     return auth.key_unavailable(e)
   }
 
   if proof is not none {
-    return auth.by_proof_lookup(proof, _ => :found("{elder_id}", Int(Role.elder)))
+    elder = Bearer { person_id: elder_id, token_hash: none }
+    return auth.by_proof_lookup_with_id(proof, _ => :found(elder, Int(Role.elder)), Bearer.account)
   }
 
-  auth.by_hash(request.bearer(), hash => {
+  auth.by_hash_with_id(request.bearer(), hash => {
     owner = People.whole().find_by_token<TokenOwner>("token_hash", hash) else return :unknown
-    :found("{owner.id}", Int(Role.member))
-  })
+    :found(Bearer { person_id: owner.id, token_hash: hash }, Int(Role.member))
+  }, Bearer.account)
 }
 
-pub fn person_id(caller: SignedIn<Text>) -> Int {
-  caller.id.to_int() else panic("sign_in names each caller by their row's id")
-}
+pub fn person_id(caller: SignedIn<Bearer>) -> Int { caller.id.person_id }
 
 // ## People
 
@@ -49,10 +53,10 @@ People is tables.Shared { name = "person" }
 
 pub fn people() -> sql.Rows<People> { People.rows().read_only() }
 
-pub fn people_for_elder(_: Staff<Text>) -> sql.Writable<People, sql.Everyone> { People.rows() }
+pub fn people_for_elder(_: Staff<Bearer>) -> sql.Writable<People, sql.Everyone> { People.rows() }
 
 // People say for themselves whether they're available, and the elder may say it for anyone.
-pub fn set_availability(user: MaybeStaff<Text>, id: Int, is_available: Bool) -> sql.Statement {
+pub fn set_availability(user: MaybeStaff<Bearer>, id: Int, is_available: Bool) -> sql.Statement {
   if user.staff is none and id != person_id(user.caller) { fail error.forbidden() }
   "update {People.rows()} set is_available = {is_available} where id = {id}"
 }
@@ -64,7 +68,7 @@ Crafts is tables.Shared { name = "craft" }
 
 pub fn crafts() -> sql.Rows<Crafts> { Crafts.rows().read_only() }
 
-pub fn crafts_for_elder(_: Staff<Text>) -> sql.Writable<Crafts, sql.Everyone> { Crafts.rows() }
+pub fn crafts_for_elder(_: Staff<Bearer>) -> sql.Writable<Crafts, sql.Everyone> { Crafts.rows() }
 
 // ## Skills
 
@@ -80,7 +84,7 @@ pub Skills is row_ids.Table {
   fn column() -> row_ids.Column { Skills.whole().ids_in("id") }
 }
 
-pub fn skills_for_elder(_: Staff<Text>) -> sql.Writable<Skills, sql.Everyone> { Skills.rows() }
+pub fn skills_for_elder(_: Staff<Bearer>) -> sql.Writable<Skills, sql.Everyone> { Skills.rows() }
 
 // Whether a skill is restricted, and whether the elder has admitted one person to it.
 data SkillAccess is Row { is_restricted: Bool, is_admitted: Bool }
@@ -99,7 +103,7 @@ fn access_to(edit tx: Tx, skill_id: Uuid, id: Int) -> SkillAccess? {
 }
 
 // The same rule for a list, where Postgres has to apply it, so that pages show no gaps.
-pub fn visible_skills(caller: SignedIn<Text>) -> sql.Rows<Skills> {
+pub fn visible_skills(caller: SignedIn<Bearer>) -> sql.Rows<Skills> {
   all = Skills.rows().read_only()
   if person_id(caller) == elder_id { return all }
   admitted = Admissions.rows().where("person_id = {person_id(caller)}")
@@ -116,9 +120,9 @@ pub check Viewer {
 
 pub data InSkill { skill_id: Uuid }
 
-pub Viewer is verbs.Caller<Text> {
+pub Viewer is verbs.Caller<Bearer> {
   checks = ["sees the skill"]
-  fn admit(take by: SignedIn<Text>, given: InSkill, edit tx: Tx) -> Viewer {
+  fn admit(take by: SignedIn<Bearer>, given: InSkill, edit tx: Tx) -> Viewer {
     // A hidden skill and a missing one get the very same failure, and nobody else is refused.
     claim every access_to(_, _, _) returned found {
       if may_know(person_id(old by), found) {
@@ -151,7 +155,7 @@ pub Viewer is verbs.Caller<Text> {
   }
 }
 
-pub fn elder_viewing(_: Staff<Text>, skill_id: Uuid, is_restricted: Bool) -> Viewer {
+pub fn elder_viewing(_: Staff<Bearer>, skill_id: Uuid, is_restricted: Bool) -> Viewer {
   Viewer { id: elder_id, skill_id, is_restricted }
 }
 

@@ -3,10 +3,10 @@ import server/db { Page, Tx }
 import server/http
 import server/owned
 import server/verbs { Verbs }
-import ./access { Viewer }
+import ./access { Bearer, Viewer }
 import ./people { Person }
 
-pub fn add_routes(edit router: http.Router<Text>) {
+pub fn add_routes(edit router: http.Router<Bearer>) {
   router.query("GET /skills/:skill_id/admissions", list_admitted)
   router.change("PUT /skills/:skill_id/admissions/:person_id", admit)
   router.change("DELETE /skills/:skill_id/admissions/:person_id", end_admission)

@@ -3,13 +3,13 @@ import json { Json }
 import server/db { Tx }
 import server/http { Staff }
 import server/verbs { Verbs }
-import ./access
+import ./access { Bearer }
 import ./cover { Cover, is_true }
 import ./records { NamedPerson, NamedVariation, Names }
 import ./roster { Roster }
 import ./skills { Skill }
 
-pub fn add_routes(edit router: http.Router<Text>) { router.query("GET /at-risk", show_at_risk) }
+pub fn add_routes(edit router: http.Router<Bearer>) { router.query("GET /at-risk", show_at_risk) }
 
 data SkillAtRisk { skill: Skill, only_teacher: NamedPerson? }
 SkillAtRisk is Json { writes_null = true }
@@ -20,7 +20,7 @@ VariationAtRisk is Json { writes_null = true }
 
 data Report is Json { skills: List<SkillAtRisk> = [], variations: List<VariationAtRisk> = [] }
 
-fn show_at_risk(elder: Staff<Text>, edit tx: Tx, filter: skills.Filter) -> Report {
+fn show_at_risk(elder: Staff<Bearer>, edit tx: Tx, filter: skills.Filter) -> Report {
   // No skill is passed over, and nothing that's found about one is dropped.
   claim if succeeds {
     any chosen_skills(_, _, _) returned chosen {
@@ -55,12 +55,12 @@ spec fn Report.includes(self, part: Report) -> Bool {
     and every risk in part.variations { @variations.has(risk) }
 }
 
-fn chosen_skills(elder: Staff<Text>, edit tx: Tx, filter: skills.Filter) -> List<Skill> {
+fn chosen_skills(elder: Staff<Bearer>, edit tx: Tx, filter: skills.Filter) -> List<Skill> {
   chosen = filter.narrow(access.skills_for_elder(elder).read_only())
   tx.all<Skill>("select * from {chosen} order by craft_id, name, id")
 }
 
-fn risks_of(elder: Staff<Text>, edit tx: Tx, skill: Skill) -> Report {
+fn risks_of(elder: Staff<Bearer>, edit tx: Tx, skill: Skill) -> Report {
   claim if succeeds {
     any records.roster_of(_, viewer) returned roster {
       viewer.skill_id == skill.id

@@ -7,10 +7,10 @@ import server/http { Created, SignedIn, Staff }
 import server/owned
 import server/row
 import server/verbs { Verbs }
-import ./access
+import ./access { Bearer }
 import ./words { Name }
 
-pub fn add_routes(edit router: http.Router<Text>) {
+pub fn add_routes(edit router: http.Router<Bearer>) {
   router.read("GET /crafts", list_crafts)
   router.change("POST /crafts", add_craft)
   router.change("PUT /crafts/:id/name", rename_craft)
@@ -18,7 +18,7 @@ pub fn add_routes(edit router: http.Router<Text>) {
 
 data Craft is Json, Row { id: Int, name: Text }
 
-fn list_crafts(_: SignedIn<Text>, paging: owned.Wanted<100>) -> Page<Craft> {
+fn list_crafts(_: SignedIn<Bearer>, paging: owned.Wanted<100>) -> Page<Craft> {
   db.page<Craft>(access.crafts(), "id", paging.page())
 }
 
@@ -26,14 +26,14 @@ data NewName is Json { name: Name }
 data Added is Json, Row { id: Int }
 
 // If the unique key refuses a name, here or in a renaming, the reply is a 409.
-fn add_craft(elder: Staff<Text>, edit tx: Tx, new: NewName) -> Created<Added> {
+fn add_craft(elder: Staff<Bearer>, edit tx: Tx, new: NewName) -> Created<Added> {
   Created(row.required(tx.execute_one<Added>("""
     insert into {access.crafts_for_elder(elder)} (name, name_key)
     values ({new.name}, {unicode.name_key(new.name)}) returning id
     """)))
 }
 
-fn rename_craft(elder: Staff<Text>, edit tx: Tx, id: Int, new: NewName) {
+fn rename_craft(elder: Staff<Bearer>, edit tx: Tx, id: Int, new: NewName) {
   tx.must_change("""
     update {access.crafts_for_elder(elder)}
     set name = {new.name}, name_key = {unicode.name_key(new.name)} where id = {id}

@@ -10,7 +10,7 @@ import server/owned
 import server/row
 import server/row_ids { Id }
 import server/verbs { Verbs }
-import ./access { Lessons, Viewer }
+import ./access { Bearer, Lessons, Viewer }
 import ./authority
 import ./lineage
 import ./people
@@ -19,7 +19,7 @@ import ./records
 import ./variations
 import ./words { Note }
 
-pub fn add_routes(edit router: http.Router<Text>) {
+pub fn add_routes(edit router: http.Router<Bearer>) {
   router.query("GET /skills/:skill_id/lessons", list_lessons)
   router.change("POST /skills/:skill_id/lessons", add_lesson)
   router.change("DELETE /skills/:skill_id/lessons/:id", remove_lesson)

@@ -4,7 +4,7 @@ import uuid { Uuid }
 import server/db { Tx }
 import server/http
 import server/verbs { Verbs }
-import ./access { Viewer }
+import ./access { Bearer, Viewer }
 import ./lineage { Lineage }
 import ./nearest { are_joined, could_be_asked }
 import ./people
@@ -13,7 +13,7 @@ import ./roster { Roster, can_teach }
 import ./variations
 import ./walk { Place }
 
-pub fn add_routes(edit router: http.Router<Text>) {
+pub fn add_routes(edit router: http.Router<Bearer>) {
   router.query("GET /skills/:skill_id/line", show_line)
   router.query("GET /skills/:skill_id/teachers", list_teachers)
   router.query("GET /skills/:skill_id/variations/:variation_id/nearest", show_nearest)

@@ -8,7 +8,7 @@ import system
 import server/config
 import server/db { Db }
 import server/http
-import ./access { Role, elder_id }
+import ./access { Bearer, Role, elder_id }
 import ./admissions
 import ./at_risk
 import ./authority
@@ -22,7 +22,7 @@ import ./records
 import ./skills
 import ./variations
 
-fn add_routes(edit router: http.Router<Text>) {
+fn add_routes(edit router: http.Router<Bearer>) {
   people.add_routes(edit router)
   crafts.add_routes(edit router)
   skills.add_routes(edit router)

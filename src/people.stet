@@ -8,10 +8,10 @@ import server/http { Created, MaybeStaff, SignedIn, Staff }
 import server/owned
 import server/row
 import server/verbs { Verbs }
-import ./access
+import ./access { Bearer }
 import ./words { Name }
 
-pub fn add_routes(edit router: http.Router<Text>) {
+pub fn add_routes(edit router: http.Router<Bearer>) {
   router.read("GET /me", show_me)
   router.read("GET /people", list_people)
   router.change("POST /people", add_person)
@@ -28,11 +28,11 @@ pub data Person is Json, Row { id: Int, name: Text, is_available: Bool }
 // Fails with 404 if nobody has this id.
 pub fn must_exist(edit tx: Tx, id: Int) { _ = error.found(tx.find<Person>(access.people(), id)) }
 
-fn show_me(caller: SignedIn<Text>) -> Person {
+fn show_me(caller: SignedIn<Bearer>) -> Person {
   error.found(db.find<Person>(access.people(), access.person_id(caller)))
 }
 
-fn list_people(_: SignedIn<Text>, paging: owned.Wanted<100>) -> Page<Person> {
+fn list_people(_: SignedIn<Bearer>, paging: owned.Wanted<100>) -> Page<Person> {
   db.page<Person>(access.people(), "id", paging.page())
 }
 
@@ -40,7 +40,7 @@ fn list_people(_: SignedIn<Text>, paging: owned.Wanted<100>) -> Page<Person> {
 data NewPerson is Json { name: Name, is_available: Bool }
 data Added is Json, Row { id: Int }
 
-fn add_person(elder: Staff<Text>, edit tx: Tx, new: NewPerson) -> Created<Added> {
+fn add_person(elder: Staff<Bearer>, edit tx: Tx, new: NewPerson) -> Created<Added> {
   Created(row.required(tx.execute_one<Added>("""
     insert into {access.people_for_elder(elder)} (name, is_available)
     values ({new.name}, {new.is_available}) returning id
@@ -49,18 +49,18 @@ fn add_person(elder: Staff<Text>, edit tx: Tx, new: NewPerson) -> Created<Added>
 
 data NewName is Json { name: Name }
 
-fn rename_person(elder: Staff<Text>, edit tx: Tx, id: Int, new: NewName) {
+fn rename_person(elder: Staff<Bearer>, edit tx: Tx, id: Int, new: NewName) {
   tx.must_change("update {access.people_for_elder(elder)} set name = {new.name} where id = {id}")
 }
 
 data Availability is Json { is_available: Bool }
 
-fn set_availability(user: MaybeStaff<Text>, edit tx: Tx, id: Int, new: Availability) {
+fn set_availability(user: MaybeStaff<Bearer>, edit tx: Tx, id: Int, new: Availability) {
   tx.must_change(access.set_availability(user, id, new.is_available))
 }
 
 // The person's last token stops working.
-fn replace_token(elder: Staff<Text>, edit tx: Tx, id: Int) -> http.Response {
+fn replace_token(elder: Staff<Bearer>, edit tx: Tx, id: Int) -> http.Response {
   refuse_elders_token(id)
   token = auth.new_token()
   tx.must_change(
@@ -69,7 +69,7 @@ fn replace_token(elder: Staff<Text>, edit tx: Tx, id: Int) -> http.Response {
   http.json_with_token(201, "token", token)
 }
 
-fn end_token(elder: Staff<Text>, edit tx: Tx, id: Int) {
+fn end_token(elder: Staff<Bearer>, edit tx: Tx, id: Int) {
   refuse_elders_token(id)
   tx.must_change("update {access.people_for_elder(elder)} set token_hash = null where id = {id}")
 }

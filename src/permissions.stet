@@ -6,12 +6,12 @@ import server/db { Page, Tx }
 import server/http
 import server/owned
 import server/verbs { Verbs }
-import ./access { Viewer }
+import ./access { Bearer, Viewer }
 import ./authority
 import ./people
 import ./records
 
-pub fn add_routes(edit router: http.Router<Text>) {
+pub fn add_routes(edit router: http.Router<Bearer>) {
   router.query("GET /skills/:skill_id/permissions", list_permissions)
   router.change("PUT /skills/:skill_id/permissions/:person_id", give)
   router.change("DELETE /skills/:skill_id/permissions/:person_id", withdraw)

@@ -10,11 +10,11 @@ import server/owned
 import server/row
 import server/row_ids { Id }
 import server/verbs { Verbs }
-import ./access { Skills, Viewer }
+import ./access { Bearer, Skills, Viewer }
 import ./permissions
 import ./words { Name }
 
-pub fn add_routes(edit router: http.Router<Text>) {
+pub fn add_routes(edit router: http.Router<Bearer>) {
   router.read("GET /skills", list_skills)
   router.query("GET /skills/:skill_id", show_skill)
   router.change("POST /crafts/:craft_id/skills", add_skill)
@@ -30,7 +30,7 @@ pub fn Filter.narrow(self, skills: sql.Rows<Skills>) -> sql.Rows<Skills> {
   skills.where("craft_id = {craft_id}")
 }
 
-fn list_skills(caller: SignedIn<Text>, filter: Filter, paging: owned.Wanted<100>) -> Page<Skill> {
+fn list_skills(caller: SignedIn<Bearer>, filter: Filter, paging: owned.Wanted<100>) -> Page<Skill> {
   db.page<Skill>(filter.narrow(access.visible_skills(caller)), "name, id", paging.page())
 }
 
@@ -43,7 +43,7 @@ data Details is Json, Row { name: Name, is_restricted: Bool }
 data Added is Json, Row { id: Id<Skills> }
 
 // If the craft has a skill of that name, the unique key makes the reply a 409.
-fn add_skill(elder: Staff<Text>, edit tx: Tx, craft_id: Int, new: Details) -> Created<Added> {
+fn add_skill(elder: Staff<Bearer>, edit tx: Tx, craft_id: Int, new: Details) -> Created<Added> {
   _ = error.found(tx.one<Int>("select id from {access.crafts()} where id = {craft_id}"))
   added = row.required(tx.execute_one<Added>("""
     insert into {access.skills_for_elder(elder)} (craft_id, name, name_key, is_restricted)
@@ -57,7 +57,7 @@ fn add_skill(elder: Staff<Text>, edit tx: Tx, craft_id: Int, new: Details) -> Cr
   Created(added)
 }
 
-fn change_skill(elder: Staff<Text>, edit tx: Tx, skill_id: Uuid, patch: http.Patch<Details>) {
+fn change_skill(elder: Staff<Bearer>, edit tx: Tx, skill_id: Uuid, patch: http.Patch<Details>) {
   skills = access.skills_for_elder(elder)
   new = patch.applied_to(
     error.found(tx.one<Details>("select name, is_restricted from {skills} where id = {skill_id}"))
@@ -71,6 +71,6 @@ fn change_skill(elder: Staff<Text>, edit tx: Tx, skill_id: Uuid, patch: http.Pat
 }
 
 // This is for a mistake. Once the skill has a variation, a foreign key makes the reply a 409.
-fn remove_skill(elder: Staff<Text>, edit tx: Tx, skill_id: Uuid) {
+fn remove_skill(elder: Staff<Bearer>, edit tx: Tx, skill_id: Uuid) {
   tx.must_change("delete from {access.skills_for_elder(elder)} where id = {skill_id}")
 }

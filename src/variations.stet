@@ -10,14 +10,14 @@ import server/owned
 import server/row
 import server/row_ids { Id }
 import server/verbs { Verbs }
-import ./access { Variations, Viewer }
+import ./access { Bearer, Variations, Viewer }
 import ./authority
 import ./people
 import ./quota
 import ./records
 import ./words { Name, Note }
 
-pub fn add_routes(edit router: http.Router<Text>) {
+pub fn add_routes(edit router: http.Router<Bearer>) {
   router.query("GET /skills/:skill_id/variations", list_variations)
   router.change("POST /skills/:skill_id/variations", add_variation)
   router.change("PATCH /skills/:skill_id/variations/:id", change_variation)
