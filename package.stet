@@ -8,3 +8,6 @@ limits src/main.stet
   // One file says which rows a statement can reach. Plain SQL can reach any (stet doc POSTGRES).
   only src/access may use server/tables
   nobody may use db.unchecked
+
+  // These let a caller in without asking, in the request's transaction, whether their token stands.
+  nobody may use http.SignedIn.admit, http.MaybeStaff.admit, http.IfSignedIn.admit

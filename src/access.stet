@@ -44,6 +44,14 @@ pub fn sign_in(request: http.SignInRequest, elder_token: keys.Key) -> auth.SignI
   }, Bearer.account)
 }
 
+// Whether the token that someone signed in with is still theirs. A request can wait for seconds
+// between signing in and its transaction, and the elder may end or replace the token meanwhile.
+pub fn holds_token(edit tx: Tx, bearer: Bearer) -> Bool {
+  hash = bearer.token_hash else return true
+  holders = People.rows().where("id = {bearer.person_id} and token_hash = {hash}")
+  tx.one<Int>("select id from {holders}") is not none
+}
+
 pub fn person_id(caller: SignedIn<Bearer>) -> Int { caller.id.person_id }
 
 // ## People
@@ -123,6 +131,11 @@ pub data InSkill { skill_id: Uuid }
 pub Viewer is verbs.Caller<Bearer> {
   checks = ["sees the skill"]
   fn admit(take by: SignedIn<Bearer>, given: InSkill, edit tx: Tx) -> Viewer {
+    // Nothing about a skill is read for someone whose token has ended.
+    claim before access_to(_, _, _) {
+      any holds_token(_, bearer) returned holds { bearer == (old by).id and holds }
+    }
+
     // A hidden skill and a missing one get the very same failure, and nobody else is refused.
     claim every access_to(_, _, _) returned found {
       if may_know(person_id(old by), found) {
