@@ -43,8 +43,10 @@ SPEC.md is silent on these. Each has the answer that the service gives today.
   the one who was added first. Someone whom no lessons join to a teacher gets the one nearest the
   source, with `lessons_away` null.
 - Whoever can see a skill can see all of its lessons and permissions, and anyone's line in it.
-- Ending a token only ends signing in. To stop someone being suggested, mark them unavailable or
-  withdraw their permission.
+- Once a token is ended or replaced, a request that came with it and is still waiting gets 401. One
+  that's already being carried out may finish, and so may one whose permission or admission ends.
+- Ending a token doesn't stop someone being suggested. For that, mark them unavailable or withdraw
+  their permission.
 - A skill can be removed only while it has no variations, and a variation only while it has no
   lessons and nothing is based on it.
 - Names of crafts, of a craft's skills and of a skill's variations are unique, whatever their case.

@@ -66,7 +66,7 @@ A proof can't see what a SQL statement does. So these begin at the records that 
 - Each skill that `/at-risk` reads, and each of its variations, is in the report with its one teacher or none, unless two different people can teach it. That the report has nothing else is only tested.
 
 **Who can reach a restricted skill** (src/access.stet):
-- A member's route under `/skills/:id` first makes one check, which lets in the elder, anyone if the skill is open, and otherwise just those who are admitted. Anyone else gets the very same failure as for a skill that doesn't exist, and the check reads nothing more. The compiler gives a route no way to a skill's records but that check, or being the elder's alone.
+- A member's route under `/skills/:id` first makes one check. It asks whether their token still stands, and then lets in the elder, anyone if the skill is open, and otherwise just those who are admitted. Anyone else gets the very same failure as for a skill that doesn't exist, and the check reads nothing more. The compiler gives a route no way to a skill's records but that check, or being the elder's alone.
 - The list at `GET /skills` is filtered by SQL, so it's only tested.
 
 **What a teacher can change** (the end of src/main.stet), by any route, including one that's added later:

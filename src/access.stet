@@ -7,7 +7,7 @@ import sql { Row }
 import uuid { Uuid }
 import server/auth
 import server/db { Db, Tx }
-import server/http { MaybeStaff, SignedIn, Staff }
+import server/http { SignedIn, Staff }
 import server/row_ids
 import server/tables
 import server/verbs
@@ -46,13 +46,29 @@ pub fn sign_in(request: http.SignInRequest, elder_token: keys.Key) -> auth.SignI
 
 // Whether the token that someone signed in with is still theirs. A request can wait for seconds
 // between signing in and its transaction, and the elder may end or replace the token meanwhile.
-pub fn holds_token(edit tx: Tx, bearer: Bearer) -> Bool {
+fn holds_token(edit tx: Tx, bearer: Bearer) -> Bool {
   hash = bearer.token_hash else return true
   holders = People.rows().where("id = {bearer.person_id} and token_hash = {hash}")
   tx.one<Int>("select id from {holders}") is not none
 }
 
-pub fn person_id(caller: SignedIn<Bearer>) -> Int { caller.id.person_id }
+fn token_ended() -> error.Error { error.new(401, "That token has ended.", code: "token_ended") }
+
+// Anyone whose token stands, including the elder. A route under a skill takes a Viewer instead.
+pub check Member { pub readonly id: Int }
+
+pub Member is verbs.Caller<Bearer> {
+  checks = ["holds a token"]
+  fn admit(take by: SignedIn<Bearer>, _given: (), edit tx: Tx) -> Member {
+    claim if succeeds {
+      result.id == (old by).id.person_id
+        and any holds_token(_, bearer) returned holds { bearer == (old by).id and holds }
+    }
+
+    if not holds_token(edit tx, by.id) { fail token_ended() }
+    Member { id: by.id.person_id }
+  }
+}
 
 // ## People
 
@@ -64,8 +80,8 @@ pub fn people() -> sql.Rows<People> { People.rows().read_only() }
 pub fn people_for_elder(_: Staff<Bearer>) -> sql.Writable<People, sql.Everyone> { People.rows() }
 
 // People say for themselves whether they're available, and the elder may say it for anyone.
-pub fn set_availability(user: MaybeStaff<Bearer>, id: Int, is_available: Bool) -> sql.Statement {
-  if user.staff is none and id != person_id(user.caller) { fail error.forbidden() }
+pub fn set_availability(member: Member, id: Int, is_available: Bool) -> sql.Statement {
+  if member.id != id and member.id != elder_id { fail error.forbidden() }
   "update {People.rows()} set is_available = {is_available} where id = {id}"
 }
 
@@ -111,10 +127,10 @@ fn access_to(edit tx: Tx, skill_id: Uuid, id: Int) -> SkillAccess? {
 }
 
 // The same rule for a list, where Postgres has to apply it, so that pages show no gaps.
-pub fn visible_skills(caller: SignedIn<Bearer>) -> sql.Rows<Skills> {
+pub fn visible_skills(member: Member) -> sql.Rows<Skills> {
   all = Skills.rows().read_only()
-  if person_id(caller) == elder_id { return all }
-  admitted = Admissions.rows().where("person_id = {person_id(caller)}")
+  if member.id == elder_id { return all }
+  admitted = Admissions.rows().where("person_id = {member.id}")
   all.where("not is_restricted or id in (select admission.skill_id from {admitted})")
 }
 
@@ -129,16 +145,17 @@ pub check Viewer {
 pub data InSkill { skill_id: Uuid }
 
 pub Viewer is verbs.Caller<Bearer> {
-  checks = ["sees the skill"]
+  checks = ["holds a token", "sees the skill"]
   fn admit(take by: SignedIn<Bearer>, given: InSkill, edit tx: Tx) -> Viewer {
     // Nothing about a skill is read for someone whose token has ended.
     claim before access_to(_, _, _) {
       any holds_token(_, bearer) returned holds { bearer == (old by).id and holds }
     }
 
-    // A hidden skill and a missing one get the very same failure, and nobody else is refused.
+    // A hidden skill and a missing one get the very same failure, and nobody else who holds a
+    // token is refused.
     claim every access_to(_, _, _) returned found {
-      if may_know(person_id(old by), found) {
+      if may_know((old by).id.person_id, found) {
         succeeds
       } else {
         fails error.Error(refusal) and identical(refusal, error.not_found())
@@ -146,10 +163,11 @@ pub Viewer is verbs.Caller<Bearer> {
     }
 
     claim before access_to(_, skill_id, id) {
-      (skill_id, id) == (given.skill_id, person_id(old by))
+      (skill_id, id) == (given.skill_id, (old by).id.person_id)
     }
 
-    claim access_to called
+    claim holds_token called
+    claim after holds_token(_, _) returned true { access_to called }
 
     claim if succeeds {
       any access_to(_, skill_id, id) returned found {
@@ -159,9 +177,10 @@ pub Viewer is verbs.Caller<Bearer> {
     }
 
     // Nothing else is read, so no refusal can depend on what a hidden skill holds.
-    claim never uses Db except [access_to]
+    claim never uses Db except [holds_token, access_to]
 
-    id = person_id(by)
+    if not holds_token(edit tx, by.id) { fail token_ended() }
+    id = by.id.person_id
     skill = access_to(edit tx, given.skill_id, id) else fail error.not_found()
     if skill.is_restricted and not skill.is_admitted and id != elder_id { fail error.not_found() }
     Viewer { id, skill_id: given.skill_id, is_restricted: skill.is_restricted }

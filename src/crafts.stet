@@ -3,23 +3,23 @@ import json { Json }
 import sql { Row }
 import unicode
 import server/db { Page, Tx }
-import server/http { Created, SignedIn, Staff }
+import server/http { Created, Staff }
 import server/owned
 import server/row
 import server/verbs { Verbs }
-import ./access { Bearer }
+import ./access { Bearer, Member }
 import ./words { Name }
 
 pub fn add_routes(edit router: http.Router<Bearer>) {
-  router.read("GET /crafts", list_crafts)
+  router.query("GET /crafts", list_crafts)
   router.change("POST /crafts", add_craft)
   router.change("PUT /crafts/:id/name", rename_craft)
 }
 
 data Craft is Json, Row { id: Int, name: Text }
 
-fn list_crafts(_: SignedIn<Bearer>, paging: owned.Wanted<100>) -> Page<Craft> {
-  db.page<Craft>(access.crafts(), "id", paging.page())
+fn list_crafts(_: Member, edit tx: Tx, paging: owned.Wanted<100>) -> Page<Craft> {
+  tx.page<Craft>(access.crafts(), "id", paging.page())
 }
 
 data NewName is Json { name: Name }

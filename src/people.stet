@@ -4,16 +4,16 @@ import json { Json }
 import sql { Row }
 import server/auth
 import server/db { Page, Tx }
-import server/http { Created, MaybeStaff, SignedIn, Staff }
+import server/http { Created, Staff }
 import server/owned
 import server/row
 import server/verbs { Verbs }
-import ./access { Bearer }
+import ./access { Bearer, Member }
 import ./words { Name }
 
 pub fn add_routes(edit router: http.Router<Bearer>) {
-  router.read("GET /me", show_me)
-  router.read("GET /people", list_people)
+  router.query("GET /me", show_me)
+  router.query("GET /people", list_people)
   router.change("POST /people", add_person)
   router.change("PUT /people/:id/name", rename_person)
   router.change("PUT /people/:id/availability", set_availability)
@@ -28,12 +28,12 @@ pub data Person is Json, Row { id: Int, name: Text, is_available: Bool }
 // Fails with 404 if nobody has this id.
 pub fn must_exist(edit tx: Tx, id: Int) { _ = error.found(tx.find<Person>(access.people(), id)) }
 
-fn show_me(caller: SignedIn<Bearer>) -> Person {
-  error.found(db.find<Person>(access.people(), access.person_id(caller)))
+fn show_me(member: Member, edit tx: Tx) -> Person {
+  error.found(tx.find<Person>(access.people(), member.id))
 }
 
-fn list_people(_: SignedIn<Bearer>, paging: owned.Wanted<100>) -> Page<Person> {
-  db.page<Person>(access.people(), "id", paging.page())
+fn list_people(_: Member, edit tx: Tx, paging: owned.Wanted<100>) -> Page<Person> {
+  tx.page<Person>(access.people(), "id", paging.page())
 }
 
 // `is_available` has no default, so that nobody is sent to a teacher of long ago by an oversight.
@@ -55,8 +55,8 @@ fn rename_person(elder: Staff<Bearer>, edit tx: Tx, id: Int, new: NewName) {
 
 data Availability is Json { is_available: Bool }
 
-fn set_availability(user: MaybeStaff<Bearer>, edit tx: Tx, id: Int, new: Availability) {
-  tx.must_change(access.set_availability(user, id, new.is_available))
+fn set_availability(member: Member, edit tx: Tx, id: Int, new: Availability) {
+  tx.must_change(access.set_availability(member, id, new.is_available))
 }
 
 // The person's last token stops working.

@@ -5,17 +5,17 @@ import sql { Row }
 import unicode
 import uuid { Uuid }
 import server/db { Page, Tx }
-import server/http { Created, SignedIn, Staff }
+import server/http { Created, Staff }
 import server/owned
 import server/row
 import server/row_ids { Id }
 import server/verbs { Verbs }
-import ./access { Bearer, Skills, Viewer }
+import ./access { Bearer, Member, Skills, Viewer }
 import ./permissions
 import ./words { Name }
 
 pub fn add_routes(edit router: http.Router<Bearer>) {
-  router.read("GET /skills", list_skills)
+  router.query("GET /skills", list_skills)
   router.query("GET /skills/:skill_id", show_skill)
   router.change("POST /crafts/:craft_id/skills", add_skill)
   router.change("PATCH /skills/:skill_id", change_skill)
@@ -30,8 +30,13 @@ pub fn Filter.narrow(self, skills: sql.Rows<Skills>) -> sql.Rows<Skills> {
   skills.where("craft_id = {craft_id}")
 }
 
-fn list_skills(caller: SignedIn<Bearer>, filter: Filter, paging: owned.Wanted<100>) -> Page<Skill> {
-  db.page<Skill>(filter.narrow(access.visible_skills(caller)), "name, id", paging.page())
+fn list_skills(
+  member: Member,
+  edit tx: Tx,
+  filter: Filter,
+  paging: owned.Wanted<100>,
+) -> Page<Skill> {
+  tx.page<Skill>(filter.narrow(access.visible_skills(member)), "name, id", paging.page())
 }
 
 fn show_skill(viewer: Viewer, edit tx: Tx) -> Skill {
