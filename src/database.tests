@@ -78,6 +78,16 @@ test "a teacher's variation is saved only as their own branch, with permission" 
   })
 }
 
+test "a teacher's branch can be reworded, but not made the beginning of a line" {
+  with_one_line(() => {
+    expect add_variation(recorded_by: wren, source_id: wren, is_branch: true) == "saved"
+    expect outcome("update variation set based_on = null where name = 'Round'")
+      .contains("teachers_branch_stays_as_added")
+    expect outcome("update variation set name = 'Tall', note = 'Two folds' where name = 'Round'")
+      == "saved"
+  })
+}
+
 fn add_permission(decided_by: Int, person_id: Int, is_standing: Bool = true) -> Text {
   outcome("""
     insert into permission (skill_id, person_id, is_standing, decided_by)
