@@ -117,3 +117,40 @@ test "the elder's withdrawal can't be overwritten by a teacher, moved or deleted
       .contains("elders_word_lasts_as_long_as_skill")
   })
 }
+
+test "no update turns a teacher's row into one that couldn't have been added" {
+  with_one_line(() => {
+    expect add_lesson(recorded_by: wren, teacher_id: wren, learner_id: fern) == "saved"
+    expect add_variation(recorded_by: wren, source_id: wren, is_branch: true) == "saved"
+    expect add_permission(decided_by: wren, person_id: moss) == "saved"
+
+    for_lessons = [
+      outcome("update lesson set teacher_id = 1 where recorded_by = {wren}"),
+      outcome("update lesson set recorded_by = {wren} where teacher_id = 1"),
+    ]
+
+    for_permissions = [
+      outcome("update permission set decided_by = {fern} where decided_by = {wren}"),
+      outcome("update permission set person_id = {reed} where decided_by = {wren}"),
+      outcome("update permission set is_standing = false where decided_by = {wren}"),
+    ]
+
+    for_variations = [
+      outcome("update variation set source_id = {moss} where name = 'Round'"),
+      outcome(
+        "update variation set (source_id, recorded_by) = ({fern}, {fern}) where name = 'Round'"
+      ),
+      outcome("""
+        update variation
+        set (skill_id, based_on) = (select skill_id, id from variation where name = 'Thin')
+        where name = 'Round'
+        """),
+      outcome("update variation set based_on = null where name = 'Round'"),
+      outcome("update variation set recorded_by = {wren} where name = 'Plain'"),
+    ]
+
+    expect for_lessons.all(said => said.contains("lesson_is_never_changed"))
+    expect for_permissions.all(said => said.contains("only_elder_changes_permission"))
+    expect for_variations.filter(said => not said.contains("teachers_branch_stays_as_added")) == []
+  })
+}
