@@ -79,7 +79,7 @@ Postgres refuses these, whichever route or program sends them (src/database.stet
 
 - A teacher's lesson or variation that's in another's name or without their standing permission, or a variation of theirs that isn't based on another.
 - A teacher's permission for someone they haven't taught in that skill, or while they have none themselves.
-- Changing a lesson, changing a permission in any name but the elder's, or deleting one of her decisions while its skill remains.
+- Changing a lesson, changing the source or base of a teacher's variation, changing a permission in any name but the elder's, or deleting one of her decisions while its skill remains.
 
 ## What's only tested
 - The SQL, the names in replies, ties between teachers, and that a change which is allowed is accepted. src/replies.tests makes drawn changes through the routes, and compares the records, lines, teachers, suggestions and report with a slow model.

@@ -151,5 +151,16 @@ pub Migrations is db.Schema {
       "permission",
       "old.decided_by <> 1 or not exists (select 1 from skill where id = old.skill_id)",
     ).ignorable(),
+    db_rules.on_update(
+      "teachers_branch_stays_as_added",
+      "variation",
+      """
+        new.recorded_by = 1 or (
+          new.recorded_by = old.recorded_by
+          and new.source_id = old.source_id
+          and new.skill_id = old.skill_id
+          and new.based_on is not distinct from old.based_on)
+        """,
+    ).ignorable(),
   ]
 }
