@@ -54,7 +54,7 @@ These are under `/skills/:id`. If the skill is restricted, they're for the elder
 `person_id` in a query defaults to the caller. A list of records has `items`, and a `next` to pass as `after` if there are more than `limit` (100 at most). A write that's repeated with the same `Idempotency-Key` header is done once.
 
 ## What's proved
-A proof can't see what a SQL statement does. So these begin at the records that a route has read, which may have any gaps and loops, and end at its reply's fields or at the call that saves. They take for granted that the caller is who their token says.
+A proof can't see what a SQL statement does. So these begin once a route has gathered a skill's lessons, which may have any gaps and loops, and its lists of who is permitted, admitted and available. They end at its reply's fields or at the call that saves. The gathering (src/records.stet) is only tested, and so is finding whose token it is.
 
 **What an apprentice is told** (src/lines.stet), if the request succeeds:
 - A line counts as unbroken exactly when recorded lessons in that variation lead back to its source, and from there through each variation that it was based on.
@@ -70,7 +70,9 @@ A proof can't see what a SQL statement does. So these begin at the records that 
 - The list at `GET /skills` is filtered by SQL, so it's only tested.
 
 **What a teacher can change** (the end of src/main.stet), by any route, including one that's added later:
-- A teacher's lesson, variation or permission is saved only if NOTES.md allows it, going by that skill's records as read in the same transaction. A teacher removes only what they recorded or gave, and only while they have permission.
+- A teacher's lesson or variation is saved only in their own name, while they have permission, and from a variation where their line is unbroken.
+- A teacher gives permission only while they have it, and only to someone they've taught in such a variation who has none on record. In a restricted skill, their lessons and permissions go only to those who are admitted.
+- A teacher removes only what they recorded or gave, and only while they have permission. Each of these checks goes by the skill's records as read in the same transaction.
 - When the elder gives or withdraws a permission, it's always saved as her own word, even if a teacher had given it.
 - Only a listed set of functions writes to the database. Those that admit people, or reword or remove a variation, succeed only for the elder.
 
@@ -83,8 +85,8 @@ Postgres refuses these, whichever route or program sends them (src/database.stet
 
 ## What's only tested
 - The SQL, the names in replies, ties between teachers, and that a change which is allowed is accepted. src/replies.tests makes drawn changes through the routes, and compares the records, lines, teachers, suggestions and report with a slow model.
-- That nothing else gives a restricted skill away. One test compares what outsiders are sent with and without such a skill. Another tries the routes as another skill's teacher, and as a teacher whose admission has ended. Neither compares how long a reply takes.
-- Tokens, people, crafts, the limits on names, dates and notes, quotas, callers who act at once, and retries through crashes.
-- Size. With a line of 50,000 people among 1,000 other skills, the answers above took under a second each.
+- That nothing else gives a restricted skill away. One test compares what outsiders are sent with and without such a skill. Another tries the routes as another skill's teacher, and as a teacher whose admission has ended. Neither compares how long a reply takes. Measured by hand, a hidden skill's 404 took about 1% longer than a missing one's, and timing it needs the skill's random id.
+- Tokens, including one that ends while its request is waiting. Also people, crafts, the limits on names, dates and notes, quotas, callers who act at once, and retries through crashes.
+- Size. With a line of 50,000 people among 1,000 other skills, the answers above took under a second each. `/at-risk` takes longer for each large skill, and took 5 s for 40 full ones.
 
 No check can tell that a sample is invented. That rests on whoever writes one.
