@@ -15,6 +15,21 @@ SPEC.md is silent on these. Each has the answer that the service gives today.
   first lessons may be recorded late, so only who taught whom counts.
 - **Should a craft be hidden when all of its skills are restricted?** It isn't. Every member sees the
   names of all crafts and people, so those names shouldn't hold anything restricted.
+- **May a teacher's lesson mend their own line in another variation?** It may. Say the elder has
+  recorded that Moss made Pleated from Plain and taught it to Wren, but not who taught Moss. If Wren
+  records teaching Moss Plain, Wren can then teach Pleated, partly on Wren's own word (see rule 5).
+  The alternative is that only the elder records such a lesson.
+- **Does anyone confirm a teacher's word?** No. A skill's only teacher can take it off the elder's
+  report by recording one lesson to her, since she has permission already, or a lesson and a
+  permission for anyone who's available. The alternative is that those count once she confirms them.
+- **Can a variation's source or base be corrected?** Only by removing it, with its lessons and
+  branches, and recording them again. If the source's own teacher is recorded later, that person's
+  line counts as broken. The alternative is to let the elder change both.
+- **Can two entries for one person be merged?** No, and a person can't be removed. Each entry with a
+  line and permission counts as a teacher, until the elder marks one unavailable.
+- **Should a member's requests be limited?** They aren't. Each write with a new `Idempotency-Key`
+  keeps about 400 bytes for a day, so one member's script could hold gigabytes until the elder ends
+  their token. The alternative is a rate limit, which would also slow a teacher's import.
 
 ## Rules that must always hold
 1. Whoever I'm told to ask has permission for that very skill, has an unbroken recorded line in the
