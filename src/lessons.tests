@@ -1,7 +1,7 @@
 import keys
 import server/scenarios { Reply }
 import ./scenes {
-  elder, new_craft, new_line, new_member, new_skill, new_variation, post_lesson, refusal,
+  Member, elder, new_craft, new_line, new_member, new_skill, new_variation, post_lesson, refusal,
   with_server,
 }
 
@@ -117,5 +117,59 @@ test "a lesson is the caller's unless it names a teacher, and keeps a note of 2,
     saved = wren.client.get("{folding}/lessons")
     expect saved.int_at("items.0.teacher_id") == wren.id
     expect saved.text_at("items.0.note") == "é".repeat(2_000)
+  })
+}
+
+// Ash is the source of Plain, and Moss made Pleated from it. Each taught Wren, who has permission.
+// Nobody is recorded as teaching Moss, so Wren's line in Pleated is broken.
+data Gap { skill: Text, plain: Text, ash: Member, moss: Member, wren: Member, reed: Member }
+
+fn new_gap() -> Gap {
+  (ash, moss, wren, reed) =
+    (new_member("Ash"), new_member("Moss"), new_member("Wren"), new_member("Reed"))
+  skill = new_skill(new_craft("Lanterns"), "Folding")
+  plain = new_variation(skill, "Plain", ash.id)
+  pleated = scenes.post_variation(elder(), skill, "Pleated", moss.id, plain).text_at("id")
+  _ = new_line(skill, plain, [ash.id, wren.id])
+  _ = new_line(skill, pleated, [moss.id, wren.id])
+  scenes.permit_all(skill, [wren.id])
+  Gap { skill, plain, ash, moss, wren, reed }
+}
+
+fn Gap.teach_plain(self, teacher: Member, learner_id: Int) -> Reply {
+  post_lesson(teacher.client, @skill, @plain, teacher.id, learner_id)
+}
+
+fn Gap.teachers(self) -> List<Text> {
+  reply = elder().get("{@skill}/teachers")
+  List.filled_by(reply.int_at("teachers.size"), i => {
+    variations = scenes.each_text(reply, "teachers.{i}.variations", "name")
+    "{reply.text_at("teachers.{i}.person.name")}: {variations.join(", ")}"
+  })
+}
+
+test "only the elder records a lesson that completes its teacher's own line" {
+  with_server(() => {
+    gap = new_gap()
+    expect refusal(gap.teach_plain(gap.wren, gap.moss.id)) == "403 own_line"
+    expect elder().get("{gap.skill}/lessons").int_at("items.size") == 2
+    expect gap.teachers() == ["Wren: Plain"]
+    expect gap.teach_plain(gap.wren, gap.reed.id).status() == 201
+
+    expect post_lesson(elder(), gap.skill, gap.plain, gap.wren.id, gap.moss.id).status() == 201
+    expect gap.teachers() == ["Wren: Plain, Pleated"]
+    expect gap.teach_plain(gap.wren, gap.moss.id).status() == 201
+  })
+}
+
+test "a teacher can't complete their line through someone else, but another teacher can" {
+  with_server(() => {
+    gap = new_gap()
+    _ = new_line(gap.skill, gap.plain, [gap.reed.id, gap.moss.id])
+    expect refusal(gap.teach_plain(gap.wren, gap.reed.id)) == "403 own_line"
+
+    scenes.permit_all(gap.skill, [gap.ash.id])
+    expect gap.teach_plain(gap.ash, gap.reed.id).status() == 201
+    expect gap.teachers() == ["Ash: Plain", "Wren: Plain, Pleated"]
   })
 }
