@@ -66,6 +66,19 @@ pub fn Lineage.generations(self) -> Map<Place, Int> {
   walk.distances(roots, links)
 }
 
+// Whether one more lesson would make a person's line unbroken in a variation where it's now broken.
+pub spec fn completes_line(lineage: Lineage, lesson: Lesson, person_id: Int) -> Bool {
+  any after: Lineage {
+    after.variations == lineage.variations
+      and after.lessons == lineage.lessons + [lesson]
+      and any place: Place {
+        place.person_id == person_id
+          and not is_unbroken(lineage, place)
+          and is_unbroken(after, place)
+      }
+  }
+}
+
 // A place in someone's line. `taught_by` names each of the teachers there once.
 pub data Forebear { place: Place, steps_back: Int, is_unbroken: Bool, taught_by: List<Int> }
 

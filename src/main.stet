@@ -15,6 +15,7 @@ import ./authority
 import ./crafts
 import ./database
 import ./lessons
+import ./lineage
 import ./lines
 import ./people
 import ./permissions
@@ -110,6 +111,13 @@ claim never uses Db.write except [
 claim before lessons.insert(_, viewer, lesson, _, _) inside db.change {
   viewer.id == elder_id or any records.roster_of(_, reader) returned roster {
     reader == viewer and authority.may_add_lesson(roster, viewer.id, lesson)
+  }
+}
+
+// No lesson that a teacher records completes a line of their own.
+claim before lessons.insert(_, viewer, lesson, _, _) inside db.change {
+  viewer.id == elder_id or any records.roster_of(_, reader) returned roster {
+    reader == viewer and not lineage.completes_line(roster.lineage, lesson, viewer.id)
   }
 }
 

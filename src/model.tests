@@ -124,8 +124,10 @@ fn Skill.teacher_may(self, caller: Int, change: Change) -> Bool {
     :restrict(_) | :admit(_) | :end_admission(_) | :remove_way(_) => false
     :add_way(_, source, based_on) =>
       source == caller and based_on is some(older) and @carries(caller, older)
-    :add_lesson(way, teacher, learner) =>
-      teacher == caller and @carries(caller, way) and @is_seen_by(learner)
+    :add_lesson(way, teacher, learner) => teacher == caller
+      and @carries(caller, way)
+      and @is_seen_by(learner)
+      and not @mends_own_line(caller, change)
     :remove_lesson(lesson) => lesson.recorded_by == caller
     :give(person) => @permission_of(person) is none
       and @is_seen_by(person)
@@ -135,6 +137,12 @@ fn Skill.teacher_may(self, caller: Int, change: Change) -> Bool {
       })
     :withdraw(person) => @permission_of(person)?.decided_by == caller
   }
+}
+
+fn Skill.mends_own_line(self, caller: Int, change: Change) -> Bool {
+  var after = copy self
+  after.apply(caller, change, "")
+  @ways.any(way => after.carries(caller, way.id) and not @carries(caller, way.id))
 }
 
 // `id` is the one that the server gave to a new variation or lesson.
