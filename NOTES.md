@@ -15,10 +15,6 @@ SPEC.md is silent on these. Each has the answer that the service gives today.
   first lessons may be recorded late, so only who taught whom counts.
 - **Should a craft be hidden when all of its skills are restricted?** It isn't. Every member sees the
   names of all crafts and people, so those names shouldn't hold anything restricted.
-- **May a teacher's lesson mend their own line in another variation?** It may. Say the elder has
-  recorded that Moss made Pleated from Plain and taught it to Wren, but not who taught Moss. If Wren
-  records teaching Moss Plain, Wren can then teach Pleated, partly on Wren's own word (see rule 5).
-  The alternative is that only the elder records such a lesson.
 - **Does anyone confirm a teacher's word?** No. A skill's only teacher can take it off the elder's
   report by recording one lesson to her, since she has permission already, or a lesson and a
   permission for anyone who's available. The alternative is that those count once she confirms them.
@@ -41,10 +37,13 @@ SPEC.md is silent on these. Each has the answer that the service gives today.
 5. Nobody but the elder can join a line on their own word, give themselves permission, record a lesson in
    another's name, or bring back a permission that she withdrew.
 6. Every sample is invented. No real person or real teaching is in this project.
+7. No lesson that I record as a teacher completes a line of my own.
 
 ## Other rules
 - A teacher, here, is a member with permission for the skill. They needn't be available to record.
 - A teacher records a lesson only as its teacher, in a variation where their own line is unbroken.
+- A teacher's lesson gets 403 `own_line` if, by the records at that moment, it would make their own
+  line unbroken in any variation where it's broken. The elder may record it.
 - A teacher adds a variation only as its source, based on one where their own line is unbroken.
 - A teacher gives permission only to someone they've taught in a variation where their own line is
   unbroken, and who has no permission on record, whether standing or withdrawn by the elder.

@@ -1,7 +1,7 @@
 // What a teacher may record. These rules don't bind the elder, who also records the past.
 import error
 import uuid { Uuid }
-import ./lineage { Lesson, is_unbroken }
+import ./lineage { Lesson, completes_line, is_unbroken }
 import ./roster { Roster }
 import ./walk { Place }
 
@@ -10,6 +10,7 @@ pub type Refusal =
   | no_permission
   | no_line
   | not_admitted
+  | own_line
   | needs_base
   | not_your_learner
   | already_permitted
@@ -26,6 +27,10 @@ pub fn enforce(refusal: Refusal?) {
       error.forbidden("You have no permission to teach this skill.", code: "no_permission")
     :no_line => error.forbidden("You have no unbroken line in that variation.", code: "no_line")
     :not_admitted => error.conflict("The elder hasn't admitted that person.", code: "not_admitted")
+    :own_line => error.forbidden(
+      "Only the elder records a lesson that completes a line of yours.",
+      code: "own_line",
+    )
     :needs_base =>
       error.forbidden("Only the elder begins a line. Give based_on.", code: "needs_base")
     :not_your_learner => error.forbidden(
@@ -39,7 +44,8 @@ pub fn enforce(refusal: Refusal?) {
   }
 }
 
-// A teacher records their own lesson, in a variation that they carry.
+// A teacher records their own lesson, in a variation that they carry. It mustn't be what makes them
+// carry another.
 pub spec fn may_add_lesson(roster: Roster, caller_id: Int, lesson: Lesson) -> Bool {
   lesson.teacher_id == caller_id
     and roster.permitted.has(caller_id)
@@ -48,6 +54,7 @@ pub spec fn may_add_lesson(roster: Roster, caller_id: Int, lesson: Lesson) -> Bo
       person_id: caller_id,
     })
     and (roster.admitted.has(lesson.learner_id) or not roster.is_restricted)
+    and not completes_line(roster.lineage, lesson, caller_id)
 }
 
 pub fn lesson_refusal(roster: Roster, caller_id: Int, lesson: Lesson) -> Refusal? {
@@ -55,8 +62,15 @@ pub fn lesson_refusal(roster: Roster, caller_id: Int, lesson: Lesson) -> Refusal
 
   if lesson.teacher_id != caller_id { return :anothers_name }
   if not roster.permitted.has(caller_id) { return :no_permission }
-  if not roster.lineage.generations().has(lesson.link().from) { return :no_line }
+  before = roster.lineage.generations()
+  if not before.has(lesson.link().from) { return :no_line }
   if not roster.may_see(lesson.learner_id) { return :not_admitted }
+
+  after = roster.lineage.with_lesson(lesson).generations()
+  if after.any((place, _) => place.person_id == caller_id and not before.has(place)) {
+    return :own_line
+  }
+
   none
 }
 

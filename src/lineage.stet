@@ -66,6 +66,10 @@ pub fn Lineage.generations(self) -> Map<Place, Int> {
   walk.distances(roots, links)
 }
 
+pub fn Lineage.with_lesson(self, lesson: Lesson) -> Lineage {
+  Lineage { variations: @variations, lessons: @lessons + [lesson] }
+}
+
 // Whether one more lesson would make a person's line unbroken in a variation where it's now broken.
 pub spec fn completes_line(lineage: Lineage, lesson: Lesson, person_id: Int) -> Bool {
   any after: Lineage {
