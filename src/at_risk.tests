@@ -58,3 +58,17 @@ test "a restricted skill's teacher doesn't count until they're admitted" {
     expect at_risk("skills", "skill") == [] and at_risk("variations", "variation") == []
   })
 }
+
+test "a skill's only teacher can't take it off the report by naming the elder as a learner" {
+  with_server(() => {
+    (wren, folding) = (new_member("Wren"), new_skill(new_craft("Lanterns"), "Folding"))
+    plain = new_variation(folding, "Plain", wren.id)
+    scenes.permit_all(folding, [wren.id])
+    expect scenes.refusal(scenes.post_lesson(wren.client, folding, plain, wren.id, 1))
+      == "403 elders_lesson"
+    expect at_risk("skills", "skill") == ["Folding: Wren"]
+
+    expect scenes.post_lesson(elder(), folding, plain, wren.id, 1).status() == 201
+    expect at_risk("skills", "skill") == [] and at_risk("variations", "variation") == []
+  })
+}
