@@ -121,6 +121,11 @@ claim before lessons.insert(_, viewer, lesson, _, _) inside db.change {
   }
 }
 
+// Only the elder says that she was taught.
+claim before lessons.insert(_, viewer, lesson, _, _) inside db.change {
+  viewer.id == elder_id or lesson.learner_id != elder_id
+}
+
 claim before variations.insert(_, viewer, source_id, new) inside db.change {
   viewer.id == elder_id or any records.roster_of(_, reader) returned roster {
     reader == viewer and authority.may_add_variation(roster, viewer.id, source_id, new.based_on)

@@ -127,6 +127,7 @@ fn Skill.teacher_may(self, caller: Int, change: Change) -> Bool {
     :add_lesson(way, teacher, learner) => teacher == caller
       and @carries(caller, way)
       and @is_seen_by(learner)
+      and learner != elder
       and not @mends_own_line(caller, change)
     :remove_lesson(lesson) => lesson.recorded_by == caller
     :give(person) => @permission_of(person) is none
