@@ -16,8 +16,7 @@ SPEC.md is silent on these. Each has the answer that the service gives today.
 - **Should a craft be hidden when all of its skills are restricted?** It isn't. Every member sees the
   names of all crafts and people, so those names shouldn't hold anything restricted.
 - **Does anyone confirm a teacher's word?** No. A skill's only teacher can take it off the elder's
-  report by recording one lesson to her, since she has permission already, or a lesson and a
-  permission for anyone who's available. The alternative is that those count once she confirms them.
+  report by recording a lesson and a permission for anyone else who's available. The alternative is that those count once she confirms them.
 - **Can a variation's source or base be corrected?** Only by removing it, with its lessons and
   branches, and recording them again. If the source's own teacher is recorded later, that person's
   line counts as broken. The alternative is to let the elder change both.
@@ -37,13 +36,16 @@ SPEC.md is silent on these. Each has the answer that the service gives today.
 5. Nobody but the elder can join a line on their own word, give themselves permission, record a lesson in
    another's name, or bring back a permission that she withdrew.
 6. Every sample is invented. No real person or real teaching is in this project.
-7. No lesson that I record as a teacher completes a line of my own.
+7. No lesson that I record as a teacher completes a line of my own, or names the elder as my learner.
 
 ## Other rules
 - A teacher, here, is a member with permission for the skill. They needn't be available to record.
 - A teacher records a lesson only as its teacher, in a variation where their own line is unbroken.
 - A teacher's lesson gets 403 `own_line` if, by the records at that moment, it would make their own
   line unbroken in any variation where it's broken. The elder may record it.
+- Only the elder records a lesson in which she's the learner. A teacher's gets 403 `elders_lesson`.
+- A lesson is refused first over name, permission, line and admission, then as `elders_lesson`, then
+  as `own_line`, and last over a quota. Lessons that are already saved stand.
 - A teacher adds a variation only as its source, based on one where their own line is unbroken.
 - A teacher gives permission only to someone they've taught in a variation where their own line is
   unbroken, and who has no permission on record, whether standing or withdrawn by the elder.

@@ -72,6 +72,7 @@ A proof can't see what a SQL statement does. So these begin once a route has gat
 **What a teacher can change** (the end of src/main.stet), by any route, including one that's added later:
 - A teacher's lesson or variation is saved only in their own name, while they have permission, and from a variation where their line is unbroken.
 - A teacher's lesson is never saved if it would make their own line unbroken in a variation where it's broken. **This goes by the records at that moment.** A lesson that was accepted stands, and may become part of its teacher's own line through what's recorded, corrected or removed later.
+- A teacher's lesson is never saved with the elder as its learner.
 - A teacher gives permission only while they have it, and only to someone they've taught in such a variation who has none on record. In a restricted skill, their lessons and permissions go only to those who are admitted.
 - A teacher removes only what they recorded or gave, and only while they have permission. Each of these checks goes by the skill's records as read in the same transaction.
 - When the elder gives or withdraws a permission, it's always saved as her own word, even if a teacher had given it.

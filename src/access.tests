@@ -56,14 +56,15 @@ test "a write's reply isn't repeated once its caller's admission has ended" {
   with_server(() => {
     (wren, knot) =
       (new_member("Wren"), new_skill(new_craft("Lanterns"), "Knot", is_restricted: true))
-    _ = elder().put("{knot}/admissions/{wren.id}", "")
+    moss = new_member("Moss")
+    for id in [wren.id, moss.id] { _ = elder().put("{knot}/admissions/{id}", "") }
     own = new_variation(knot, "Plain", wren.id)
     scenes.permit_all(knot, [wren.id])
     keyed = wren.client.with_header("idempotency-key", "k")
-    expect post_lesson(keyed, knot, own, wren.id, 1).status() == 201
+    expect post_lesson(keyed, knot, own, wren.id, moss.id).status() == 201
 
     _ = elder().delete("{knot}/admissions/{wren.id}")
-    expect scenes.refusal(post_lesson(keyed, knot, own, wren.id, 1)) == "409 already_done"
+    expect scenes.refusal(post_lesson(keyed, knot, own, wren.id, moss.id)) == "409 already_done"
   })
 }
 

@@ -1,6 +1,7 @@
 // What a teacher may record. These rules don't bind the elder, who also records the past.
 import error
 import uuid { Uuid }
+import ./access { elder_id }
 import ./lineage { Lesson, completes_line, is_unbroken }
 import ./roster { Roster }
 import ./walk { Place }
@@ -10,6 +11,7 @@ pub type Refusal =
   | no_permission
   | no_line
   | not_admitted
+  | elders_lesson
   | own_line
   | needs_base
   | not_your_learner
@@ -27,6 +29,8 @@ pub fn enforce(refusal: Refusal?) {
       error.forbidden("You have no permission to teach this skill.", code: "no_permission")
     :no_line => error.forbidden("You have no unbroken line in that variation.", code: "no_line")
     :not_admitted => error.conflict("The elder hasn't admitted that person.", code: "not_admitted")
+    :elders_lesson =>
+      error.forbidden("Only the elder records that she was taught.", code: "elders_lesson")
     :own_line => error.forbidden(
       "Only the elder records a lesson that completes a line of yours.",
       code: "own_line",
@@ -45,7 +49,7 @@ pub fn enforce(refusal: Refusal?) {
 }
 
 // A teacher records their own lesson, in a variation that they carry. It mustn't be what makes them
-// carry another.
+// carry another, and its learner isn't the elder.
 pub spec fn may_add_lesson(roster: Roster, caller_id: Int, lesson: Lesson) -> Bool {
   lesson.teacher_id == caller_id
     and roster.permitted.has(caller_id)
@@ -54,6 +58,7 @@ pub spec fn may_add_lesson(roster: Roster, caller_id: Int, lesson: Lesson) -> Bo
       person_id: caller_id,
     })
     and (roster.admitted.has(lesson.learner_id) or not roster.is_restricted)
+    and lesson.learner_id != elder_id
     and not completes_line(roster.lineage, lesson, caller_id)
 }
 
@@ -65,6 +70,7 @@ pub fn lesson_refusal(roster: Roster, caller_id: Int, lesson: Lesson) -> Refusal
   before = roster.lineage.generations()
   if not before.has(lesson.link().from) { return :no_line }
   if not roster.may_see(lesson.learner_id) { return :not_admitted }
+  if lesson.learner_id == elder_id { return :elders_lesson }
 
   after = roster.lineage.with_lesson(lesson).generations()
   if after.any((place, _) => place.person_id == caller_id and not before.has(place)) {

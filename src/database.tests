@@ -59,6 +59,15 @@ test "a teacher's lesson is saved only in their own name, with permission" {
   })
 }
 
+// Older databases hold these, though no route saves one.
+test "a teacher's lesson to the elder stands if it's already saved" {
+  with_one_line(() => {
+    expect add_lesson(recorded_by: wren, teacher_id: wren, learner_id: 1) == "saved"
+    folding = elder().get("/skills").text_at("items.0.id")
+    expect elder().get("/skills/{folding}/line").json_at("line.0.taught_by") == "[{wren}]"
+  })
+}
+
 fn add_variation(recorded_by: Int, source_id: Int, is_branch: Bool) -> Text {
   outcome("""
     insert into variation (skill_id, name, name_key, note, source_id, based_on, recorded_by)

@@ -105,10 +105,10 @@ test "a teacher removes only what they recorded, and only while they may teach" 
 test "a lesson is the caller's unless it names a teacher, and keeps a note of 2,000 characters" {
   with_server(() => {
     (wren, folding) = (new_member("Wren"), new_skill(new_craft("Lanterns"), "Folding"))
-    own = new_variation(folding, "Plain", wren.id)
+    (moss, own) = (new_member("Moss"), new_variation(folding, "Plain", wren.id))
     scenes.permit_all(folding, [wren.id])
     for (size, status) in [(2_001, 400), (2_000, 201)] {
-      body = json.object().put("variation_id", own).put("learner_id", 1)
+      body = json.object().put("variation_id", own).put("learner_id", moss.id)
       expect wren.client.post("{folding}/lessons", body.put("note", "é".repeat(size)).finish())
           .status()
         == status
@@ -171,5 +171,26 @@ test "a teacher can't complete their line through someone else, but another teac
     scenes.permit_all(gap.skill, [gap.ash.id])
     expect gap.teach_plain(gap.ash, gap.reed.id).status() == 201
     expect gap.teachers() == ["Ash: Plain", "Wren: Plain, Pleated"]
+  })
+}
+
+test "a lesson's other refusals come before elders_lesson, and that before own_line" {
+  with_server(() => {
+    gap = new_gap()
+    (skill, wren) = (gap.skill, gap.wren)
+
+    // A lesson to the elder would now complete Wren's line too.
+    _ = new_line(skill, gap.plain, [1, gap.moss.id])
+    round = new_variation(skill, "Round", gap.ash.id)
+    expect refusal(post_lesson(wren.client, skill, gap.plain, gap.ash.id, 1)) == "403 anothers_name"
+    expect refusal(gap.teach_plain(gap.ash, 1)) == "403 no_permission"
+    expect refusal(post_lesson(wren.client, skill, round, wren.id, 1)) == "403 no_line"
+    expect refusal(gap.teach_plain(wren, 1)) == "403 elders_lesson"
+
+    _ = elder().patch(skill, `{"is_restricted":true}`)
+    _ = elder().put("{skill}/admissions/{wren.id}", "")
+    expect refusal(gap.teach_plain(wren, gap.moss.id)) == "409 not_admitted"
+    _ = scenes.withdraw(elder(), skill, wren.id)
+    expect refusal(gap.teach_plain(wren, gap.moss.id)) == "403 no_permission"
   })
 }

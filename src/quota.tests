@@ -36,12 +36,13 @@ test "a teacher has a share of a skill's lessons, and the skill has a limit" {
   with_server(() => {
     (wren, folding) = (new_member("Wren"), new_skill(new_craft("Lanterns"), "Folding"))
     plain = new_variation(folding, "Plain", 1)
+    moss = new_member("Moss")
     _ = new_line(folding, plain, [1, wren.id])
     scenes.permit_all(folding, [wren.id])
 
-    add_lessons(9_999, recorded_by: wren.id, learner_id: 1)
-    expect post_lesson(wren.client, folding, plain, wren.id, 1).status() == 201
-    expect refusal(post_lesson(wren.client, folding, plain, wren.id, 1)) == "409 over_quota"
+    add_lessons(9_999, recorded_by: wren.id, learner_id: moss.id)
+    expect post_lesson(wren.client, folding, plain, wren.id, moss.id).status() == 201
+    expect refusal(post_lesson(wren.client, folding, plain, wren.id, moss.id)) == "409 over_quota"
 
     add_lessons(39_998, recorded_by: 1, learner_id: wren.id)
     expect post_lesson(elder(), folding, plain, wren.id, 1).status() == 201
@@ -50,7 +51,7 @@ test "a teacher has a share of a skill's lessons, and the skill has a limit" {
     // Another skill has its own room, so a refusal shows nothing of a hidden one.
     tails = new_skill(new_craft("Kites"), "Tails")
     scenes.permit_all(tails, [wren.id])
-    expect post_lesson(wren.client, tails, new_variation(tails, "Long", wren.id), wren.id, 1)
+    expect post_lesson(wren.client, tails, new_variation(tails, "Long", wren.id), wren.id, moss.id)
         .status()
       == 201
   })
