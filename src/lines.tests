@@ -119,6 +119,26 @@ test "an apprentice is sent to the nearest available teacher in the same line" {
   })
 }
 
+test "a teacher is sent to their own learner only when nobody else can teach" {
+  with_server(() => {
+    (ash, moss, wren, reed) =
+      (new_member("Ash"), new_member("Moss"), new_member("Wren"), new_member("Reed"))
+    folding = new_skill(new_craft("Lanterns"), "Folding")
+    plain = new_variation(folding, "Plain", ash.id)
+    _ = new_line(folding, plain, [ash.id, moss.id, wren.id, reed.id])
+    scenes.permit_all(folding, [ash.id, wren.id, reed.id])
+    expect suggested(wren.client, folding, plain) == "Ash at 2"
+
+    _ = scenes.set_availability(ash.client, ash.id, false)
+    expect suggested(wren.client, folding, plain) == "Reed at 1"
+
+    // Once Reed has taught Wren too, Reed is no longer just Wren's learner.
+    _ = scenes.set_availability(ash.client, ash.id, true)
+    _ = new_line(folding, plain, [reed.id, wren.id])
+    expect suggested(wren.client, folding, plain) == "Reed at 1"
+  })
+}
+
 test "two teachers may share a name, and one whose token has ended is still suggested" {
   with_server(() => {
     (wren, namesake) = (new_member("Wren"), new_person("Wren", is_available: true))
