@@ -6,7 +6,7 @@ import server/http
 import server/verbs { Verbs }
 import ./access { Bearer, Viewer }
 import ./lineage { Lineage }
-import ./nearest { are_joined, could_be_asked }
+import ./nearest { are_joined, could_be_asked, gives_way, is_own_learner }
 import ./people
 import ./records { NamedPerson, NamedVariation, Names }
 import ./roster { Roster, can_teach }
@@ -199,9 +199,15 @@ spec fn is_nearest(roster: Roster, asker: Place, reply: Nearest) -> Bool {
   teacher = Place { ..asker, person_id: person.id }
   could_be_asked(roster, asker, teacher)
     and (if reply.lessons_away is some(steps) { are_joined(roster.lineage, asker, teacher, steps) })
+    and (every other: Place {
+      if could_be_asked(roster, asker, other) and is_own_learner(roster.lineage, asker, teacher) {
+        is_own_learner(roster.lineage, asker, other)
+      }
+    })
     and every other: Place {
       every steps: Int {
         if could_be_asked(roster, asker, other)
+            and not gives_way(roster.lineage, asker, other, teacher)
             and are_joined(roster.lineage, asker, other, steps) {
           reply.lessons_away is some(least) and least <= steps
         }

@@ -226,6 +226,14 @@ pub fn Skill.teachers(self, away: [Int]) -> List<Teacher> {
     .filter(teacher => not teacher.variations.is_empty())
 }
 
+fn Skill.leads_down(self, from: Spot, to: Spot) -> Bool {
+  spread([to], spot => @teachers_of(spot)).has(from)
+}
+
+fn Skill.is_own_learner(self, asker: Spot, other: Spot) -> Bool {
+  @leads_down(asker, other) and not @leads_down(other, asker)
+}
+
 pub data Nearest is Json { teacher: Named<Int>?, lessons_away: Int? }
 
 pub fn Skill.nearest(self, away: [Int], asker: Spot) -> Nearest {
@@ -236,7 +244,8 @@ pub fn Skill.nearest(self, away: [Int], asker: Spot) -> Nearest {
   )
 
   teachers = spots.filter(spot => spot != asker and @can_teach(away, spot.person, spot.way))
-  best = teachers.min_by(
+  others = teachers.filter(spot => not @is_own_learner(asker, spot))
+  best = (if others.is_empty() { teachers } else { others }).min_by(
     spot => (lessons_away.get(spot) else 99, @generation(spot) else 99, spot.person)
   ) else return Nearest { teacher: none, lessons_away: none }
 

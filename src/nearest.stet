@@ -28,6 +28,27 @@ pub spec fn are_joined(lineage: Lineage, asker: Place, other: Place, steps: Int)
   }
 }
 
+// Whether this many lessons lead down from one place to another, in one variation.
+spec fn leads_down(lineage: Lineage, from: Place, to: Place, steps: Int) -> Bool {
+  if steps <= 0 { return steps == 0 and to == from }
+  any lesson in lineage.lessons {
+    lesson.variation_id == to.variation_id
+      and lesson.learner_id == to.person_id
+      and leads_down(lineage, from, Place { ..to, person_id: lesson.teacher_id }, steps - 1)
+  }
+}
+
+// Someone who has had the asker's teaching, at any remove, and has passed nothing back.
+pub spec fn is_own_learner(lineage: Lineage, asker: Place, other: Place) -> Bool {
+  (any steps: Int { leads_down(lineage, asker, other, steps) })
+    and not any steps: Int { leads_down(lineage, other, asker, steps) }
+}
+
+// The one reason to be sent past a nearer teacher.
+pub spec fn gives_way(lineage: Lineage, asker: Place, other: Place, chosen: Place) -> Bool {
+  is_own_learner(lineage, asker, other) and not is_own_learner(lineage, asker, chosen)
+}
+
 pub spec fn could_be_asked(roster: Roster, asker: Place, other: Place) -> Bool {
   other.variation_id == asker.variation_id
     and other.person_id != asker.person_id
@@ -42,15 +63,19 @@ pub fn suggest(roster: Roster, asker: Place) -> Suggestion? {
     are_joined(roster.lineage, asker, found.teacher, steps)
   }
 
-  // Nobody is left without a teacher, or sent past a nearer one.
+  // Nobody is left without a teacher, or sent to their own learner while anyone else can teach.
   claim every other: Place {
-    if could_be_asked(roster, asker, other) { result is not none }
+    if could_be_asked(roster, asker, other) {
+      result is some(found) and not gives_way(roster.lineage, asker, found.teacher, other)
+    }
   }
 
   claim every other: Place {
     every steps: Int {
       if could_be_asked(roster, asker, other) and are_joined(roster.lineage, asker, other, steps) {
-        result is some(found) and found.lessons_away is some(least) and least <= steps
+        result is some(found)
+          and (gives_way(roster.lineage, asker, other, found.teacher)
+            or (found.lessons_away is some(least) and least <= steps))
       }
     }
   }

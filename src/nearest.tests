@@ -39,16 +39,17 @@ fn model(taught: [Taught], unable: [Person], way: Way, asker: Int) -> (Int, Int?
 
   lessons = taught.filter(lesson => lesson.way == way)
   source = if way is :first { 1 } else { 2 }
-  var ranked = List<(Int, Int, Int)>()
+  var ranked = List<(Bool, Int, Int, Int)>()
   for person in 1..=6 {
     if person == asker or unable.has(person) { continue }
     below_source = lessons_between(lessons, source, person, goes_up_too: false) else continue
-    ranked.push(
-      (lessons_between(lessons, asker, person, goes_up_too: true) else 99, below_source, person)
-    )
+    is_own_learner = lessons_between(lessons, asker, person, goes_up_too: false) is not none
+      and lessons_between(lessons, person, asker, goes_up_too: false) is none
+    away = lessons_between(lessons, asker, person, goes_up_too: true) else 99
+    ranked.push((is_own_learner, away, below_source, person))
   }
 
-  (_, _, best) = try ranked.min()
+  (_, _, _, best) = try ranked.min()
   (best, lessons_between(lessons, asker, best, goes_up_too: true))
 }
 
