@@ -5,8 +5,6 @@ SPEC.md is silent on these. Each has the answer that the service gives today.
 
 - **Where does a line begin?** At the person whom the elder names as a variation's source. A
   teacher's own variation branches from one that they carry, and its line runs back through that one.
-- **What is "nearest"?** The fewest lessons between two people in that variation, going up or down
-  the line. So a fellow learner is two away, and one's own learner is one away.
 - **When a teacher's permission is withdrawn, what happens to their learners?** Nothing. The lessons
   and permissions that they gave stand until someone removes them.
 - **May the elder record what no teacher could?** Yes. She records the past, so her lessons,
@@ -29,7 +27,8 @@ SPEC.md is silent on these. Each has the answer that the service gives today.
 ## Rules that must always hold
 1. Whoever I'm told to ask has permission for that very skill, has an unbroken recorded line in the
    variation that I asked about, and is available.
-2. If someone could teach me, I'm told of them, and of nobody farther away first.
+2. I'm told of the nearest teacher who isn't my own learner. If there's none, I'm told of my nearest
+   own learner who can teach.
 3. Each available teacher counts once, however many people taught them, so the elder is never told
    that a skill is safe when it depends on one teacher.
 4. Unless the elder has admitted me, I can't see a restricted skill or tell that it exists.
@@ -55,6 +54,10 @@ SPEC.md is silent on these. Each has the answer that the service gives today.
 - The elder has permission for each skill that she names, until she withdraws it. She counts as one
   of its teachers only where she's in a line.
 - Removing a lesson deletes it. Lines that ran only through it are broken until it's recorded again.
+- "Nearest" and `lessons_away` go by the fewest lessons between two people in that variation, going
+  up or down the line. So a fellow learner is two away.
+- Someone is my own learner in a variation if its lessons lead down from me to them, by any number
+  of steps, and none lead down from them to me.
 - Of teachers who are equally near, the one fewest lessons below the source is suggested, and then
   the one who was added first. Someone whom no lessons join to a teacher gets the one nearest the
   source, with `lessons_away` null.

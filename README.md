@@ -49,7 +49,7 @@ These are under `/skills/:id`. If the skill is restricted, they're for the elder
 | `DELETE /permissions/:person_id` | its giver, elder | Withdraws it |
 | `GET /line?person_id=` | members | Each person and variation that their teaching came through, nearest first, with `taught_by` and `is_unbroken` |
 | `GET /teachers` | members | Who can teach it today, and which variations |
-| `GET /variations/:id/nearest?person_id=` | members | The `teacher` to ask, or null, and how many `lessons_away` |
+| `GET /variations/:id/nearest?person_id=` | members | The `teacher` to ask, or null, and how many `lessons_away`. One's own learners come last |
 
 `person_id` in a query defaults to the caller. A list of records has `items`, and a `next` to pass as `after` if there are more than `limit` (100 at most). A write that's repeated with the same `Idempotency-Key` header is done once.
 
@@ -60,7 +60,7 @@ A proof can't see what a SQL statement does. So these begin once a route has gat
 - A line counts as unbroken exactly when recorded lessons in that variation lead back to its source, and from there through each variation that it was based on.
 - `/line` has just the people and variations that the person's teaching came through, each once and nearest first. Each has its fewest steps back, who taught them, and whether they're a source and their line is unbroken.
 - `/teachers` lists someone, once, exactly when they have permission, have an unbroken line, are available and may see the skill. It gives just the variations that they can teach.
-- `/nearest` names one of those, for the variation that was asked about, and never the person whom it's for. It names someone whenever there's such a teacher, and no other is fewer lessons away.
+- `/nearest` names one of those, for the variation that was asked about, and never the person whom it's for. It names someone whenever there's such a teacher. It names the person's own learner only if all such teachers are their own learners, and no other in the same group (own learners, or the rest) is fewer lessons away.
 
 **What the elder is told** (src/at_risk.stet), if the request succeeds:
 - Each skill that `/at-risk` reads, and each of its variations, is in the report with its one teacher or none, unless two different people can teach it. That the report has nothing else is only tested.

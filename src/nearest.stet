@@ -4,7 +4,7 @@ import ./roster { Roster, can_teach }
 import ./walk { Link, Place }
 
 // `lessons_away` is none if no lessons join the teacher to whoever asked, as for a newcomer.
-pub data Suggestion { teacher: Place, lessons_away: Int?, generation: Int }
+pub data Suggestion { teacher: Place, is_own_learner: Bool, lessons_away: Int?, generation: Int }
 
 // Whether this many lessons join two places, going up or down the line of one variation.
 pub spec fn are_joined(lineage: Lineage, asker: Place, other: Place, steps: Int) -> Bool {
@@ -55,8 +55,8 @@ pub spec fn could_be_asked(roster: Roster, asker: Place, other: Place) -> Bool {
     and can_teach(roster, other)
 }
 
-// Returns the teacher who is the fewest lessons away. A tie goes to the one who is nearer the
-// source, and then to the one who was added first.
+// Returns the teacher who is the fewest lessons away, with the asker's own learners coming last. A
+// tie goes to the one who is nearer the source, and then to the one who was added first.
 pub fn suggest(roster: Roster, asker: Place) -> Suggestion? {
   claim if result is some(found) { could_be_asked(roster, asker, found.teacher) }
   claim if result is some(found) and found.lessons_away is some(steps) {
@@ -81,18 +81,46 @@ pub fn suggest(roster: Roster, asker: Place) -> Suggestion? {
   }
 
   distances = lessons_away(roster.lineage, asker)
+  learners = own_learners(roster.lineage, asker)
+  places = roster.teaching_places()
   var best: Suggestion? = none
-  for teacher, generation in roster.teaching_places() {
+  for teacher, generation in places {
+    invariant if best is some(current) {
+      could_be_asked(roster, asker, current.teacher)
+        and current.is_own_learner == learners.has(current.teacher)
+        and current.lessons_away == distances.get(current.teacher)
+    }
+
+    invariant every other, _ in places {
+      if not _rest.has(other) and could_be_asked(roster, asker, other) {
+        best is some(current)
+          and if current.is_own_learner != learners.has(other) {
+            learners.has(other)
+          } else {
+            if distances.get(other) is some(steps) {
+              current.lessons_away is some(least) and least <= steps
+            }
+          }
+      }
+    }
+
     if teacher.variation_id != asker.variation_id or teacher == asker { continue }
-    next = Suggestion { teacher, lessons_away: distances.get(teacher), generation }
-    if best is some(current) and not next.is_nearer_than(current) { continue }
+    next = Suggestion {
+      teacher,
+      is_own_learner: learners.has(teacher),
+      lessons_away: distances.get(teacher),
+      generation,
+    }
+
+    if best is some(current) and not next.comes_before(current) { continue }
     best = next
   }
 
   best
 }
 
-fn Suggestion.is_nearer_than(self, other: Suggestion) -> Bool {
+fn Suggestion.comes_before(self, other: Suggestion) -> Bool {
+  if @is_own_learner != other.is_own_learner { return other.is_own_learner }
   if @lessons_away != other.lessons_away {
     steps = @lessons_away else return false
     return steps < (other.lessons_away else return true)
@@ -130,6 +158,27 @@ fn both_ways(lineage: Lineage) -> List<Link> {
     + lineage.lessons.map(lesson => lesson.link().reversed())
 }
 
+fn own_learners(lineage: Lineage, asker: Place) -> Set<Place> {
+  claim every other: Place { result.has(other) == is_own_learner(lineage, asker, other) }
+
+  down = lineage.lessons.map(lesson => lesson.link())
+  up = down.map(link => link.reversed())
+  prove every other: Place {
+    every steps: Int {
+      leads_down(lineage, asker, other, steps) == walk.leads_to([asker], down, other, steps)
+        and leads_down(lineage, other, asker, steps) == walk.leads_to([asker], up, other, steps)
+    }
+  } by {
+    paths_lead_down(lineage, down, asker, other, steps)
+    paths_lead_down(lineage, down, other, asker, steps)
+    walk.path_reverses(down, up, other, asker, steps)
+    walk.path_reverses(up, down, asker, other, steps)
+  }
+
+  (below, above) = (walk.distances([asker], down), walk.distances([asker], up))
+  Set.of(below.keys().filter(place => not above.has(place)))
+}
+
 // ## Proofs
 
 spec fn go_both_ways(lineage: Lineage, links: [Link]) -> Bool {
@@ -151,6 +200,24 @@ proof fn paths_join(lineage: Lineage, links: [Link], asker: Place, other: Place,
         == walk.leads_to([asker], links, earlier, steps - 1)
     } by {
       paths_join(lineage, links, asker, earlier, steps - 1)
+    }
+  }
+}
+
+proof fn paths_lead_down(lineage: Lineage, links: [Link], from: Place, to: Place, steps: Int) {
+  require every lesson in lineage.lessons { links.has(lesson.link()) }
+  require every link in links {
+    any lesson in lineage.lessons { link == lesson.link() }
+  }
+
+  claim leads_down(lineage, from, to, steps) == walk.leads_to([from], links, to, steps)
+
+  if steps > 0 {
+    prove every earlier: Place {
+      leads_down(lineage, from, earlier, steps - 1)
+        == walk.leads_to([from], links, earlier, steps - 1)
+    } by {
+      paths_lead_down(lineage, links, from, earlier, steps - 1)
     }
   }
 }

@@ -133,3 +133,29 @@ proof fn no_path_is_missed(
     }
   }
 }
+
+pub proof fn path_reverses(links: [Link], back: [Link], from: Place, to: Place, steps: Int) {
+  require every link in links { back.has(link.reversed()) }
+  claim if leads_to([from], links, to, steps) { leads_to([to], back, from, steps) }
+
+  if steps > 0 {
+    if links.first_where(link => link.to == to and leads_to([from], links, link.from, steps - 1))
+        is some(last) {
+      path_reverses(links, back, from, last.from, steps - 1)
+      path_extends_back(back, last.reversed(), from, steps - 1)
+    }
+  }
+}
+
+proof fn path_extends_back(links: [Link], first: Link, to: Place, steps: Int) {
+  require links.has(first)
+  claim if leads_to([first.to], links, to, steps) { leads_to([first.from], links, to, steps + 1) }
+
+  if steps > 0 {
+    if links.first_where(
+      link => link.to == to and leads_to([first.to], links, link.from, steps - 1)
+    ) is some(last) {
+      path_extends_back(links, first, last.from, steps - 1)
+    }
+  }
+}
