@@ -1,29 +1,5 @@
 # Notes
 
-## Open questions for the owner
-SPEC.md is silent on these. Each has the answer that the service gives today.
-
-- **Where does a line begin?** At the person whom the elder names as a variation's source. A
-  teacher's own variation branches from one that they carry, and its line runs back through that one.
-- **When a teacher's permission is withdrawn, what happens to their learners?** Nothing. The lessons
-  and permissions that they gave stand until someone removes them.
-- **May the elder record what no teacher could?** Yes. She records the past, so her lessons,
-  variations and permissions aren't checked against anyone's permission, line or admission.
-- **Do dates decide whether a line is unbroken?** No. Old lessons often have no date, and a teacher's
-  first lessons may be recorded late, so only who taught whom counts.
-- **Should a craft be hidden when all of its skills are restricted?** It isn't. Every member sees the
-  names of all crafts and people, so those names shouldn't hold anything restricted.
-- **Does anyone confirm a teacher's word?** No. A skill's only teacher can take it off the elder's
-  report by recording a lesson and a permission for anyone else who's available. The alternative is that those count once she confirms them.
-- **Can a variation's source or base be corrected?** Only by removing it, with its lessons and
-  branches, and recording them again. If the source's own teacher is recorded later, that person's
-  line counts as broken. The alternative is to let the elder change both.
-- **Can two entries for one person be merged?** No, and a person can't be removed. Each entry with a
-  line and permission counts as a teacher, until the elder marks one unavailable.
-- **Should a member's requests be limited?** They aren't. Each write with a new `Idempotency-Key`
-  keeps about 400 bytes for a day, so one member's script could hold gigabytes until the elder ends
-  their token. The alternative is a rate limit, which would also slow a teacher's import.
-
 ## Rules that must always hold
 1. Whoever I'm told to ask has permission for that very skill, has an unbroken recorded line in the
    variation that I asked about, and is available.
@@ -36,8 +12,14 @@ SPEC.md is silent on these. Each has the answer that the service gives today.
    another's name, or bring back a permission that she withdrew.
 6. Every sample is invented. No real person or real teaching is in this project.
 7. No lesson that I record as a teacher completes a line of my own, or names the elder as my learner.
+8. No variation ever comes from itself, even when two corrections arrive at once.
 
 ## Other rules
+- A line begins at the person whom the elder names as a variation's source. A variation that's based
+  on another has a line that runs back through that one.
+- Only who taught whom decides whether a line is unbroken. Dates don't.
+- The elder records the past, so her lessons, variations and permissions aren't checked against
+  anyone's permission, line or admission.
 - A teacher, here, is a member with permission for the skill. They needn't be available to record.
 - A teacher records a lesson only as its teacher, in a variation where their own line is unbroken.
 - A teacher's lesson gets 403 `own_line` if, by the records at that moment, it would make their own
@@ -48,12 +30,22 @@ SPEC.md is silent on these. Each has the answer that the service gives today.
 - A teacher adds a variation only as its source, based on one where their own line is unbroken.
 - A teacher gives permission only to someone they've taught in a variation where their own line is
   unbroken, and who has no permission on record, whether standing or withdrawn by the elder.
+- Nobody confirms a teacher's lessons or permissions. They count at once, in the elder's report too.
+- When a teacher's permission is withdrawn, the lessons and permissions that they gave stand until
+  someone removes them.
 - In a restricted skill, a teacher gives lessons and permission only to those who are admitted.
 - A teacher removes only the lessons that they recorded and the permissions that they gave.
 - If the elder gives a permission that a teacher already gave, it's then hers alone to withdraw.
 - The elder has permission for each skill that she names, until she withdraws it. She counts as one
   of its teachers only where she's in a line.
 - Removing a lesson deletes it. Lines that ran only through it are broken until it's recorded again.
+- The elder alone corrects a variation's source or base. Its lessons, permissions and branches stay,
+  and every answer follows the correction at once, even where it breaks a line.
+- A correction gets 404 for an unknown person or a base that isn't in this skill, and then 409
+  `based_on_itself` for a base that is the variation or comes from it by any number of steps. A
+  refused one changes nothing.
+- If a variation's source or base really changes, its `recorded_by` becomes the elder, and it no
+  longer counts toward its teacher's quota. Otherwise `recorded_by` stays.
 - "Nearest" and `lessons_away` go by the fewest lessons between two people in that variation, going
   up or down the line. So a fellow learner is two away.
 - Someone is my own learner in a variation if its lessons lead down from me to them, by any number
@@ -62,6 +54,11 @@ SPEC.md is silent on these. Each has the answer that the service gives today.
   the one who was added first. Someone whom no lessons join to a teacher gets the one nearest the
   source, with `lessons_away` null.
 - Whoever can see a skill can see all of its lessons and permissions, and anyone's line in it.
+- Every member sees the names of all crafts and people, even a craft whose skills are all restricted.
+  So those names shouldn't hold anything restricted.
+- People aren't merged or removed. Each entry with a line and permission counts as a teacher, until
+  it's marked unavailable.
+- Requests have no rate limit. Each write with a new `Idempotency-Key` keeps about 400 bytes for a day.
 - Once a token is ended or replaced, a request that came with it and is still waiting gets 401. One
   that's already being carried out may finish, and so may one whose permission or admission ends.
 - Ending a token doesn't stop someone being suggested. For that, mark them unavailable or withdraw

@@ -2,7 +2,7 @@
 
 An HTTP service on Postgres that records who taught each part of a craft, and finds who can carry it on. An elder names the skills. Teachers record lessons, variations and permission to teach onward. Apprentices see whose teaching they carry and whom to ask next, and the elder sees which skills depend on one teacher.
 
-NOTES.md has the rules, and the questions that are open for the owner.
+NOTES.md has the rules.
 
 ## Running it
 Postgres 14 or later has to be installed. This starts the server on a development database:
