@@ -42,7 +42,7 @@ These are under `/skills/:id`. If the skill is restricted, they're for the elder
 | `GET /admissions`; `PUT`, `DELETE /admissions/:person_id` | elder | Who may see it while it's restricted |
 | `GET /variations`, `/permissions`, `/lessons?teacher_id=&learner_id=` | members | |
 | `POST /variations` | teachers, elder | `name`, `note?`, `based_on?`, `source_id?` (the caller) |
-| `PATCH`, `DELETE /variations/:id` | elder | `name?`, `note?` |
+| `PATCH`, `DELETE /variations/:id` | elder | `name?`, `note?`, `source_id?`, `based_on?` (null removes the base) |
 | `POST /lessons` | teachers, elder | `variation_id`, `learner_id`, `taught_on?`, `note?`, `teacher_id?` (the caller) |
 | `DELETE /lessons/:id` | its recorder, elder | Removes a mistake |
 | `PUT /permissions/:person_id` | their teacher, elder | Gives permission to teach this skill |
@@ -76,14 +76,14 @@ A proof can't see what a SQL statement does. So these begin once a route has gat
 - A teacher gives permission only while they have it, and only to someone they've taught in such a variation who has none on record. In a restricted skill, their lessons and permissions go only to those who are admitted.
 - A teacher removes only what they recorded or gave, and only while they have permission. Each of these checks goes by the skill's records as read in the same transaction.
 - When the elder gives or withdraws a permission, it's always saved as her own word, even if a teacher had given it.
-- Only a listed set of functions writes to the database. Those that admit people, or reword or remove a variation, succeed only for the elder.
+- Only a listed set of functions writes to the database. Those that admit people, or reword, correct or remove a variation, succeed only for the elder.
 
 ## What's checked at each commit
 Postgres refuses these, whichever route or program sends them (src/database.stet). It goes by whom a row names as its recorder.
 
 - A teacher's lesson or variation that's in another's name or without their standing permission, or a variation of theirs that isn't based on another.
 - A teacher's permission for someone they haven't taught in that skill, or while they have none themselves.
-- Changing a lesson, changing the source or base of a teacher's variation, changing a permission in any name but the elder's, or deleting one of her decisions while its skill remains.
+- Changing a lesson, changing a variation's source or base without making the elder its recorder, changing a permission in any name but the elder's, or deleting one of her decisions while its skill remains.
 
 ## What's only tested
 - The SQL, the names in replies, ties between teachers, and that a change which is allowed is accepted. src/replies.tests makes drawn changes through the routes, and compares the records, lines, teachers, suggestions and report with a slow model.

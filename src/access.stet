@@ -220,7 +220,7 @@ pub type Variations {}
 
 Variations is tables.Shared {
   name = "variation"
-  fixed = ["skill_id", "source_id", "based_on", "recorded_by"]
+  fixed = ["skill_id"]
 }
 
 pub Variations is row_ids.Table {

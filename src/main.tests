@@ -1,4 +1,5 @@
 // Callers who act at the same time, and a server or a network that fails under them.
+import json
 import keys
 import tasks
 import server/scenarios
@@ -75,6 +76,21 @@ test "a permission that the elder gives stands, even if its teacher withdraws it
     )
     expect by_teacher is 204 | 403 and by_elder == 204
     expect circle.teacher_names() == ["Elder", "Wren", "Fern", "Moss"]
+  })
+}
+
+test "of corrections that would make a loop between them, one is refused" {
+  with_server(() => {
+    skill = new_skill(new_craft("Lanterns"), "Folding")
+    ring = ["Plain", "Pleated", "Ribbed"][..each(2, 3)].map(name => new_variation(skill, name, 1))
+    replies = simulate(only: [], () => tasks.map_index(ring.size, i => {
+      body = json.object().put("based_on", ring[(i + 1) % ring.size]).finish()
+      elder().patch("{skill}/variations/{ring[i]}", body)
+    }))
+
+    expect replies.filter(reply => reply.status() != 204).map(reply => scenes.refusal(reply))
+      == ["409 based_on_itself"]
+    expect elder().get("{skill}/variations").body.count("based_on") == ring.size - 1
   })
 }
 

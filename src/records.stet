@@ -18,6 +18,14 @@ pub fn lineage_of(edit tx: Tx, viewer: Viewer) -> Lineage {
   }
 }
 
+data Branch is Row { id: Uuid, based_on: Uuid }
+
+pub fn bases_of(edit tx: Tx, viewer: Viewer) -> Map<Uuid, Uuid> {
+  branches =
+    tx.all<Branch>("select id, based_on from {viewer.variations()} where based_on is not null")
+  Map.of(branches, branch => (branch.id, branch.based_on))
+}
+
 pub fn roster_of(edit tx: Tx, viewer: Viewer) -> Roster {
   claim if succeeds { result.is_restricted == viewer.is_restricted }
 

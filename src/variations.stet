@@ -12,6 +12,7 @@ import server/row_ids { Id }
 import server/verbs { Verbs }
 import ./access { Bearer, Variations, Viewer }
 import ./authority
+import ./bases
 import ./people
 import ./quota
 import ./records
@@ -74,17 +75,45 @@ fn insert(edit tx: Tx, viewer: Viewer, source_id: Int, new: NewVariation) -> Add
     """))
 }
 
-data Wording is Json, Row { name: Name, note: Note }
+data Details is Json, Row { name: Name, note: Note, source_id: Int, based_on: Uuid? }
 
-fn change_variation(viewer: Viewer, edit tx: Tx, id: Uuid, patch: http.Patch<Wording>) {
+fn change_variation(viewer: Viewer, edit tx: Tx, id: Uuid, patch: http.Patch<Details>) {
   claim if succeeds { viewer.id == access.elder_id }
 
   viewer.must_be_elder()
-  current = tx.one<Wording>("select name, note from {viewer.variations()} where id = {id}")
-  new = patch.applied_to(error.found(current))
+  current = error.found(
+    tx.one<Details>(
+      "select name, note, source_id, based_on from {viewer.variations()} where id = {id}"
+    )
+  )
+  new = patch.applied_to(current)
+  if (new.source_id, new.based_on) != (current.source_id, current.based_on) {
+    people.must_exist(edit tx, new.source_id)
+    if new.based_on is some(older) { must_fit_as_base(edit tx, viewer, id, older) }
+    set_origin(edit tx, viewer, id, new.source_id, new.based_on)
+  }
+
   tx.must_change("""
     update {viewer.variations()}
     set name = {new.name}, name_key = {unicode.name_key(new.name)}, note = {new.note}
+    where id = {id}
+    """)
+}
+
+// Two corrections at once can't make a loop between them. Each reads the base that the other
+// writes, so Postgres runs one of them again.
+fn must_fit_as_base(edit tx: Tx, viewer: Viewer, id: Uuid, base: Uuid) {
+  must_exist(edit tx, viewer, base)
+  if bases.would_loop(records.bases_of(edit tx, viewer), id, base) {
+    fail error.conflict("A variation can't come from itself.", code: "based_on_itself")
+  }
+}
+
+// Where the line begins is now the elder's word, even if a teacher added the variation.
+fn set_origin(edit tx: Tx, viewer: Viewer, id: Uuid, source_id: Int, based_on: Uuid?) {
+  tx.must_change("""
+    update {viewer.variations()}
+    set source_id = {source_id}, based_on = {based_on}, recorded_by = {viewer.id}
     where id = {id}
     """)
 }

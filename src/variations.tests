@@ -1,8 +1,8 @@
 import keys
-import server/scenarios
+import server/scenarios { Reply, TestClient }
 import ./scenes {
-  each_text, elder, new_craft, new_member, new_person, new_skill, new_variation, post_variation,
-  refusal, with_server,
+  Member, each_text, elder, new_craft, new_member, new_person, new_skill, new_variation,
+  post_variation, refusal, with_server,
 }
 
 with scenarios
@@ -64,5 +64,114 @@ test "a teacher makes a variation from one that they carry" {
     line = wren.client.get("{folding}/line")
     expect each_text(line, "line", "person.name") == ["Wren", "Wren", "Elder"]
     expect each_text(line, "line", "is_unbroken") == ["true", "true", "true"]
+  })
+}
+
+fn set_source(client: TestClient, skill: Str, id: Str, source_id: Int) -> Reply {
+  client.patch("{skill}/variations/{id}", json.object().put("source_id", source_id).finish())
+}
+
+test "the elder moves where a line begins, and every answer follows" {
+  with_server(() => {
+    (ash, wren, reed) = (new_member("Ash"), new_member("Wren"), new_member("Reed"))
+    folding = new_skill(new_craft("Lanterns"), "Folding")
+    plain = new_variation(folding, "Plain", 1)
+    _ = scenes.new_line(folding, plain, [ash.id, 1, wren.id])
+    expect each_text(wren.client.get("{folding}/line"), "line", "is_unbroken")
+      == ["true", "true", "false"]
+
+    expect set_source(elder(), folding, plain, ash.id).status() == 204
+    whole = wren.client.get("{folding}/line")
+    expect each_text(whole, "line", "person.name") == ["Wren", "Elder", "Ash"]
+    expect each_text(whole, "line", "is_unbroken") == ["true", "true", "true"]
+    expect each_text(whole, "line", "is_source") == ["false", "false", "true"]
+    expect wren.client.get("{folding}/variations/{plain}/nearest").int_at("teacher.id") == 1
+
+    expect set_source(elder(), folding, plain, reed.id).status() == 204
+    expect each_text(wren.client.get("{folding}/line"), "line", "is_unbroken")
+      == ["false", "false", "false"]
+    expect wren.client.get("{folding}/teachers").int_at("teachers.size") == 0
+    expect wren.client.get("{folding}/variations/{plain}/nearest").json_at("teacher") == "null"
+    expect elder().get("/at-risk").json_at("skills.0.only_teacher") == "null"
+    expect elder().get("{folding}/lessons").int_at("items.size") == 2
+  })
+}
+
+// Wren is the source of Plain, and added Pleated from it. The elder added Ribbed from Pleated.
+data Family { skill: Text, wren: Member, plain: Text, pleated: Text, ribbed: Text }
+
+fn new_family() -> Family {
+  (wren, skill) = (new_member("Wren"), new_skill(new_craft("Lanterns"), "Folding"))
+  plain = new_variation(skill, "Plain", wren.id)
+  scenes.permit_all(skill, [wren.id])
+  pleated = post_variation(wren.client, skill, "Pleated", wren.id, plain).text_at("id")
+  ribbed = post_variation(elder(), skill, "Ribbed", wren.id, pleated).text_at("id")
+  Family { skill, wren, plain, pleated, ribbed }
+}
+
+fn Family.correct(self, id: Str, body: Str) -> Reply {
+  elder().patch("{@skill}/variations/{id}", body)
+}
+
+fn Family.listed(self) -> Reply { elder().get("{@skill}/variations") }
+
+fn renamed_and_based(name: Str, based_on: Str) -> Text {
+  json.object().put("name", name).put("based_on", based_on).finish()
+}
+
+test "a correction that's refused changes nothing" {
+  with_server(() => {
+    family = new_family()
+    (plain, pleated, before) = (family.plain, family.pleated, family.listed().body)
+    for base in [family.ribbed, pleated, plain] {
+      expect refusal(family.correct(plain, renamed_and_based("Flat", base)))
+        == "409 based_on_itself"
+    }
+
+    elsewhere = new_variation(new_skill(new_craft("Kites"), "Tails"), "Long", 1)
+    for base in [elsewhere, "{uuid.nil}"] {
+      expect family.correct(plain, renamed_and_based("Flat", base)).status() == 404
+    }
+
+    expect family.correct(elsewhere, `{"source_id":2}`).status() == 404
+    expect family.correct(plain, `{"name":"Flat","source_id":99}`).status() == 404
+    expect family.correct(plain, `{"name":"Flat","source_id":null}`).status() == 400
+    expect family.correct(pleated, `{"recorded_by":1}`).status() == 400
+    expect family.correct(pleated, `{"name":"ribbed","source_id":1,"based_on":null}`).status()
+      == 409
+    for body in [`{"based_on":null}`, `{"source_id":1}`] {
+      expect family.wren.client.patch("{family.skill}/variations/{pleated}", body).status() == 403
+    }
+
+    expect family.listed().body == before
+  })
+}
+
+test "a teacher's variation becomes the elder's word only if its source or base really changes" {
+  with_server(() => {
+    family = new_family()
+    (wren, pleated) = (family.wren, family.pleated)
+    same = json.object().put("note", "Two folds").put("source_id", wren.id)
+    expect family.correct(pleated, same.finish()).status() == 204
+    expect family.correct(pleated, renamed_and_based("Pleats", family.plain)).status() == 204
+    reworded = family.listed()
+    expect reworded.int_at("items.1.recorded_by") == wren.id
+    expect reworded.text_at("items.1.based_on") == family.plain
+
+    expect family.correct(pleated, `{"based_on":null}`).status() == 204
+    corrected = family.listed()
+    expect not corrected.json_at("items.1").contains("based_on")
+    expect each_text(corrected, "items", "recorded_by") == ["1", "1", "1"]
+    expect corrected.int_at("items.1.source_id") == wren.id
+    expect corrected.text_at("items.1.note") == "Two folds"
+    expect corrected.text_at("items.2.based_on") == pleated
+
+    // Plain can now come from what used to come from it.
+    expect family.correct(family.plain, renamed_and_based("Flat", family.ribbed)).status() == 204
+    tall = post_variation(wren.client, family.skill, "Tall", wren.id, pleated).text_at("id")
+    expect set_source(elder(), family.skill, tall, 1).status() == 204
+    last = family.listed()
+    expect each_text(last, "items", "name") == ["Flat", "Pleats", "Ribbed", "Tall"]
+    expect last.int_at("items.3.recorded_by") == 1 and last.text_at("items.3.based_on") == pleated
   })
 }
