@@ -78,6 +78,10 @@ A proof can't see what a SQL statement does. So these begin once a route has gat
 - When the elder gives or withdraws a permission, it's always saved as her own word, even if a teacher had given it.
 - Only a listed set of functions writes to the database. Those that admit people, or reword, correct or remove a variation, succeed only for the elder.
 
+**What the elder can correct** (src/bases.stet, and the end of src/main.stet):
+- A new source or base is saved only for the elder, and never with a base that is that variation or comes from it, going by the bases read in the same transaction. The check for a loop refuses no other base.
+- Such a change never makes any variation come from itself. That two of them at once can't either rests on Postgres's serializable transactions, and is only tested.
+
 ## What's checked at each commit
 Postgres refuses these, whichever route or program sends them (src/database.stet). It goes by whom a row names as its recorder.
 

@@ -12,6 +12,7 @@ import ./access { Bearer, Role, elder_id }
 import ./admissions
 import ./at_risk
 import ./authority
+import ./bases
 import ./crafts
 import ./database
 import ./lessons
@@ -160,5 +161,15 @@ claim before permissions.delete(_, viewer, person_id) inside db.change {
     })
     and any records.roster_of(_, reader) returned roster {
       reader == viewer and roster.permitted.has(viewer.id)
+    }
+}
+
+// Only the elder moves where a line begins, and never onto a base that comes from that variation.
+claim before variations.set_origin(_, viewer, id, _, based_on) inside db.change {
+  viewer.id == elder_id
+    and if based_on is some(base) {
+      any records.bases_of(_, reader) returned recorded {
+        reader == viewer and not bases.is_or_comes_from(recorded, base, id)
+      }
     }
 }
