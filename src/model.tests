@@ -96,6 +96,7 @@ pub type Change =
   | admit(person: Int)
   | end_admission(person: Int)
   | add_way(name: Text, source: Int, based_on: Text?)
+  | correct_way(Way, source: Int, based_on: Text?)
   | remove_way(Way)
   | add_lesson(way: Text, teacher: Int, learner: Int)
   | remove_lesson(Lesson)
@@ -112,6 +113,7 @@ pub fn Skill.allows(self, caller: Int, change: Change) -> Bool {
 fn Skill.is_possible(self, change: Change) -> Bool {
   match change {
     :end_admission(person) => @admitted.has(person)
+    :correct_way(way, _, based_on) => not @ways_behind(based_on).has(way.id)
     :remove_way(way) => @lessons.all(lesson => lesson.variation_id != way.id)
       and @ways.all(other => other.based_on != way.id)
     :add_lesson(_, teacher, learner) => teacher != learner
@@ -119,9 +121,15 @@ fn Skill.is_possible(self, change: Change) -> Bool {
   }
 }
 
+// The id of a variation, and of each that it comes from.
+fn Skill.ways_behind(self, id: Text?) -> List<Text> {
+  way = @ways.first_where(other => other.id == id) else return []
+  @ways_behind(way.based_on) + [way.id]
+}
+
 fn Skill.teacher_may(self, caller: Int, change: Change) -> Bool {
   match change {
-    :restrict(_) | :admit(_) | :end_admission(_) | :remove_way(_) => false
+    :restrict(_) | :admit(_) | :end_admission(_) | :correct_way(_, _, _) | :remove_way(_) => false
     :add_way(_, source, based_on) =>
       source == caller and based_on is some(older) and @carries(caller, older)
     :add_lesson(way, teacher, learner) => teacher == caller
@@ -154,6 +162,11 @@ pub fn Skill.apply(edit self, caller: Int, change: Change, id: Str) {
     :end_admission(person) => @admitted.retain(other => other != person)
     :add_way(name, source_id, based_on) =>
       @ways.push(Way { id, name, source_id, based_on, recorded_by: caller })
+    :correct_way(way, source_id, based_on) => if source_id != way.source_id
+        or based_on != way.based_on {
+      @ways.retain(other => other != way)
+      @ways.push(Way { ..way, source_id, based_on, recorded_by: elder })
+    }
     :remove_way(way) => @ways.retain(other => other != way)
     :add_lesson(variation_id, teacher_id, learner_id) =>
       @lessons.push(Lesson { id, variation_id, teacher_id, learner_id, recorded_by: caller })

@@ -74,7 +74,7 @@ fn draw_change(edit rng: Rng, skill: Skill, step: Int) -> (Int, Change) {
 }
 
 // There's one for each arm below.
-const kind_weights: List<F64> = [1.0, 3.0, 1.0, 2.0, 1.0, 9.0, 2.0, 7.0, 2.0]
+const kind_weights: List<F64> = [1.0, 3.0, 1.0, 2.0, 1.0, 9.0, 2.0, 7.0, 2.0, 3.0]
 
 // A new variation or lesson is usually in the name of `author`.
 fn draw_of_kind(edit rng: Rng, skill: Skill, kind: Int, author: Int, step: Int) -> Change {
@@ -91,9 +91,17 @@ fn draw_of_kind(edit rng: Rng, skill: Skill, kind: Int, author: Int, step: Int) 
     5 => :add_lesson(way.id, named, person)
     6 => :remove_lesson(rng.choice(skill.lessons) else return :remove_way(way))
     7 => :give(person)
-    else => :withdraw(person)
+    8 => :withdraw(person)
+    else => :correct_way(way, if rng.chance(0.5) { way.source_id } else { person }, pick(edit rng, [
+      way.based_on,
+      none,
+      pick(edit rng, skill.ways).id,
+    ]))
   }
 }
+
+data Origin { source_id: Int, based_on: Text? }
+Origin is Json { writes_null = true }
 
 fn send(client: TestClient, skill: Str, change: Change) -> Reply {
   match change {
@@ -102,6 +110,8 @@ fn send(client: TestClient, skill: Str, change: Change) -> Reply {
     :admit(person) => client.put("{skill}/admissions/{person}", "")
     :end_admission(person) => client.delete("{skill}/admissions/{person}")
     :add_way(name, source, based_on) => scenes.post_variation(client, skill, name, source, based_on)
+    :correct_way(way, source_id, based_on) =>
+      client.patch("{skill}/variations/{way.id}", json.encode(Origin { source_id, based_on }))
     :remove_way(way) => client.delete("{skill}/variations/{way.id}")
     :add_lesson(way, teacher, learner) => scenes.post_lesson(client, skill, way, teacher, learner)
     :remove_lesson(lesson) => client.delete("{skill}/lessons/{lesson.id}")
