@@ -2,7 +2,8 @@
 """Asks the built server every question about a skill that's as full as the quotas allow.
 
 Its lessons make one line of 50,000 people with the longest names, who can all teach. It stands
-among 1,000 small skills. Then several teachers record lessons in one skill at the same time.
+among 1,000 small skills, and the elder then corrects its variations. Last, several teachers record
+lessons in one skill at the same time, and corrections race to make a loop.
 """
 import json
 import os
@@ -54,9 +55,18 @@ def call(token, method, path, **body):
 
 def timed(token, method, path, **body):
     began = time.monotonic()
-    reply = call(token, method, path, **body)
-    print(f"{time.monotonic() - began:5.2f} s  {method} {path}", flush=True)
-    return reply
+    try:
+        return call(token, method, path, **body)
+    finally:
+        print(f"{time.monotonic() - began:5.2f} s  {method} {path}", flush=True)
+
+
+def refusal(send, *args, **body):
+    """Returns the code that a request is refused with, or None if it succeeds."""
+    try:
+        send(*args, **body)
+    except urllib.error.HTTPError as error:
+        return json.load(error)["code"]
 
 
 def token_of(person):
@@ -80,11 +90,50 @@ def ask_about_the_full_skill():
     nearest = timed(last, "GET", f"{SKILL}/variations/{PLAIN}/nearest")
     assert (nearest["teacher"]["id"], nearest["lessons_away"]) == (LAST - 1, 1)
 
+    # Everyone else is the elder's own learner.
+    nearest = timed(ELDER, "GET", f"{SKILL}/variations/{PLAIN}/nearest")
+    assert (nearest["teacher"]["id"], nearest["lessons_away"]) == (2, 1)
+
     report = timed(ELDER, "GET", "/at-risk")
     assert (len(report["skills"]), len(report["variations"])) == (1000, 1000 + 499)
 
     lesson = timed(last, "POST", f"{SKILL}/lessons", variation_id=PLAIN, learner_id=2, note="Ꭰ" * 2000)
     timed(last, "DELETE", f"{SKILL}/lessons/{lesson['id']}")
+
+
+def correct_the_full_skill():
+    page = call(ELDER, "GET", f"{SKILL}/variations")
+    listed = page["items"]
+    while page.get("next"):
+        page = call(ELDER, "GET", f"{SKILL}/variations?after={page['next']}")
+        listed += page["items"]
+
+    # All 500 become one chain, which can't be closed.
+    chain = [PLAIN] + [variation["id"] for variation in listed if variation["id"] != PLAIN]
+    assert len(chain) == 500
+    for older, newer in zip(chain, chain[1:]):
+        call(ELDER, "PATCH", f"{SKILL}/variations/{newer}", source_id=LAST, based_on=older)
+    assert refusal(timed, ELDER, "PATCH", f"{SKILL}/variations/{PLAIN}", based_on=chain[-1]) == "based_on_itself"
+
+    # The last person's line in all of those now runs through someone whose teacher isn't recorded.
+    moss = call(ELDER, "POST", "/people", name="Moss", is_available=True)["id"]
+    call(ELDER, "PUT", f"{SKILL}/admissions/{moss}")
+    timed(ELDER, "PATCH", f"{SKILL}/variations/{chain[1]}", source_id=moss)
+    call(ELDER, "POST", f"{SKILL}/lessons", variation_id=chain[1], teacher_id=moss, learner_id=LAST)
+    assert refusal(timed, token_of(LAST), "POST", f"{SKILL}/lessons", variation_id=PLAIN, learner_id=moss) == "own_line"
+
+
+def correct_at_once():
+    skill = "/skills/" + call(ELDER, "POST", "/crafts/1/skills", name="Gluing", is_restricted=False)["id"]
+
+    def base(newer, older):
+        return refusal(call, ELDER, "PATCH", f"{skill}/variations/{newer}", based_on=older)
+
+    for size in range(2, 9):
+        ring = [call(ELDER, "POST", f"{skill}/variations", name=f"{n} of {size}")["id"] for n in range(size)]
+        with ThreadPoolExecutor(size) as pool:
+            codes = list(pool.map(base, ring, ring[1:] + ring[:1]))
+        assert [code for code in codes if code] == ["based_on_itself"], codes
 
 
 def record_lessons_at_once():
@@ -108,7 +157,9 @@ try:
     psql = ["psql", "--quiet", "--set=ON_ERROR_STOP=1", os.environ["DATABASE_URL"]]
     subprocess.run(psql, input=ROWS.encode(), env={**os.environ, "PGCLIENTENCODING": "UTF8"}, check=True)
     ask_about_the_full_skill()
+    correct_the_full_skill()
     record_lessons_at_once()
+    correct_at_once()
 finally:
     server.terminate()
     server.wait()
