@@ -21,7 +21,6 @@ pub fn would_loop(bases: Map<Uuid, Uuid>, id: Uuid, base: Uuid) -> Bool {
   var passed = Set<Uuid>(), at = base
   while at != id {
     invariant is_or_comes_from(bases, at, id) == is_or_comes_from(bases, base, id)
-    invariant not passed.has(id)
     invariant every earlier in passed {
       bases.get(earlier) is some(next) and (next == at or passed.has(next))
     }

@@ -170,6 +170,8 @@ fn own_learners(lineage: Lineage, asker: Place) -> Set<Place> {
     }
   } by {
     paths_lead_down(lineage, down, asker, other, steps)
+
+    // A path up from the asker is a path down to them, reversed.
     paths_lead_down(lineage, down, other, asker, steps)
     walk.path_reverses(down, up, other, asker, steps)
     walk.path_reverses(up, down, asker, other, steps)
