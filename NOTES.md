@@ -11,7 +11,8 @@
 5. Nobody but the elder can join a line on their own word, give themselves permission, record a lesson in
    another's name, or bring back a permission that she withdrew.
 6. Every sample is invented. No real person or real teaching is in this project.
-7. No lesson that I record as a teacher completes a line of my own, or names the elder as my learner.
+7. No lesson that I record as a teacher completes a line of my own, or names the elder as my
+   learner.
 8. No variation ever comes from itself, even when two corrections arrive at once.
 
 ## Other rules
@@ -30,7 +31,8 @@
 - A teacher adds a variation only as its source, based on one where their own line is unbroken.
 - A teacher gives permission only to someone they've taught in a variation where their own line is
   unbroken, and who has no permission on record, whether standing or withdrawn by the elder.
-- Nobody confirms a teacher's lessons or permissions. They count at once, in the elder's report too.
+- Nobody confirms a teacher's lessons or permissions. They count at once, in the elder's report too,
+  even a lesson that completes her line by way of someone who taught her.
 - When a teacher's permission is withdrawn, the lessons and permissions that they gave stand until
   someone removes them.
 - In a restricted skill, a teacher gives lessons and permission only to those who are admitted.
@@ -54,11 +56,12 @@
   the one who was added first. Someone whom no lessons join to a teacher gets the one nearest the
   source, with `lessons_away` null.
 - Whoever can see a skill can see all of its lessons and permissions, and anyone's line in it.
-- Every member sees the names of all crafts and people, even a craft whose skills are all restricted.
-  So those names shouldn't hold anything restricted.
+- Every member sees the names of all crafts and people, even a craft whose skills are all
+  restricted. So those names shouldn't hold anything restricted.
 - People aren't merged or removed. Each entry with a line and permission counts as a teacher, until
   it's marked unavailable.
-- Requests have no rate limit. Each write with a new `Idempotency-Key` keeps about 400 bytes for a day.
+- Requests have no rate limit. Each write with a new `Idempotency-Key` keeps about 400 bytes for
+  a day.
 - Once a token is ended or replaced, a request that came with it and is still waiting gets 401. One
   that's already being carried out may finish, and so may one whose permission or admission ends.
 - Ending a token doesn't stop someone being suggested. For that, mark them unavailable or withdraw

@@ -91,6 +91,7 @@ Postgres refuses these, whichever route or program sends them (src/database.stet
 
 ## What's only tested
 - The SQL, the names in replies, ties between teachers, and that a change which is allowed is accepted. src/replies.tests makes drawn changes through the routes, and compares the records, lines, teachers, suggestions and report with a slow model.
+- Which refusal a lesson gets when several apply. That a correction keeps the fields that it leaves out, changes nothing if it's refused, and makes the elder the recorder only if the source or base changes.
 - That nothing else gives a restricted skill away. One test compares what outsiders are sent with and without such a skill. Another tries the routes as another skill's teacher, and as a teacher whose admission has ended. Neither compares how long a reply takes. Measured by hand, a hidden skill's 404 took about 1% longer than a missing one's, and timing it needs the skill's random id.
 - Tokens, including one that ends while its request is waiting. Also people, crafts, the limits on names, dates and notes, quotas, callers who act at once, and retries through crashes.
 - Size. With a line of 50,000 people among 1,000 other skills, the answers above took under a second each. `/at-risk` takes longer for each large skill, and took 5 s for 40 full ones.
