@@ -14,6 +14,10 @@
 7. No lesson that I record as a teacher completes a line of my own, or names the elder as my
    learner.
 8. No variation ever comes from itself, even when two corrections arrive at once.
+9. No skill ever needs itself, even when two changes arrive at once.
+10. My path has each skill that I may see once, after all that it needs there, and never calls one
+    ready while I haven't learned one that it directly needs there.
+11. A skill that's hidden from me changes nothing in what I'm told.
 
 ## Other rules
 - A line begins at the person whom the elder names as a variation's source. A variation that's based
@@ -52,9 +56,27 @@
   up or down the line. So a fellow learner is two away.
 - Someone is my own learner in a variation if its lessons lead down from me to them, by any number
   of steps, and none lead down from them to me.
-- Of teachers who are equally near, the one fewest lessons below the source is suggested, and then
-  the one who was added first. Someone whom no lessons join to a teacher gets the one nearest the
-  source, with `lessons_away` null.
+- Of teachers who are equally near, or whom no lessons join to me, the one who has taught me directly
+  in the most skills of this craft is suggested. Then it's the one fewest lessons below the source,
+  and then the one who was added first. If no lessons join us, `lessons_away` is null.
+- In that count, a skill counts once, for a lesson in any of its variations, even on a broken line.
+  It counts only if both the caller and I may see it. That goes for the skill that's asked about too.
+- Only the elder says that a skill needs another, or takes that back. Anyone else gets 403, or 404 if
+  the skill is hidden from them. Saying it again changes nothing.
+- A need gets 404 unless both skills are of one craft, and then 409 `needs_itself` if a skill would
+  need itself by any number of steps. Taking back a need that isn't there gets 404.
+- Removing a skill removes the needs that name it. What needed it doesn't take over its needs.
+- Needs are advice. No lesson or permission is refused over them.
+- A path has the craft's skills that both the caller and its person may see. Any other is treated as
+  if it, its lessons and the needs that name it didn't exist.
+- Each place in a path goes to a skill whose needs are all listed already. Of several, it goes to the
+  one that `GET /skills` lists first. An entry's `needs` are the direct ones, in the path's order.
+- A variation is learned if the person is its source, or has given or had a lesson in it, even on a
+  broken line. A skill is `learned` if any of its variations is. Otherwise it's `ready` if each skill
+  in its `needs` is learned, whatever those need in turn, and `waiting` if not.
+- `learn_next` is the first `ready` skill with a teacher to suggest in any variation, or null.
+- A skill's `needed_by` in `/at-risk` has each skill that needs it by any number of steps, once, in
+  the order of `GET /skills`, whether or not that one is at risk.
 - Whoever can see a skill can see all of its lessons and permissions, and anyone's line in it.
 - Every member sees the names of all crafts and people, even a craft whose skills are all
   restricted. So those names shouldn't hold anything restricted.
