@@ -222,7 +222,7 @@ fn Lineage.roots(self) -> List<Place> {
   @variations.filter(variation => variation.based_on is none).map(variation => variation.start())
 }
 
-fn Lineage.links(self) -> List<Link> {
+fn Lineage.links(self) -> List<Link<Place>> {
   claim are_links(self, result)
 
   @lessons.map(lesson => lesson.link()) + @variations.filter_map(variation => variation.branching())
@@ -230,11 +230,11 @@ fn Lineage.links(self) -> List<Link> {
 
 pub fn Variation.start(self) -> Place { Place { variation_id: @id, person_id: @source_id } }
 
-fn Variation.branching(self) -> Link? {
+fn Variation.branching(self) -> Link<Place>? {
   Link { from: Place { variation_id: try @based_on, person_id: @source_id }, to: @start() }
 }
 
-pub fn Lesson.link(self) -> Link {
+pub fn Lesson.link(self) -> Link<Place> {
   Link {
     from: Place { variation_id: @variation_id, person_id: @teacher_id },
     to: Place { variation_id: @variation_id, person_id: @learner_id },
@@ -251,11 +251,11 @@ spec fn are_roots(lineage: Lineage, roots: [Place]) -> Bool {
   }
 }
 
-spec fn are_links(lineage: Lineage, links: [Link]) -> Bool {
-  every link: Link { links.has(link) == is_link(lineage, link) }
+spec fn are_links(lineage: Lineage, links: [Link<Place>]) -> Bool {
+  every link: Link<Place> { links.has(link) == is_link(lineage, link) }
 }
 
-spec fn is_link(lineage: Lineage, link: Link) -> Bool {
+spec fn is_link(lineage: Lineage, link: Link<Place>) -> Bool {
   (any lesson in lineage.lessons { lesson.link() == link })
     or (any variation in lineage.variations { variation.branching() == link })
 }
@@ -263,7 +263,7 @@ spec fn is_link(lineage: Lineage, link: Link) -> Bool {
 proof fn paths_are_lines(
   lineage: Lineage,
   roots: [Place],
-  links: [Link],
+  links: [Link<Place>],
   place: Place,
   steps: Int,
 ) {
@@ -288,7 +288,7 @@ proof fn paths_lead_back(
   lineage: Lineage,
   person_id: Int,
   own_places: [Place],
-  links_back: [Link],
+  links_back: [Link<Place>],
   place: Place,
   steps: Int,
 ) {
@@ -296,7 +296,7 @@ proof fn paths_lead_back(
     own_places.has(own) == came_through(lineage, person_id, own, 0)
   }
 
-  require every link: Link { links_back.has(link) == is_link(lineage, link.reversed()) }
+  require every link: Link<Place> { links_back.has(link) == is_link(lineage, link.reversed()) }
   claim came_through(lineage, person_id, place, steps)
     == walk.leads_to(own_places, links_back, place, steps)
 

@@ -151,7 +151,7 @@ fn lessons_away(lineage: Lineage, asker: Place) -> Map<Place, Int> {
   walk.distances([asker], links)
 }
 
-fn both_ways(lineage: Lineage) -> List<Link> {
+fn both_ways(lineage: Lineage) -> List<Link<Place>> {
   claim go_both_ways(lineage, result)
 
   lineage.lessons.map(lesson => lesson.link())
@@ -183,7 +183,7 @@ fn own_learners(lineage: Lineage, asker: Place) -> Set<Place> {
 
 // ## Proofs
 
-spec fn go_both_ways(lineage: Lineage, links: [Link]) -> Bool {
+spec fn go_both_ways(lineage: Lineage, links: [Link<Place>]) -> Bool {
   (every lesson in lineage.lessons {
     links.has(lesson.link()) and links.has(lesson.link().reversed())
   })
@@ -192,7 +192,13 @@ spec fn go_both_ways(lineage: Lineage, links: [Link]) -> Bool {
     }
 }
 
-proof fn paths_join(lineage: Lineage, links: [Link], asker: Place, other: Place, steps: Int) {
+proof fn paths_join(
+  lineage: Lineage,
+  links: [Link<Place>],
+  asker: Place,
+  other: Place,
+  steps: Int,
+) {
   require go_both_ways(lineage, links)
   claim are_joined(lineage, asker, other, steps) == walk.leads_to([asker], links, other, steps)
 
@@ -206,7 +212,13 @@ proof fn paths_join(lineage: Lineage, links: [Link], asker: Place, other: Place,
   }
 }
 
-proof fn paths_lead_down(lineage: Lineage, links: [Link], from: Place, to: Place, steps: Int) {
+proof fn paths_lead_down(
+  lineage: Lineage,
+  links: [Link<Place>],
+  from: Place,
+  to: Place,
+  steps: Int,
+) {
   require every lesson in lineage.lessons { links.has(lesson.link()) }
   require every link in links {
     any lesson in lineage.lessons { link == lesson.link() }

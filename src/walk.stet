@@ -1,16 +1,16 @@
-// A breadth-first search along lines of teaching. It takes time in proportion to the links, however
-// long a line is, and whether or not it has a loop.
+// A breadth-first search along links, such as those in a line of teaching. It takes time in
+// proportion to the links, however long a line is, and whether or not it has a loop.
 import uuid { Uuid }
 
 // One person's place in the line of one variation.
 pub data Place { variation_id: Uuid, person_id: Int }
 
-pub data Link { from: Place, to: Place }
+pub data Link<T> { from: T, to: T }
 
-pub fn Link.reversed(self) -> Link { Link { from: @to, to: @from } }
+pub fn Link.reversed<T: Copy>(self) -> Link<T> { Link { from: @to, to: @from } }
 
 // Whether a path of exactly this many links leads from one of the starts to the place.
-pub spec fn leads_to(starts: [Place], links: [Link], place: Place, steps: Int) -> Bool {
+pub spec fn leads_to<T: Key + Plain>(starts: [T], links: [Link<T>], place: T, steps: Int) -> Bool {
   if steps <= 0 { return steps == 0 and starts.has(place) }
   any link in links {
     link.to == place and leads_to(starts, links, link.from, steps - 1)
@@ -18,9 +18,9 @@ pub spec fn leads_to(starts: [Place], links: [Link], place: Place, steps: Int) -
 }
 
 // Returns the fewest links from a start to each place that can be reached.
-pub fn distances(starts: [Place], links: [Link]) -> Map<Place, Int> {
+pub fn distances<T: Key + Plain>(starts: [T], links: [Link<T>]) -> Map<T, Int> {
   claim every place, steps in result { leads_to(starts, links, place, steps) }
-  claim every place: Place {
+  claim every place: T {
     every steps: Int {
       if leads_to(starts, links, place, steps) {
         result.get(place) is some(least) and least <= steps
@@ -29,7 +29,7 @@ pub fn distances(starts: [Place], links: [Link]) -> Map<Place, Int> {
   }
 
   onward = links_by_start(links)
-  var found = Map<Place, Int>(), frontier = Set.of(starts), steps = 0
+  var found = Map<T, Int>(), frontier = Set.of(starts), steps = 0
   mark(edit found, frontier, 0)
   while not frontier.is_empty() {
     invariant steps >= 0
@@ -50,7 +50,7 @@ pub fn distances(starts: [Place], links: [Link]) -> Map<Place, Int> {
     mark(edit found, frontier, steps)
   }
 
-  prove every place: Place {
+  prove every place: T {
     every length: Int {
       if leads_to(starts, links, place, length) {
         found.get(place) is some(least) and least <= length
@@ -63,22 +63,22 @@ pub fn distances(starts: [Place], links: [Link]) -> Map<Place, Int> {
   found
 }
 
-fn links_by_start(links: [Link]) -> Map<Place, Set<Place>> {
+fn links_by_start<T: Key + Plain>(links: [Link<T>]) -> Map<T, Set<T>> {
   claim every link in links { result.get(link.from) is some(ends) and ends.has(link.to) }
   claim every from, ends in result {
     every to in ends { links.has(Link { from, to }) }
   }
 
-  var onward = Map<Place, Set<Place>>()
+  var onward = Map<T, Set<T>>()
   for link in links { onward.get_or_insert(link.from, Set()).add(link.to) }
   onward
 }
 
-fn unseen_beyond(
-  frontier: Set<Place>,
-  onward: Map<Place, Set<Place>>,
-  found: Map<Place, Int>,
-) -> Set<Place> {
+fn unseen_beyond<T: Key + Plain>(
+  frontier: Set<T>,
+  onward: Map<T, Set<T>>,
+  found: Map<T, Int>,
+) -> Set<T> {
   claim every to in result {
     not found.has(to) and any from in frontier { onward.get(from) is some(ends) and ends.has(to) }
   }
@@ -89,7 +89,7 @@ fn unseen_beyond(
     }
   }
 
-  var unseen = Set<Place>()
+  var unseen = Set<T>()
   for from in frontier {
     ends = onward.get(from) else continue
     for to in ends {
@@ -100,19 +100,19 @@ fn unseen_beyond(
   unseen
 }
 
-fn mark(edit found: Map<Place, Int>, places: Set<Place>, steps: Int) {
-  claim every place: Place {
+fn mark<T: Key + Plain>(edit found: Map<T, Int>, places: Set<T>, steps: Int) {
+  claim every place: T {
     found.get(place) == if places.has(place) { some(steps) } else { (old found).get(place) }
   }
 
   for place in places { found[place] = steps }
 }
 
-proof fn no_path_is_missed(
-  starts: [Place],
-  links: [Link],
-  found: Map<Place, Int>,
-  place: Place,
+proof fn no_path_is_missed<T: Key + Plain>(
+  starts: [T],
+  links: [Link<T>],
+  found: Map<T, Int>,
+  place: T,
   steps: Int,
 ) {
   require every start in starts { found.get(start) == 0 }
@@ -134,7 +134,13 @@ proof fn no_path_is_missed(
   }
 }
 
-pub proof fn path_reverses(links: [Link], back: [Link], from: Place, to: Place, steps: Int) {
+pub proof fn path_reverses<T: Key + Plain>(
+  links: [Link<T>],
+  back: [Link<T>],
+  from: T,
+  to: T,
+  steps: Int,
+) {
   require every link in links { back.has(link.reversed()) }
   claim if leads_to([from], links, to, steps) { leads_to([to], back, from, steps) }
 
@@ -147,7 +153,7 @@ pub proof fn path_reverses(links: [Link], back: [Link], from: Place, to: Place, 
   }
 }
 
-proof fn path_extends_back(links: [Link], first: Link, to: Place, steps: Int) {
+proof fn path_extends_back<T: Key + Plain>(links: [Link<T>], first: Link<T>, to: T, steps: Int) {
   require links.has(first)
   claim if leads_to([first.to], links, to, steps) { leads_to([first.from], links, to, steps + 1) }
 

@@ -2,7 +2,7 @@ import uuid
 
 fn at(person_id: Int) -> Place { Place { variation_id: uuid.nil, person_id } }
 
-fn link(from: Int, to: Int) -> Link { Link { from: at(from), to: at(to) } }
+fn link(from: Int, to: Int) -> Link<Place> { Link { from: at(from), to: at(to) } }
 
 test "the shortest way counts, and a loop that no start leads to isn't reached" {
   links = [link(2, 3), link(1, 2), link(3, 1), link(1, 3), link(4, 5), link(5, 4), link(5, 1)]
