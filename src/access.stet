@@ -8,9 +8,11 @@ import uuid { Uuid }
 import server/auth
 import server/db { Db, Tx }
 import server/http { SignedIn, Staff }
+import server/row
 import server/row_ids
 import server/tables
 import server/verbs
+import ./skills { Skill }
 
 // ## Callers
 
@@ -249,4 +251,56 @@ Permissions is tables.Shared { name = "permission" }
 
 pub fn Viewer.permissions(self) -> sql.Writable<Permissions, sql.Everyone> {
   Permissions.rows().restrict_to("skill_id = {@skill_id}")
+}
+
+// ## A whole craft
+
+// A caller who asks about a person in one craft. `skills` has those that they may both know of, in
+// the order of `GET /skills`. Nothing about any other skill can be reached through one of these.
+pub check CraftViewer { pub readonly person_id: Int, pub readonly skills: List<Skill> }
+
+data SharedAccess is Row { skill: Skill, admits_caller: Bool, admits_person: Bool }
+
+spec fn both_may_know(id: Int, person_id: Int, found: SharedAccess) -> Bool {
+  is_restricted = found.skill.is_restricted
+  may_know(id, SkillAccess { is_restricted, is_admitted: found.admits_caller })
+    and may_know(person_id, SkillAccess { is_restricted, is_admitted: found.admits_person })
+}
+
+fn access_in_craft(edit tx: Tx, craft_id: Int, id: Int, person_id: Int) -> List<SharedAccess> {
+  tx.all<SharedAccess>("""
+    select *,
+      exists (select 1 from {Admissions.rows()}
+        where admission.skill_id = skill.id and person_id = {id}) as admits_caller,
+      exists (select 1 from {Admissions.rows()}
+        where admission.skill_id = skill.id and person_id = {person_id}) as admits_person
+    from {Skills.rows()} where craft_id = {craft_id} order by name, id
+    """)
+}
+
+fn viewing_craft(edit tx: Tx, craft_id: Int, id: Int, person_id: Int) -> CraftViewer {
+  claim if succeeds {
+    any access_in_craft(_, which, caller, person) returned listed {
+      (which, caller, person, result.person_id) == (craft_id, id, person_id, person_id)
+        and result.skills
+          == listed.filter(found => both_may_know(id, person_id, found)).map(found => found.skill)
+    }
+  }
+
+  shared = access_in_craft(edit tx, craft_id, id, person_id).filter(found => {
+    not found.skill.is_restricted
+      or ((found.admits_caller or id == elder_id)
+        and (found.admits_person or person_id == elder_id))
+  })
+
+  CraftViewer { person_id, skills: shared.map(found => found.skill) }
+}
+
+pub fn Viewer.craft(self, edit tx: Tx, person_id: Int) -> CraftViewer {
+  craft_id = row.required(tx.one<Int>("select craft_id from {@skill()}"))
+  viewing_craft(edit tx, craft_id, @id, person_id)
+}
+
+pub fn CraftViewer.lessons(self) -> sql.Rows<Lessons> {
+  Lessons.rows().read_only().where("skill_id = any({@skills.map(skill => skill.id)})")
 }

@@ -162,5 +162,10 @@ pub Migrations is db.Schema {
           and new.based_on is not distinct from old.based_on)
         """,
     ).ignorable(),
+    // This finds who has taught someone, without reading all of a craft's lessons.
+    db.step(
+      "index_lesson_by_learner",
+      "create index concurrently if not exists lesson_by_learner on lesson (learner_id, skill_id)",
+    ),
   ]
 }

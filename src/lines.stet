@@ -137,7 +137,8 @@ fn show_nearest(viewer: Viewer, edit tx: Tx, variation_id: Uuid, about: About) -
 
   variations.must_exist(edit tx, viewer, variation_id)
   asker = Place { variation_id, person_id: about.person(edit tx, viewer) }
-  found = nearest.suggest(records.roster_of(edit tx, viewer), asker)
+  known = records.known_teachers(edit tx, viewer.craft(edit tx, asker.person_id))
+  found = nearest.suggest(records.roster_of(edit tx, viewer), asker, known)
     else return Nearest { teacher: none, lessons_away: none }
 
   id = found.teacher.person_id

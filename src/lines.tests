@@ -82,8 +82,8 @@ test "a teacher needs permission for that very skill, a line, time to teach and 
   })
 }
 
-fn suggested(client: TestClient, skill: Str, variation_id: Str) -> Text {
-  reply = client.get("{skill}/variations/{variation_id}/nearest")
+fn suggested(client: TestClient, skill: Str, variation_id: Str, query: Str = "") -> Text {
+  reply = client.get("{skill}/variations/{variation_id}/nearest{query}")
   if reply.json_at("teacher") == "null" { return "nobody" }
   "{reply.text_at("teacher.name")} at {reply.json_at("lessons_away")}"
 }
@@ -136,6 +136,77 @@ test "a teacher is sent to their own learner only when nobody else can teach" {
     _ = scenes.set_availability(ash.client, ash.id, true)
     _ = new_line(folding, plain, [reed.id, wren.id])
     expect suggested(wren.client, folding, plain) == "Reed at 1"
+  })
+}
+
+// The elder is the source of Plain, and taught it to each of these, who have permission.
+fn new_plain(skill: Str, teachers: [Int]) -> Text {
+  plain = new_variation(skill, "Plain", 1)
+  for id in teachers { _ = new_line(skill, plain, [1, id]) }
+  scenes.permit_all(skill, teachers)
+  plain
+}
+
+test "a tie goes to the teacher who has taught me the most skills" {
+  with_server(() => {
+    (ash, wren, moss) = (new_member("Ash"), new_member("Wren"), new_member("Moss"))
+    lanterns = new_craft("Lanterns")
+    (cutting, folding, gluing) = (
+      new_skill(lanterns, "Cutting"),
+      new_skill(lanterns, "Folding"),
+      new_skill(lanterns, "Gluing"),
+    )
+    both = [ash.id, wren.id]
+    (cut, folded, glued) =
+      (new_plain(cutting, both), new_plain(folding, both), new_plain(gluing, both))
+    expect suggested(moss.client, gluing, glued) == "Elder at null"
+
+    for _ in 0..3 { _ = new_line(folding, folded, [ash.id, moss.id]) }
+    expect suggested(moss.client, gluing, glued) == "Ash at null"
+    _ = new_line(folding, folded, [wren.id, moss.id])
+    expect suggested(moss.client, gluing, glued) == "Ash at null"
+    _ = new_line(cutting, cut, [wren.id, moss.id])
+    expect suggested(moss.client, gluing, glued) == "Wren at null"
+    _ = scenes.withdraw(elder(), gluing, wren.id)
+    expect suggested(moss.client, gluing, glued) == "Ash at null"
+    _ = new_line(gluing, glued, [1, moss.id])
+    expect suggested(moss.client, gluing, glued) == "Elder at 1"
+  })
+}
+
+test "only this craft's lessons to me break a tie, even those in another variation of the skill" {
+  with_server(() => {
+    (wren, moss) = (new_member("Wren"), new_member("Moss"))
+    (lanterns, tails) = (new_craft("Lanterns"), new_skill(new_craft("Kites"), "Tails"))
+    (folding, gluing) = (new_skill(lanterns, "Folding"), new_skill(lanterns, "Gluing"))
+    plain = new_plain(gluing, [wren.id])
+    _ = new_line(tails, new_variation(tails, "Plain", 1), [wren.id, moss.id])
+    _ = new_line(folding, new_variation(folding, "Plain", 1), [moss.id, wren.id])
+    expect suggested(moss.client, gluing, plain) == "Elder at null"
+
+    // Wren's line in this one is broken.
+    _ = new_line(gluing, new_variation(gluing, "Thin", 1), [wren.id, moss.id])
+    expect suggested(moss.client, gluing, plain) == "Wren at null"
+  })
+}
+
+test "a skill breaks a tie only if both the caller and the person may see it" {
+  with_server(() => {
+    (wren, moss, reed) = (new_member("Wren"), new_member("Moss"), new_member("Reed"))
+    lanterns = new_craft("Lanterns")
+    (binding, knot) =
+      (new_skill(lanterns, "Binding"), new_skill(lanterns, "Knot", is_restricted: true))
+    (bound, tied) = (new_plain(binding, [wren.id]), new_plain(knot, [wren.id]))
+    for id in [wren.id, moss.id] { _ = elder().put("{knot}/admissions/{id}", "") }
+    _ = new_line(knot, tied, [wren.id, moss.id])
+    about_moss = "?person_id={moss.id}"
+    expect suggested(moss.client, binding, bound) == "Wren at null"
+    expect suggested(elder(), binding, bound, about_moss) == "Wren at null"
+    expect suggested(reed.client, binding, bound, about_moss) == "Elder at null"
+
+    _ = elder().delete("{knot}/admissions/{moss.id}")
+    expect suggested(moss.client, binding, bound) == "Elder at null"
+    expect suggested(elder(), binding, bound, about_moss) == "Elder at null"
   })
 }
 

@@ -249,7 +249,20 @@ fn Skill.is_own_learner(self, asker: Spot, other: Spot) -> Bool {
 
 pub data Nearest is Json { teacher: Named<Int>?, lessons_away: Int? }
 
-pub fn Skill.nearest(self, away: [Int], asker: Spot) -> Nearest {
+// The skills that count when a caller asks about a person.
+pub fn seen_by_both(craft: [Skill], caller: Int, person: Int) -> List<Skill> {
+  craft.filter(skill => skill.is_seen_by(caller) and skill.is_seen_by(person))
+}
+
+fn skills_taught(seen: [Skill], teacher: Int, learner: Int) -> Int {
+  seen.count(
+    skill => skill.lessons.any(
+      lesson => (lesson.teacher_id, lesson.learner_id) == (teacher, learner)
+    )
+  )
+}
+
+pub fn Skill.nearest(self, away: [Int], seen: [Skill], asker: Spot) -> Nearest {
   spots = people.map(person => Spot { person, way: asker.way })
   lessons_away = spread(
     [asker],
@@ -259,7 +272,12 @@ pub fn Skill.nearest(self, away: [Int], asker: Spot) -> Nearest {
   teachers = spots.filter(spot => spot != asker and @can_teach(away, spot.person, spot.way))
   others = teachers.filter(spot => not @is_own_learner(asker, spot))
   best = (if others.is_empty() { teachers } else { others }).min_by(
-    spot => (lessons_away.get(spot) else 99, @generation(spot) else 99, spot.person)
+    spot => (
+      lessons_away.get(spot) else 99,
+      -skills_taught(seen, spot.person, asker.person),
+      @generation(spot) else 99,
+      spot.person,
+    )
   ) else return Nearest { teacher: none, lessons_away: none }
 
   Nearest { teacher: named_person(best.person), lessons_away: lessons_away.get(best) }

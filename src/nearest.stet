@@ -3,8 +3,21 @@ import ./lineage { Lineage }
 import ./roster { Roster, can_teach }
 import ./walk { Link, Place }
 
+// Each person who has taught the asker directly, and in how many of the craft's skills.
+pub data KnownTeachers { skill_counts: Map<Int, Int> }
+
+pub fn KnownTeachers.skills_from(self, teacher: Place) -> Int {
+  @skill_counts.get(teacher.person_id) else 0
+}
+
 // `lessons_away` is none if no lessons join the teacher to whoever asked, as for a newcomer.
-pub data Suggestion { teacher: Place, is_own_learner: Bool, lessons_away: Int?, generation: Int }
+pub data Suggestion {
+  teacher: Place,
+  is_own_learner: Bool,
+  lessons_away: Int?,
+  skills_taught: Int,
+  generation: Int,
+}
 
 // Whether this many lessons join two places, going up or down the line of one variation.
 pub spec fn are_joined(lineage: Lineage, asker: Place, other: Place, steps: Int) -> Bool {
@@ -56,8 +69,9 @@ pub spec fn could_be_asked(roster: Roster, asker: Place, other: Place) -> Bool {
 }
 
 // Returns the teacher who is the fewest lessons away, with the asker's own learners coming last. A
-// tie goes to the one who is nearer the source, and then to the one who was added first.
-pub fn suggest(roster: Roster, asker: Place) -> Suggestion? {
+// tie goes to the one who has taught them the most skills, then to the one who is nearer the
+// source, and then to the one who was added first.
+pub fn suggest(roster: Roster, asker: Place, known: KnownTeachers) -> Suggestion? {
   claim if result is some(found) { could_be_asked(roster, asker, found.teacher) }
   claim if result is some(found) and found.lessons_away is some(steps) {
     are_joined(roster.lineage, asker, found.teacher, steps)
@@ -109,6 +123,7 @@ pub fn suggest(roster: Roster, asker: Place) -> Suggestion? {
       teacher,
       is_own_learner: learners.has(teacher),
       lessons_away: distances.get(teacher),
+      skills_taught: known.skills_from(teacher),
       generation,
     }
 
@@ -126,6 +141,7 @@ fn Suggestion.comes_before(self, other: Suggestion) -> Bool {
     return steps < (other.lessons_away else return true)
   }
 
+  if @skills_taught != other.skills_taught { return @skills_taught > other.skills_taught }
   (@generation, @teacher.person_id) < (other.generation, other.teacher.person_id)
 }
 

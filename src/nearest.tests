@@ -33,28 +33,36 @@ fn lessons_between(lessons: [Taught], start: Int, goal: Int, goes_up_too: Bool) 
   none
 }
 
-fn model(taught: [Taught], unable: [Person], way: Way, asker: Int) -> (Int, Int?)? {
+// `known` names a teacher once for each skill in which they've taught the asker.
+fn model(
+  taught: [Taught],
+  unable: [Person],
+  known: [Person],
+  way: Way,
+  asker: Int,
+) -> (Int, Int?)? {
   in_first = taught.filter(lesson => lesson.way is :first)
   if way is :branch and lessons_between(in_first, 1, 2, goes_up_too: false) is none { return none }
 
   lessons = taught.filter(lesson => lesson.way == way)
   source = if way is :first { 1 } else { 2 }
-  var ranked = List<(Bool, Int, Int, Int)>()
+  var ranked = List<(Bool, Int, Int, Int, Int)>()
   for person in 1..=6 {
     if person == asker or unable.has(person) { continue }
     below_source = lessons_between(lessons, source, person, goes_up_too: false) else continue
     is_own_learner = lessons_between(lessons, asker, person, goes_up_too: false) is not none
       and lessons_between(lessons, person, asker, goes_up_too: false) is none
     away = lessons_between(lessons, asker, person, goes_up_too: true) else 99
-    ranked.push((is_own_learner, away, below_source, person))
+    ranked.push((is_own_learner, away, -known.count(id => id == person), below_source, person))
   }
 
-  (_, _, _, best) = try ranked.min()
+  (_, _, _, _, best) = try ranked.min()
   (best, lessons_between(lessons, asker, best, goes_up_too: true))
 }
 
 test "the suggestion agrees with a slow model" (
   taught: List<Taught>,
+  known: List<Person>,
   away: Person?,
   unpermitted: Person?,
   unadmitted: Person?,
@@ -74,12 +82,17 @@ test "the suggestion agrees with a slow model" (
     available: all_but(away),
   }
 
+  skill_counts = Map.of(known, teacher => (Int(teacher), known.count(id => id == teacher)))
   unable = [away, unpermitted, unadmitted].filter_map(person => person)
   for way in Way.all {
     for asker in 1..=7 {
-      found = suggest(roster, Place { variation_id: way.id(), person_id: asker })
+      found = suggest(
+        roster,
+        Place { variation_id: way.id(), person_id: asker },
+        KnownTeachers { skill_counts },
+      )
       expect found.map(it => (it.teacher.person_id, it.lessons_away))
-        == model(taught, unable, way, asker)
+        == model(taught, unable, known, way, asker)
     }
   }
 }

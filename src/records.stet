@@ -1,10 +1,11 @@
-// Reads what's recorded about one skill, as plain values for the rules to work on.
+// Reads what's recorded about one skill or craft, as plain values for the rules to work on.
 import json { Json }
 import sql { Row }
 import uuid { Uuid }
 import server/db { Tx }
-import ./access { Viewer }
+import ./access { CraftViewer, Viewer }
 import ./lineage { Lesson, Lineage, Variation }
+import ./nearest { KnownTeachers }
 import ./roster { Roster }
 
 pub fn lineage_of(edit tx: Tx, viewer: Viewer) -> Lineage {
@@ -39,6 +40,16 @@ pub fn roster_of(edit tx: Tx, viewer: Viewer) -> Roster {
     admitted: Set.of(viewer.admitted_ids(edit tx)),
     available: Set.of(available),
   }
+}
+
+data SkillsTaught is Row { teacher_id: Int, skills: Int }
+
+pub fn known_teachers(edit tx: Tx, craft: CraftViewer) -> KnownTeachers {
+  teachers = tx.all<SkillsTaught>("""
+    select teacher_id, count(distinct skill_id) as skills from {craft.lessons()}
+    where learner_id = {craft.person_id} group by teacher_id
+    """)
+  KnownTeachers { skill_counts: Map.of(teachers, taught => (taught.teacher_id, taught.skills)) }
 }
 
 pub data NamedPerson is Json, Row { id: Int, name: Text }

@@ -195,10 +195,11 @@ fn World.compare_answers(self, skill: Skill, reader: Int, about: Int) {
     expect list_at<Teacher>(reply, "teachers") == skill.teachers(@away)
   }
 
+  seen = model.seen_by_both(@skills, reader, about)
   for way in skill.ways {
     reply = @ask(reader, skill, "/variations/{way.id}/nearest{query}") else break
     expect json.decode<Nearest>(reply.body)
-      == skill.nearest(@away, Spot { person: about, way: way.id })
+      == skill.nearest(@away, seen, Spot { person: about, way: way.id })
   }
 }
 
