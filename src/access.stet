@@ -12,6 +12,7 @@ import server/row
 import server/row_ids
 import server/tables
 import server/verbs
+import ./outline { Need, Outline }
 import ./skills { Skill }
 
 // ## Callers
@@ -253,11 +254,23 @@ pub fn Viewer.permissions(self) -> sql.Writable<Permissions, sql.Everyone> {
   Permissions.rows().restrict_to("skill_id = {@skill_id}")
 }
 
+pub type Needs {}
+Needs is tables.Shared { name = "need" }
+
+pub fn Viewer.needs_for_elder(self) -> sql.Writable<Needs, sql.Everyone> {
+  @must_be_elder()
+  Needs.rows().restrict_to("skill_id = {@skill_id}")
+}
+
 // ## A whole craft
 
 // A caller who asks about a person in one craft. `skills` has those that they may both know of, in
 // the order of `GET /skills`. Nothing about any other skill can be reached through one of these.
-pub check CraftViewer { pub readonly person_id: Int, pub readonly skills: List<Skill> }
+pub check CraftViewer {
+  craft_id: Int,
+  pub readonly person_id: Int,
+  pub readonly skills: List<Skill>,
+}
 
 data SharedAccess is Row { skill: Skill, admits_caller: Bool, admits_person: Bool }
 
@@ -281,7 +294,8 @@ fn access_in_craft(edit tx: Tx, craft_id: Int, id: Int, person_id: Int) -> List<
 fn viewing_craft(edit tx: Tx, craft_id: Int, id: Int, person_id: Int) -> CraftViewer {
   claim if succeeds {
     any access_in_craft(_, which, caller, person) returned listed {
-      (which, caller, person, result.person_id) == (craft_id, id, person_id, person_id)
+      (which, caller, person) == (craft_id, id, person_id)
+        and (result.craft_id, result.person_id) == (craft_id, person_id)
         and result.skills
           == listed.filter(found => both_may_know(id, person_id, found)).map(found => found.skill)
     }
@@ -293,7 +307,7 @@ fn viewing_craft(edit tx: Tx, craft_id: Int, id: Int, person_id: Int) -> CraftVi
         and (found.admits_person or person_id == elder_id))
   })
 
-  CraftViewer { person_id, skills: shared.map(found => found.skill) }
+  CraftViewer { craft_id, person_id, skills: shared.map(found => found.skill) }
 }
 
 pub fn Viewer.craft(self, edit tx: Tx, person_id: Int) -> CraftViewer {
@@ -303,4 +317,14 @@ pub fn Viewer.craft(self, edit tx: Tx, person_id: Int) -> CraftViewer {
 
 pub fn CraftViewer.lessons(self) -> sql.Rows<Lessons> {
   Lessons.rows().read_only().where("skill_id = any({@skills.map(skill => skill.id)})")
+}
+
+data NeedRow is Row { skill_id: Uuid, other_id: Uuid }
+
+pub fn CraftViewer.outline(self, edit tx: Tx) -> Outline {
+  claim if succeeds { result.skills == @skills }
+
+  rows =
+    tx.all<NeedRow>("select skill_id, other_id from {Needs.rows()} where craft_id = {@craft_id}")
+  Outline(@skills, rows.map(need => Need { from: need.skill_id, to: need.other_id }))
 }

@@ -118,7 +118,9 @@ fn begin_line_in_database(skill: Str, name: Str, source_id: Int) -> Text {
 fn set_up_teacher(name: Str) -> Customer {
   number = elder().get("/people").int_at("items.size")
   (teacher, learner) = (new_member("Teacher {number}"), new_member("Learner {number}"))
-  skill = new_skill(new_craft("Craft {number}"), "{name} skill", is_restricted: true)
+  craft_id = new_craft("Craft {number}")
+  skill = new_skill(craft_id, "{name} skill", is_restricted: true)
+  scenes.new_needs([skill, new_skill(craft_id, "{name} warm-up", is_restricted: true)])
   first = begin_line_in_database(skill, "{name} first way", teacher.id)
   fill(skill, first, name, teacher, learner.id)
 
@@ -149,10 +151,12 @@ fn set_up_teacher(name: Str) -> Customer {
       "POST PUT /crafts/*",
       "PATCH DELETE /skills/:skill_id",
       "/skills/:skill_id/admissions/*",
+      "/skills/:skill_id/needs/*",
       "PATCH DELETE /skills/:skill_id/variations/:id",
     ],
     never_changes: [
       ([teacher.client, learner.client], "select * from admission"),
+      ([teacher.client, learner.client], "select * from need"),
       ([learner.client], "select * from lesson where teacher_id = {teacher.id}"),
       ([teacher.client, learner.client], "select * from permission where decided_by = 1"),
     ],

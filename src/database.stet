@@ -167,5 +167,23 @@ pub Migrations is db.Schema {
       "index_lesson_by_learner",
       "create index concurrently if not exists lesson_by_learner on lesson (learner_id, skill_id)",
     ),
+    db.step(
+      "index_skill_by_craft",
+      "create unique index concurrently if not exists skill_by_craft on skill (craft_id, id)",
+    ),
+    // The skill needs the other to be learned first. An older build just doesn't show these.
+    db.step(
+      "create_need",
+      """
+        create table need (
+          craft_id bigint not null,
+          skill_id uuid not null,
+          other_id uuid not null,
+          primary key (craft_id, skill_id, other_id),
+          check (skill_id <> other_id),
+          foreign key (craft_id, skill_id) references skill (craft_id, id) on delete cascade,
+          foreign key (craft_id, other_id) references skill (craft_id, id) on delete cascade)
+        """,
+    ).ignorable(),
   ]
 }

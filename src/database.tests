@@ -163,3 +163,19 @@ test "no update turns a teacher's row into one that couldn't have been added" {
     expect for_variations.filter(said => not said.contains("teachers_branch_stays_as_added")) == []
   })
 }
+
+fn add_need(skill: Str, other: Str) -> Text {
+  outcome("""
+    insert into need select one.craft_id, one.id, other.id from skill one, skill other
+    where one.name = {skill} and other.name = {other}
+    """)
+}
+
+test "a need is saved only between two skills of one craft" {
+  with_one_line(() => {
+    _ = new_skill(new_craft("Kites"), "Tails")
+    expect add_need("Folding", "Tails").contains("need_craft_id_other_id_fkey")
+    expect add_need("Folding", "Folding").contains("need_check")
+    expect add_need("Folding", "Gluing") == "saved"
+  })
+}

@@ -18,6 +18,7 @@ import ./database
 import ./lessons
 import ./lineage
 import ./lines
+import ./needs
 import ./people
 import ./permissions
 import ./records
@@ -29,6 +30,7 @@ fn add_routes(edit router: http.Router<Bearer>) {
   crafts.add_routes(edit router)
   skills.add_routes(edit router)
   admissions.add_routes(edit router)
+  needs.add_routes(edit router)
 
   // These follow every line in a skill. For one at its quota, that comes near the usual limit.
   router.with(http.Options { cpu: 5s }, group => {
@@ -82,15 +84,17 @@ fn main() {
 
 // Only these functions write to the database. List a new one here once you've decided on its rule.
 claim never uses Db.write except [
-  // The rules below say when a teacher reaches these.
+  // The rules below say who reaches these, and when.
   lessons.insert,
   lessons.delete,
   variations.insert,
   permissions.insert,
   permissions.delete,
+  needs.insert,
   // These claim that they succeed only for the elder.
   admissions.admit,
   admissions.end_admission,
+  needs.remove_need,
   permissions.decide,
   variations.change_variation,
   variations.remove_variation,
@@ -173,3 +177,6 @@ claim before variations.set_origin(_, viewer, id, _, based_on) inside db.change 
       }
     }
 }
+
+// Only the elder says that a skill needs another.
+claim before needs.insert(_, viewer, _) inside db.change { viewer.id == elder_id }

@@ -94,6 +94,36 @@ test "of corrections that would make a loop between them, one is refused" {
   })
 }
 
+test "of needs that would make a loop between them, one is refused" {
+  with_server(() => {
+    craft = scenes.new_four_skills()
+    ring = [craft.cutting, craft.gluing, new_skill(craft.id, "Waxing")][..each(2, 3)]
+    needs = List.filled_by(ring.size, i => scenes.need(ring[i], ring[(i + 1) % ring.size]))
+    replies = simulate(only: [], () => tasks.map(needs, need => elder().put(need, "")))
+    expect replies.filter(reply => reply.status() != 204).map(reply => scenes.refusal(reply))
+      == ["409 needs_itself"]
+
+    // Just those that were accepted are there to take back.
+    expect needs.map(need => elder().delete(need).status() == 204)
+      == replies.map(reply => reply.status() == 204)
+  })
+}
+
+test "a need that's sent as its skill is removed is never left behind" {
+  with_server(() => {
+    craft = scenes.new_four_skills()
+    (added, removed) = simulate(
+      only: [],
+      () => tasks.all(
+        () => scenes.put_need(elder(), craft.gluing, craft.cutting).status(),
+        () => elder().delete(craft.cutting).status(),
+      ),
+    )
+    expect added is 204 | 404 and removed == 204
+    expect elder().delete(scenes.need(craft.gluing, craft.cutting)).status() == 404
+  })
+}
+
 // The database's rules look at the permission again, and mustn't turn either order into a 500.
 test "a lesson that's sent as its teacher's permission ends is either saved or plainly refused" {
   with_server(() => {

@@ -110,3 +110,30 @@ pub fn permit_all(skill: Str, people: [Int]) {
 
 // A refusal's status and code, as in "403 no_line".
 pub fn refusal(reply: Reply) -> Text { "{reply.status()} {reply.text_at("code")}" }
+
+pub fn id_of(skill: Str) -> Text { skill.trim_prefix("/skills/") }
+
+// Returns the path which says that one skill needs another.
+pub fn need(skill: Str, other: Str) -> Text { "{skill}/needs/{id_of(other)}" }
+
+pub fn put_need(client: TestClient, skill: Str, other: Str) -> Reply {
+  client.put(need(skill, other), "")
+}
+
+// The elder records that each of these skills needs the next.
+pub fn new_needs(skills: [Text]) {
+  for i in 1..skills.size {
+    expect put_need(elder(), skills[i - 1], skills[i]).status() == 204
+  }
+}
+
+pub data FourSkills { id: Int, binding: Text, cutting: Text, folding: Text, gluing: Text }
+
+// A craft in which Binding needs Folding, and Folding needs Gluing.
+pub fn new_four_skills() -> FourSkills {
+  id = new_craft("Lanterns")
+  (gluing, binding) = (new_skill(id, "Gluing"), new_skill(id, "Binding"))
+  (folding, cutting) = (new_skill(id, "Folding"), new_skill(id, "Cutting"))
+  new_needs([binding, folding, gluing])
+  FourSkills { id, binding, cutting, folding, gluing }
+}

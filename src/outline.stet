@@ -1,0 +1,32 @@
+// Which of a craft's skills need which.
+import uuid { Uuid }
+import ./skills { Skill }
+import ./walk { Link }
+
+// It leads from a skill to one that should be learned first.
+pub type Need = Link<Uuid>
+
+// Some of a craft's skills, in the order of `GET /skills`, and the needs among them.
+pub type Outline { pub readonly skills: List<Skill>, pub readonly needs: List<Need> }
+  claim every need in @needs { lists(@skills, need.from) and lists(@skills, need.to) }
+
+pub spec fn lists(skills: [Skill], id: Uuid) -> Bool {
+  any skill in skills { skill.id == id }
+}
+
+// A need that names any other skill is left out, as if it didn't exist.
+pub fn Outline.new(take skills: List<Skill>, needs: [Need]) -> Outline {
+  claim result.skills == old skills
+  claim every need: Need {
+    result.needs.has(need)
+      == (needs.has(need) and lists(result.skills, need.from) and lists(result.skills, need.to))
+  }
+
+  ids = Set.of(skills.map(skill => skill.id))
+  Outline { skills, needs: needs.filter(need => ids.has(need.from) and ids.has(need.to)) }
+}
+
+// Whether a skill would need itself if this need were added.
+pub fn Outline.would_loop(self, need: Need) -> Bool {
+  walk.distances([need.to], @needs).has(need.from)
+}
