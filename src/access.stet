@@ -315,6 +315,10 @@ pub fn Viewer.craft(self, edit tx: Tx, person_id: Int) -> CraftViewer {
   viewing_craft(edit tx, craft_id, @id, person_id)
 }
 
+pub fn elder_viewing_craft(_: Staff<Bearer>, edit tx: Tx, craft_id: Int) -> CraftViewer {
+  viewing_craft(edit tx, craft_id, elder_id, elder_id)
+}
+
 pub fn CraftViewer.lessons(self) -> sql.Rows<Lessons> {
   Lessons.rows().read_only().where("skill_id = any({@skills.map(skill => skill.id)})")
 }

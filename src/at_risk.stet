@@ -1,17 +1,20 @@
 // The elder's view of what could be lost: whatever has one available teacher, or none.
 import json { Json }
+import uuid { Uuid }
 import server/db { Tx }
 import server/http { Staff }
 import server/verbs { Verbs }
 import ./access { Bearer }
 import ./cover { Cover, is_true }
+import ./outline { Outline }
 import ./records { NamedPerson, NamedVariation, Names }
 import ./roster { Roster }
 import ./skills { Skill }
 
 pub fn add_routes(edit router: http.Router<Bearer>) { router.query("GET /at-risk", show_at_risk) }
 
-data SkillAtRisk { skill: Skill, only_teacher: NamedPerson? }
+// `needed_by` has the skills that its loss would hold up.
+data SkillAtRisk { skill: Skill, only_teacher: NamedPerson?, needed_by: List<Uuid> }
 SkillAtRisk is Json { writes_null = true }
 
 // A skill with two teachers can still have a variation that only one of them carries.
@@ -25,19 +28,20 @@ fn show_at_risk(elder: Staff<Bearer>, edit tx: Tx, filter: skills.Filter) -> Rep
   claim if succeeds {
     any chosen_skills(_, _, _) returned chosen {
       every skill in chosen {
-        any risks_of(_, _, asked) returned risks { asked == skill and result.includes(risks) }
+        any risks_of(_, _, asked, _) returned risks { asked == skill and result.includes(risks) }
       }
     }
   }
 
   to_assess = chosen_skills(elder, edit tx, filter)
+  outlines = outlines_by_craft(elder, edit tx, to_assess)
   var report = Report {}
   for at, skill in to_assess {
     invariant every done in to_assess[..at] {
-      any risks_of(_, _, asked) returned risks { asked == done and report.includes(risks) }
+      any risks_of(_, _, asked, _) returned risks { asked == done and report.includes(risks) }
     }
 
-    report.add(risks_of(elder, edit tx, skill))
+    report.add(risks_of(elder, edit tx, skill, outlines[skill.craft_id]))
   }
 
   report
@@ -60,7 +64,16 @@ fn chosen_skills(elder: Staff<Bearer>, edit tx: Tx, filter: skills.Filter) -> Li
   tx.all<Skill>("select * from {chosen} order by craft_id, name, id")
 }
 
-fn risks_of(elder: Staff<Bearer>, edit tx: Tx, skill: Skill) -> Report {
+fn outlines_by_craft(elder: Staff<Bearer>, edit tx: Tx, chosen: [Skill]) -> Map<Int, Outline> {
+  var outlines = Map<Int, Outline>()
+  for craft_id in Set.of(chosen.map(skill => skill.craft_id)) {
+    outlines[craft_id] = access.elder_viewing_craft(elder, edit tx, craft_id).outline(edit tx)
+  }
+
+  outlines
+}
+
+fn risks_of(elder: Staff<Bearer>, edit tx: Tx, skill: Skill, outline: Outline) -> Report {
   claim if succeeds {
     any records.roster_of(_, viewer) returned roster {
       viewer.skill_id == skill.id
@@ -71,16 +84,20 @@ fn risks_of(elder: Staff<Bearer>, edit tx: Tx, skill: Skill) -> Report {
 
   viewer = access.elder_viewing(elder, skill.id, skill.is_restricted)
   roster = records.roster_of(edit tx, viewer)
-  report_on(skill, roster, records.names_of(edit tx, viewer, roster.available.keys()))
+  report_on(skill, outline, roster, records.names_of(edit tx, viewer, roster.available.keys()))
 }
 
-fn report_on(skill: Skill, roster: Roster, names: Names) -> Report {
+fn report_on(skill: Skill, outline: Outline, roster: Roster, names: Names) -> Report {
   claim is_report_on(skill, roster, result)
 
   assessment = cover.assess(roster)
   var report = Report {}
   if assessment.skill is not :several {
-    report.skills.push(SkillAtRisk { skill, only_teacher: only_teacher(assessment.skill, names) })
+    report.skills.push(SkillAtRisk {
+      skill,
+      only_teacher: only_teacher(assessment.skill, names),
+      needed_by: outline.needed_by(skill.id),
+    })
   }
 
   report.variations = assessment.variations

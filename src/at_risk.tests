@@ -72,3 +72,38 @@ test "a skill's only teacher can't take it off the report by naming the elder as
     expect at_risk("skills", "skill") == [] and at_risk("variations", "variation") == []
   })
 }
+
+fn needed_by(query: Str = "") -> List<Text> {
+  reply = elder().get("/at-risk{query}")
+  List.filled_by(reply.int_at("skills.size"), i => {
+    names = scenes.skill_names(reply, "skills.{i}.needed_by")
+    "{reply.text_at("skills.{i}.skill.name")} [{names.join(", ")}]"
+  })
+}
+
+test "the elder sees what the loss of a skill would hold up" {
+  with_server(() => {
+    craft = scenes.new_four_skills()
+    scenes.new_needs([craft.binding, craft.gluing])
+    expect needed_by()
+      == ["Binding []", "Cutting []", "Folding [Binding]", "Gluing [Binding, Folding]"]
+
+    expect elder().delete(craft.folding).status() == 204
+    expect needed_by() == ["Binding []", "Cutting []", "Gluing [Binding]"]
+  })
+}
+
+test "a loss holds up skills that are safe or restricted too, in each craft" {
+  with_server(() => {
+    (wren, craft, kites) = (new_member("Wren"), scenes.new_four_skills(), new_craft("Kites"))
+    scenes.new_needs([new_skill(kites, "Tails", is_restricted: true), new_skill(kites, "Spars")])
+    _ = new_line(craft.folding, new_variation(craft.folding, "Plain", 1), [1, wren.id])
+    scenes.permit_all(craft.folding, [wren.id])
+
+    // A skill that can't be removed keeps its needs.
+    expect elder().delete(craft.folding).status() == 409
+    expect needed_by("?craft_id={kites}") == ["Spars [Tails]", "Tails []"]
+    expect needed_by()
+      == ["Binding []", "Cutting []", "Gluing [Binding, Folding]", "Spars [Tails]", "Tails []"]
+  })
+}

@@ -30,3 +30,9 @@ pub fn Outline.new(take skills: List<Skill>, needs: [Need]) -> Outline {
 pub fn Outline.would_loop(self, need: Need) -> Bool {
   walk.distances([need.to], @needs).has(need.from)
 }
+
+// Returns the other skills that need this one, by any number of steps.
+pub fn Outline.needed_by(self, id: Uuid) -> List<Uuid> {
+  held_up = walk.distances([id], @needs.map(need => need.reversed()))
+  @skills.map(skill => skill.id).filter(other => other != id and held_up.has(other))
+}

@@ -137,3 +137,9 @@ pub fn new_four_skills() -> FourSkills {
   new_needs([binding, folding, gluing])
   FourSkills { id, binding, cutting, folding, gluing }
 }
+
+// Returns the names of the skills whose ids are in a list of the reply.
+pub fn skill_names(reply: Reply, list: Str) -> List<Text> {
+  json.decode<List<Text>>(reply.json_at(list))
+    .map(id => elder().get("/skills/{id}").text_at("name"))
+}
