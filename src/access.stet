@@ -267,6 +267,7 @@ pub fn Viewer.needs_for_elder(self) -> sql.Writable<Needs, sql.Everyone> {
 // A caller who asks about a person in one craft. `skills` has those that they may both know of, in
 // the order of `GET /skills`. Nothing about any other skill can be reached through one of these.
 pub check CraftViewer {
+  id: Int,
   craft_id: Int,
   pub readonly person_id: Int,
   pub readonly skills: List<Skill>,
@@ -307,7 +308,11 @@ fn viewing_craft(edit tx: Tx, craft_id: Int, id: Int, person_id: Int) -> CraftVi
         and (found.admits_person or person_id == elder_id))
   })
 
-  CraftViewer { craft_id, person_id, skills: shared.map(found => found.skill) }
+  CraftViewer { id, craft_id, person_id, skills: shared.map(found => found.skill) }
+}
+
+pub fn Member.craft(self, edit tx: Tx, craft_id: Int, person_id: Int) -> CraftViewer {
+  viewing_craft(edit tx, craft_id, @id, person_id)
 }
 
 pub fn Viewer.craft(self, edit tx: Tx, person_id: Int) -> CraftViewer {
@@ -317,6 +322,12 @@ pub fn Viewer.craft(self, edit tx: Tx, person_id: Int) -> CraftViewer {
 
 pub fn elder_viewing_craft(_: Staff<Bearer>, edit tx: Tx, craft_id: Int) -> CraftViewer {
   viewing_craft(edit tx, craft_id, elder_id, elder_id)
+}
+
+pub fn CraftViewer.viewer_of(self, skill: Skill) -> Viewer {
+  require @skills.has(skill)
+
+  Viewer { id: @id, skill_id: skill.id, is_restricted: skill.is_restricted }
 }
 
 pub fn CraftViewer.lessons(self) -> sql.Rows<Lessons> {

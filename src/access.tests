@@ -34,6 +34,13 @@ test "someone who isn't admitted can't tell that a restricted skill exists" {
     _ = new_line(folding, new_variation(folding, "Plain", 1), [1, wren.id, moss.id])
     scenes.permit_all(folding, [wren.id, moss.id])
 
+    // Fern and Wren have each taught Moss one open skill, so a secret lesson could break their tie.
+    binding = new_skill(lanterns, "Binding")
+    bound = new_variation(binding, "Plain", 1)
+    for id in [fern.id, wren.id] { _ = new_line(binding, bound, [1, id]) }
+    scenes.permit_all(binding, [fern.id, wren.id])
+    _ = new_line(folding, new_variation(folding, "Round", fern.id), [fern.id, moss.id])
+
     // Moss is in the secret line, and has permission there, but is no longer admitted.
     _ = worlds.secretly(
       owner: wren.client,
@@ -42,13 +49,21 @@ test "someone who isn't admitted can't tell that a restricted skill exists" {
         added = scenes.post_skill(lanterns, "Closing knot", is_restricted: true)
         knot = "/skills/{added.text_at("id")}"
         fill(knot, new_variation(knot, "Hidden first way", wren.id), "Hidden", wren, moss.id)
+        scenes.new_needs([binding, knot, folding])
         expect elder().delete("{knot}/admissions/{moss.id}").status() == 204
         added
       },
     )
 
     _ = new_skill(lanterns, "Gluing")
-    worlds.also_get(["/skills?limit=1", "/skills?craft_id={lanterns}"])
+    worlds.also_get([
+      "/skills?limit=1",
+      "/skills?craft_id={lanterns}",
+      "/crafts/{lanterns}/path?person_id=1",
+      "/crafts/{lanterns}/path?person_id={wren.id}",
+      "/crafts/{lanterns}/path?person_id={moss.id}",
+      "{binding}/variations/{bound}/nearest?person_id={moss.id}",
+    ])
   })
 }
 
@@ -168,7 +183,13 @@ test "each route keeps restricted skills apart, and the elder's routes are hers 
   access_test.run(
     with_server,
     set_up_teacher,
-    [:shared("GET /people"), :shared("GET /crafts")],
+    [
+      :shared("GET /people"),
+      :shared("GET /crafts"),
+      // Any member gets any craft's path. path.tests has what it leaves out once an admission ends.
+      :shared_input("GET /crafts/:craft_id/path", "craft_id"),
+      :outlives_removal("GET /crafts/:craft_id/path"),
+    ],
     read_rows: test_db.rows,
   )
 }

@@ -1,4 +1,5 @@
 // The elder names the crafts. Every member sees them.
+import error
 import json { Json }
 import sql { Row }
 import unicode
@@ -17,6 +18,9 @@ pub fn add_routes(edit router: http.Router<Bearer>) {
 }
 
 data Craft is Json, Row { id: Int, name: Text }
+
+// Fails with 404 if no craft has this id.
+pub fn must_exist(edit tx: Tx, id: Int) { _ = error.found(tx.find<Craft>(access.crafts(), id)) }
 
 fn list_crafts(_: Member, edit tx: Tx, paging: owned.Wanted<100>) -> Page<Craft> {
   tx.page<Craft>(access.crafts(), "id", paging.page())

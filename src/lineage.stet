@@ -66,6 +66,14 @@ pub fn Lineage.generations(self) -> Map<Place, Int> {
   walk.distances(roots, links)
 }
 
+// Returns each variation that the person is the source of, or has given or had a lesson in.
+pub fn Lineage.learned_by(self, person_id: Int) -> Set<Uuid> {
+  begun = @variations.filter(variation => variation.source_id == person_id)
+  shared =
+    @lessons.filter(lesson => lesson.teacher_id == person_id or lesson.learner_id == person_id)
+  Set.of(begun.map(variation => variation.id) + shared.map(lesson => lesson.variation_id))
+}
+
 pub fn Lineage.with_lesson(self, lesson: Lesson) -> Lineage {
   Lineage { variations: @variations, lessons: @lessons + [lesson] }
 }

@@ -20,10 +20,10 @@ pub fn add_routes(edit router: http.Router<Bearer>) {
 }
 
 // A question is about the caller, unless it names someone else.
-data About is http.Query { person_id: Int? = none }
+pub data About is http.Query { person_id: Int? = none }
 
-fn About.person(self, edit tx: Tx, viewer: Viewer) -> Int {
-  id = @person_id else return viewer.id
+pub fn About.person(self, edit tx: Tx, caller_id: Int) -> Int {
+  id = @person_id else return caller_id
   people.must_exist(edit tx, id)
   id
 }
@@ -52,7 +52,7 @@ fn show_line(viewer: Viewer, edit tx: Tx, about: About) -> Line {
     }
   }
 
-  person_id = about.person(edit tx, viewer)
+  person_id = about.person(edit tx, viewer.id)
   recorded = records.lineage_of(edit tx, viewer)
   forebears = recorded.trace(person_id)
   names = records.names_of(edit tx, viewer, forebears.map(forebear => forebear.place.person_id))
@@ -136,7 +136,7 @@ fn show_nearest(viewer: Viewer, edit tx: Tx, variation_id: Uuid, about: About) -
   }
 
   variations.must_exist(edit tx, viewer, variation_id)
-  asker = Place { variation_id, person_id: about.person(edit tx, viewer) }
+  asker = Place { variation_id, person_id: about.person(edit tx, viewer.id) }
   known = records.known_teachers(edit tx, viewer.craft(edit tx, asker.person_id))
   found = nearest.suggest(records.roster_of(edit tx, viewer), asker, known)
     else return Nearest { teacher: none, lessons_away: none }

@@ -1,3 +1,4 @@
+import json
 import keys
 import server/scenarios { TestClient }
 import ./scenes {
@@ -82,8 +83,19 @@ test "a teacher needs permission for that very skill, a line, time to teach and 
   })
 }
 
+// What the path says of the variation, which has to be what /nearest does.
+fn in_path(client: TestClient, skill: Str, variation_id: Str, query: Str) -> List<Nearest> {
+  path = client.get("/crafts/{client.get(skill).int_at("craft_id")}/path{query}")
+  List
+    .filled_by(path.int_at("skills.size"), i => "skills.{i}.variations")
+    .flat_map(list => List.filled_by(path.int_at("{list}.size"), i => "{list}.{i}"))
+    .filter(entry => path.text_at("{entry}.variation.id") == variation_id)
+    .map(entry => json.decode<Nearest>(path.json_at(entry)))
+}
+
 fn suggested(client: TestClient, skill: Str, variation_id: Str, query: Str = "") -> Text {
   reply = client.get("{skill}/variations/{variation_id}/nearest{query}")
+  expect in_path(client, skill, variation_id, query) == [json.decode<Nearest>(reply.body)]
   if reply.json_at("teacher") == "null" { return "nobody" }
   "{reply.text_at("teacher.name")} at {reply.json_at("lessons_away")}"
 }

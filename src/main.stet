@@ -19,6 +19,7 @@ import ./lessons
 import ./lineage
 import ./lines
 import ./needs
+import ./path
 import ./people
 import ./permissions
 import ./records
@@ -38,6 +39,7 @@ fn add_routes(edit router: http.Router<Bearer>) {
     lessons.add_routes(edit group)
     permissions.add_routes(edit group)
     lines.add_routes(edit group)
+    path.add_routes(edit group)
     at_risk.add_routes(edit group)
   })
 

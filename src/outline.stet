@@ -36,3 +36,21 @@ pub fn Outline.needed_by(self, id: Uuid) -> List<Uuid> {
   held_up = walk.distances([id], @needs.map(need => need.reversed()))
   @skills.map(skill => skill.id).filter(other => other != id and held_up.has(other))
 }
+
+// Each place goes to the first skill whose needs are all listed already.
+pub fn Outline.in_order(self) -> List<Skill> {
+  needs = walk.links_by_start(@needs)
+  var ordered = List<Skill>(), listed = Set<Uuid>(), left = copy @skills
+  while not left.is_empty() {
+    at = left.find_where(skill => are_listed(needs, skill.id, listed))
+      else panic("no route saves a loop of needs")
+    listed.add(left[at].id)
+    ordered.push(left.remove(at))
+  }
+
+  ordered
+}
+
+fn are_listed(needs: Map<Uuid, Set<Uuid>>, id: Uuid, listed: Set<Uuid>) -> Bool {
+  (needs.get(id) else return true).all(needed => listed.has(needed))
+}

@@ -11,6 +11,7 @@ import server/row
 import server/row_ids { Id }
 import server/verbs { Verbs }
 import ./access { Bearer, Member, Skills, Viewer }
+import ./crafts
 import ./permissions
 import ./words { Name }
 
@@ -49,7 +50,7 @@ data Added is Json, Row { id: Id<Skills> }
 
 // If the craft has a skill of that name, the unique key makes the reply a 409.
 fn add_skill(elder: Staff<Bearer>, edit tx: Tx, craft_id: Int, new: Details) -> Created<Added> {
-  _ = error.found(tx.one<Int>("select id from {access.crafts()} where id = {craft_id}"))
+  crafts.must_exist(edit tx, craft_id)
   added = row.required(tx.execute_one<Added>("""
     insert into {access.skills_for_elder(elder)} (craft_id, name, name_key, is_restricted)
     values ({craft_id}, {new.name}, {unicode.name_key(new.name)}, {new.is_restricted})

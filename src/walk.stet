@@ -63,7 +63,7 @@ pub fn distances<T: Key + Plain>(starts: [T], links: [Link<T>]) -> Map<T, Int> {
   found
 }
 
-fn links_by_start<T: Key + Plain>(links: [Link<T>]) -> Map<T, Set<T>> {
+pub fn links_by_start<T: Key + Plain>(links: [Link<T>]) -> Map<T, Set<T>> {
   claim every link in links { result.get(link.from) is some(ends) and ends.has(link.to) }
   claim every from, ends in result {
     every to in ends { links.has(Link { from, to }) }
