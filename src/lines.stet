@@ -136,9 +136,10 @@ fn show_nearest(viewer: Viewer, edit tx: Tx, variation_id: Uuid, about: About) -
   }
 
   variations.must_exist(edit tx, viewer, variation_id)
-  asker = Place { variation_id, person_id: about.person(edit tx, viewer.id) }
-  known = records.known_teachers(edit tx, viewer.craft(edit tx, asker.person_id))
-  found = nearest.suggest(records.roster_of(edit tx, viewer), asker, known)
+  person_id = about.person(edit tx, viewer.id)
+  known = records.known_teachers(edit tx, viewer.craft(edit tx, person_id))
+  roster = records.roster_of(edit tx, viewer)
+  found = nearest.suggest(roster, person_id, Set.of([variation_id]), known).get(variation_id)
     else return Nearest { teacher: none, lessons_away: none }
 
   id = found.teacher.person_id

@@ -1,4 +1,5 @@
 // Whom to ask next about a variation.
+import uuid { Uuid }
 import ./lineage { Lineage }
 import ./roster { Roster, can_teach }
 import ./walk { Link, Place }
@@ -68,46 +69,63 @@ pub spec fn could_be_asked(roster: Roster, asker: Place, other: Place) -> Bool {
     and can_teach(roster, other)
 }
 
-// Returns the teacher who is the fewest lessons away, with the asker's own learners coming last. A
-// tie goes to the one who has taught them the most skills, then to the one who is nearer the
-// source, and then to the one who was added first.
-pub fn suggest(roster: Roster, asker: Place, known: KnownTeachers) -> Suggestion? {
-  claim if result is some(found) { could_be_asked(roster, asker, found.teacher) }
-  claim if result is some(found) and found.lessons_away is some(steps) {
-    are_joined(roster.lineage, asker, found.teacher, steps)
+// Returns a teacher for each of these variations that has one. It's whoever is the fewest lessons
+// away, with the person's own learners coming last. A tie goes to the one who has taught them the
+// most skills, then to the one who is nearer the source, and then to the one who was added first.
+// The skill's lessons are followed once, however many variations are asked about.
+pub fn suggest(
+  roster: Roster,
+  person_id: Int,
+  variation_ids: Set<Uuid>,
+  known: KnownTeachers,
+) -> Map<Uuid, Suggestion> {
+  claim every variation_id, found in result {
+    asker = Place { variation_id, person_id }
+    could_be_asked(roster, asker, found.teacher)
+      and if found.lessons_away is some(steps) {
+        are_joined(roster.lineage, asker, found.teacher, steps)
+      }
   }
 
   // Nobody is left without a teacher, or sent to their own learner while anyone else can teach.
   claim every other: Place {
-    if could_be_asked(roster, asker, other) {
-      result is some(found) and not gives_way(roster.lineage, asker, found.teacher, other)
+    asker = Place { ..other, person_id }
+    if variation_ids.has(other.variation_id) and could_be_asked(roster, asker, other) {
+      result.get(other.variation_id) is some(found)
+        and not gives_way(roster.lineage, asker, found.teacher, other)
     }
   }
 
   claim every other: Place {
+    asker = Place { ..other, person_id }
     every steps: Int {
-      if could_be_asked(roster, asker, other) and are_joined(roster.lineage, asker, other, steps) {
-        result is some(found)
+      if variation_ids.has(other.variation_id)
+          and could_be_asked(roster, asker, other)
+          and are_joined(roster.lineage, asker, other, steps) {
+        result.get(other.variation_id) is some(found)
           and (gives_way(roster.lineage, asker, other, found.teacher)
             or (found.lessons_away is some(least) and least <= steps))
       }
     }
   }
 
-  distances = lessons_away(roster.lineage, asker)
-  learners = own_learners(roster.lineage, asker)
+  distances = lessons_away(roster.lineage, person_id, variation_ids)
+  learners = own_learners(roster.lineage, person_id, variation_ids)
   places = roster.teaching_places()
-  var best: Suggestion? = none
+  var best = Map<Uuid, Suggestion>()
   for teacher, generation in places {
-    invariant if best is some(current) {
-      could_be_asked(roster, asker, current.teacher)
+    invariant every variation_id, current in best {
+      variation_ids.has(variation_id)
+        and could_be_asked(roster, Place { variation_id, person_id }, current.teacher)
         and current.is_own_learner == learners.has(current.teacher)
         and current.lessons_away == distances.get(current.teacher)
     }
 
     invariant every other, _ in places {
-      if not _rest.has(other) and could_be_asked(roster, asker, other) {
-        best is some(current)
+      if not _rest.has(other)
+          and variation_ids.has(other.variation_id)
+          and other.person_id != person_id {
+        best.get(other.variation_id) is some(current)
           and if current.is_own_learner != learners.has(other) {
             learners.has(other)
           } else {
@@ -118,7 +136,7 @@ pub fn suggest(roster: Roster, asker: Place, known: KnownTeachers) -> Suggestion
       }
     }
 
-    if teacher.variation_id != asker.variation_id or teacher == asker { continue }
+    if not variation_ids.has(teacher.variation_id) or teacher.person_id == person_id { continue }
     next = Suggestion {
       teacher,
       is_own_learner: learners.has(teacher),
@@ -127,8 +145,11 @@ pub fn suggest(roster: Roster, asker: Place, known: KnownTeachers) -> Suggestion
       generation,
     }
 
-    if best is some(current) and not next.comes_before(current) { continue }
-    best = next
+    if best.get(teacher.variation_id) is some(current) and not next.comes_before(current) {
+      continue
+    }
+
+    best[teacher.variation_id] = next
   }
 
   best
@@ -145,11 +166,55 @@ fn Suggestion.comes_before(self, other: Suggestion) -> Bool {
   (@generation, @teacher.person_id) < (other.generation, other.teacher.person_id)
 }
 
-fn lessons_away(lineage: Lineage, asker: Place) -> Map<Place, Int> {
-  claim every other, steps in result { are_joined(lineage, asker, other, steps) }
+// Returns the fewest links to each place from the person's own in that variation. One search serves
+// all of the variations, since no link leads out of its own.
+fn distances_from(
+  person_id: Int,
+  variation_ids: Set<Uuid>,
+  links: [Link<Place>],
+) -> Map<Place, Int> {
+  proved require keep_to_variations(links)
+  claim every other, steps in result {
+    if variation_ids.has(other.variation_id) {
+      walk.leads_to([Place { ..other, person_id }], links, other, steps)
+    }
+  }
+
   claim every other: Place {
     every steps: Int {
-      if are_joined(lineage, asker, other, steps) {
+      if variation_ids.has(other.variation_id)
+          and walk.leads_to([Place { ..other, person_id }], links, other, steps) {
+        result.get(other) is some(least) and least <= steps
+      }
+    }
+  }
+
+  starts = variation_ids.map(variation_id => Place { variation_id, person_id })
+  prove every other: Place {
+    every steps: Int {
+      if variation_ids.has(other.variation_id) {
+        walk.leads_to(starts, links, other, steps)
+          == walk.leads_to([Place { ..other, person_id }], links, other, steps)
+      }
+    }
+  } by {
+    path_has_one_start(starts, links, Place { ..other, person_id }, other, steps)
+  }
+
+  walk.distances(starts, links)
+}
+
+fn lessons_away(lineage: Lineage, person_id: Int, variation_ids: Set<Uuid>) -> Map<Place, Int> {
+  claim every other, steps in result {
+    if variation_ids.has(other.variation_id) {
+      are_joined(lineage, Place { ..other, person_id }, other, steps)
+    }
+  }
+
+  claim every other: Place {
+    every steps: Int {
+      if variation_ids.has(other.variation_id)
+          and are_joined(lineage, Place { ..other, person_id }, other, steps) {
         result.get(other) is some(least) and least <= steps
       }
     }
@@ -158,13 +223,14 @@ fn lessons_away(lineage: Lineage, asker: Place) -> Map<Place, Int> {
   links = both_ways(lineage)
   prove every other: Place {
     every steps: Int {
+      asker = Place { ..other, person_id }
       are_joined(lineage, asker, other, steps) == walk.leads_to([asker], links, other, steps)
     }
   } by {
-    paths_join(lineage, links, asker, other, steps)
+    paths_join(lineage, links, Place { ..other, person_id }, other, steps)
   }
 
-  walk.distances([asker], links)
+  distances_from(person_id, variation_ids, links)
 }
 
 fn both_ways(lineage: Lineage) -> List<Link<Place>> {
@@ -174,17 +240,23 @@ fn both_ways(lineage: Lineage) -> List<Link<Place>> {
     + lineage.lessons.map(lesson => lesson.link().reversed())
 }
 
-fn own_learners(lineage: Lineage, asker: Place) -> Set<Place> {
-  claim every other: Place { result.has(other) == is_own_learner(lineage, asker, other) }
+fn own_learners(lineage: Lineage, person_id: Int, variation_ids: Set<Uuid>) -> Set<Place> {
+  claim every other: Place {
+    if variation_ids.has(other.variation_id) {
+      result.has(other) == is_own_learner(lineage, Place { ..other, person_id }, other)
+    }
+  }
 
   down = lineage.lessons.map(lesson => lesson.link())
   up = down.map(link => link.reversed())
   prove every other: Place {
     every steps: Int {
+      asker = Place { ..other, person_id }
       leads_down(lineage, asker, other, steps) == walk.leads_to([asker], down, other, steps)
         and leads_down(lineage, other, asker, steps) == walk.leads_to([asker], up, other, steps)
     }
   } by {
+    asker = Place { ..other, person_id }
     paths_lead_down(lineage, down, asker, other, steps)
 
     // A path up from the asker is a path down to them, reversed.
@@ -193,11 +265,42 @@ fn own_learners(lineage: Lineage, asker: Place) -> Set<Place> {
     walk.path_reverses(up, down, asker, other, steps)
   }
 
-  (below, above) = (walk.distances([asker], down), walk.distances([asker], up))
+  below = distances_from(person_id, variation_ids, down)
+  above = distances_from(person_id, variation_ids, up)
   Set.of(below.keys().filter(place => not above.has(place)))
 }
 
 // ## Proofs
+
+spec fn keep_to_variations(links: [Link<Place>]) -> Bool {
+  every link in links { link.from.variation_id == link.to.variation_id }
+}
+
+proof fn path_has_one_start(
+  starts: [Place],
+  links: [Link<Place>],
+  asker: Place,
+  other: Place,
+  steps: Int,
+) {
+  require keep_to_variations(links), other.variation_id == asker.variation_id
+  require every start in starts { start.person_id == asker.person_id }
+  claim if starts.has(asker) {
+    walk.leads_to(starts, links, other, steps) == walk.leads_to([asker], links, other, steps)
+  }
+
+  if steps > 0 {
+    prove every person_id: Int {
+      earlier = Place { ..other, person_id }
+      if starts.has(asker) {
+        walk.leads_to(starts, links, earlier, steps - 1)
+          == walk.leads_to([asker], links, earlier, steps - 1)
+      }
+    } by {
+      path_has_one_start(starts, links, asker, Place { ..other, person_id }, steps - 1)
+    }
+  }
+}
 
 spec fn go_both_ways(lineage: Lineage, links: [Link<Place>]) -> Bool {
   (every lesson in lineage.lessons {

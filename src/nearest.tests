@@ -84,15 +84,14 @@ test "the suggestion agrees with a slow model" (
 
   skill_counts = Map.of(known, teacher => (Int(teacher), known.count(id => id == teacher)))
   unable = [away, unpermitted, unadmitted].filter_map(person => person)
-  for way in Way.all {
+  for ways_asked in [Way.all[..1], Way.all[1..], Way.all[..]] {
     for asker in 1..=7 {
-      found = suggest(
-        roster,
-        Place { variation_id: way.id(), person_id: asker },
-        KnownTeachers { skill_counts },
-      )
-      expect found.map(it => (it.teacher.person_id, it.lessons_away))
-        == model(taught, unable, known, way, asker)
+      ids = Set.of(ways_asked.map(way => way.id()))
+      found = suggest(roster, asker, ids, KnownTeachers { skill_counts })
+      for way in ways_asked {
+        expect found.get(way.id()).map(it => (it.teacher.person_id, it.lessons_away))
+          == model(taught, unable, known, way, asker)
+      }
     }
   }
 }

@@ -67,12 +67,8 @@ fn variations_of(
   known: KnownTeachers,
 ) -> List<VariationEntry> {
   roster = records.roster_of(edit tx, viewer)
-  var suggested = Map<Uuid, Suggestion>()
-  for variation in roster.lineage.variations {
-    suggested[variation.id] =
-      nearest.suggest(roster, Place { variation_id: variation.id, person_id }, known) else continue
-  }
-
+  variation_ids = Set.of(roster.lineage.variations.map(variation => variation.id))
+  suggested = nearest.suggest(roster, person_id, variation_ids, known)
   names = records.names_of(edit tx, viewer, suggested.map((_, found) => found.teacher.person_id))
   named_variations(roster, person_id, suggested, names)
 }

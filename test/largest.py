@@ -2,8 +2,9 @@
 """Asks the built server every question about a skill that's as full as the quotas allow.
 
 Its lessons make one line of 50,000 people with the longest names, who can all teach. It stands
-among 1,000 small skills, and the elder then corrects its variations. Last, several teachers record
-lessons in one skill at the same time, and corrections race to make a loop.
+among 1,000 small skills, and the elder then corrects its variations. Several teachers record
+lessons in one skill at the same time, and corrections and needs race to make a loop. Last come the
+paths through that craft, and through one of 100 skills with 1,000 lessons each.
 """
 import json
 import os
@@ -40,6 +41,35 @@ insert into permission select '{SKILL_ID}', id, true, 1 from person;
 insert into admission select '{SKILL_ID}', id from person;
 analyze person, skill, variation, lesson, permission, admission;
 """
+
+# The first craft's 1,000 small skills become one chain, against the order of their names. In the
+# second, each skill needs every later one, and has five lines of 200 people who can all teach.
+PATH_ROWS = """
+insert into need select 1, id, next from (
+  select id, lead(id) over (order by name) as next from skill where name ~ '^[0-9]+$') chain
+  where next is not null;
+
+insert into craft (name, name_key) values ('Kites', 'kites');
+insert into skill (craft_id, name, name_key, is_restricted)
+  select 2, n, n, true from generate_series(101, 200) n;
+insert into need select 2, one.id, other.id from skill one, skill other
+  where one.craft_id = 2 and other.craft_id = 2 and one.name < other.name;
+insert into variation (skill_id, name, name_key, note, source_id, recorded_by)
+  select id, n, n, '', 1, 1 from skill, generate_series(0, 4) n where craft_id = 2;
+insert into lesson (skill_id, variation_id, teacher_id, learner_id, note, recorded_by)
+  select skill_id, variation.id, case when n = 1 then 1 else start + n end, start + n + 1, '', 1
+  from variation join skill on skill.id = skill_id, generate_series(1, 200) n,
+    lateral (select variation.name::int * 200 as start) line
+  where craft_id = 2;
+insert into permission select id, n, true, 1 from skill, generate_series(1, 1001) n where craft_id = 2;
+insert into admission select id, n from skill, generate_series(1, 1002) n where craft_id = 2;
+analyze skill, need, variation, lesson, permission, admission;
+"""
+
+
+def load(rows):
+    psql = ["psql", "--quiet", "--set=ON_ERROR_STOP=1", os.environ["DATABASE_URL"]]
+    subprocess.run(psql, input=rows.encode(), env={**os.environ, "PGCLIENTENCODING": "UTF8"}, check=True)
 
 
 def call(token, method, path, **body):
@@ -151,15 +181,65 @@ def record_lessons_at_once():
     assert len(call(ELDER, "GET", f"{skill}/lessons?learner_id=30")["items"]) == 80
 
 
+def add_needs_at_once():
+    def need(skill, other):
+        return refusal(call, ELDER, "PUT", f"/skills/{skill}/needs/{other}")
+
+    for size in range(2, 9):
+        ring = [call(ELDER, "POST", "/crafts/1/skills", name=f"{n} of {size}", is_restricted=False)["id"] for n in range(size)]
+        with ThreadPoolExecutor(size) as pool:
+            codes = list(pool.map(need, ring, ring[1:] + ring[:1]))
+        assert [code for code in codes if code] == ["needs_itself"], codes
+
+
+def follow_a_craft_of_100_skills():
+    token = token_of(201)
+
+    def is_quick():
+        began = time.monotonic()
+        timed(token, "GET", "/crafts/2/path")
+        return time.monotonic() - began < 2
+
+    # Other tests may have the machine's cores for a while.
+    assert any(is_quick() for _ in range(10))
+
+    skills = call(token, "GET", "/crafts/2/path")["skills"]
+    assert [entry["skill"]["name"] for entry in skills] == [str(n) for n in range(200, 100, -1)]
+    assert skills[-1]["needs"] == [entry["skill"]["id"] for entry in skills[:-1]]
+    for entry in skills:
+        assert [(way["is_learned"], way["teacher"]["id"], way["lessons_away"]) for way in entry["variations"]] == [
+            (True, 200, 1)
+        ] + [(False, 1, None)] * 4
+
+    newcomer = timed(token_of(1002), "GET", "/crafts/2/path")
+    assert [entry["status"] for entry in newcomer["skills"]] == ["ready"] + ["waiting"] * 99
+    assert newcomer["learn_next"] == skills[0]["skill"]["id"]
+
+
+def follow_the_full_craft():
+    skills = timed(token_of(LAST), "GET", "/crafts/1/path")["skills"]
+    assert max(len(entry["variations"]) for entry in skills) == 500
+    chain = [entry["skill"]["id"] for entry in skills if entry["skill"]["name"].isdigit()]
+    assert len(chain) == 1000
+    assert refusal(timed, ELDER, "PUT", f"/skills/{chain[0]}/needs/{chain[-1]}") == "needs_itself"
+
+    report = timed(ELDER, "GET", "/at-risk")["skills"]
+    assert [risk["needed_by"] for risk in report if risk["skill"]["id"] == chain[0]] == [chain[:0:-1]]
+    timed(ELDER, "DELETE", f"/skills/{chain[1]}/needs/{chain[0]}")
+
+
 server = subprocess.Popen([os.environ["PROGRAM"]], env={**os.environ, "ELDER_TOKEN": ELDER})
 try:
     wait_for_server()
-    psql = ["psql", "--quiet", "--set=ON_ERROR_STOP=1", os.environ["DATABASE_URL"]]
-    subprocess.run(psql, input=ROWS.encode(), env={**os.environ, "PGCLIENTENCODING": "UTF8"}, check=True)
+    load(ROWS)
     ask_about_the_full_skill()
     correct_the_full_skill()
     record_lessons_at_once()
     correct_at_once()
+    add_needs_at_once()
+    load(PATH_ROWS)
+    follow_a_craft_of_100_skills()
+    follow_the_full_craft()
 finally:
     server.terminate()
     server.wait()
