@@ -24,6 +24,7 @@ pub data Skill {
   id: Text,
   name: Text,
   is_restricted: Bool,
+  needs: List<Text> = [],
   admitted: List<Int> = [],
   ways: List<Way> = [],
   lessons: List<Lesson> = [],
@@ -284,9 +285,14 @@ pub fn Skill.nearest(self, away: [Int], seen: [Skill], asker: Spot) -> Nearest {
 }
 
 // `variation` is none if it's the whole skill that's at risk.
-pub data Risk is Json { skill: Named<Text>, variation: Named<Text>?, only_teacher: Named<Int>? }
+pub data Risk is Json {
+  skill: Named<Text>,
+  variation: Named<Text>?,
+  only_teacher: Named<Int>?,
+  needed_by: List<Text>?,
+}
 
-pub fn Skill.risk(self, away: [Int], only: Way?) -> Risk? {
+pub fn Skill.risk(self, away: [Int], craft: [Skill], only: Way?) -> Risk? {
   ways = @ways.filter(way => only is none or only == way)
   teachers = people.filter(person => ways.any(way => @can_teach(away, person, way.id)))
   if teachers.size > 1 { return none }
@@ -294,5 +300,90 @@ pub fn Skill.risk(self, away: [Int], only: Way?) -> Risk? {
     skill: Named { id: @id, name: @name },
     variation: only.map(way => way.named()),
     only_teacher: teachers.first().map(person => named_person(person)),
+    needed_by: if only is none {
+      craft.filter(other => other.rests_on(craft, @id)).map(other => other.id)
+    } else {
+      none
+    },
+  }
+}
+
+// ## A whole craft, whose skills are listed by name
+
+// Whether this skill needs that one, by any number of steps.
+fn Skill.rests_on(self, craft: [Skill], id: Str) -> Bool {
+  craft.any(other => @needs.has(other.id) and (other.id == id or other.rests_on(craft, id)))
+}
+
+pub fn Skill.may_need(self, craft: [Skill], other: Skill) -> Bool {
+  other.id != @id and not other.rests_on(craft, @id)
+}
+
+fn Skill.has_learned(self, person: Int, way: Way) -> Bool {
+  way.source_id == person
+    or @lessons.any(
+      lesson => lesson.variation_id == way.id and [lesson.teacher_id, lesson.learner_id].has(person)
+    )
+}
+
+fn Skill.is_learned_by(self, person: Int) -> Bool { @ways.any(way => @has_learned(person, way)) }
+
+pub data WayEntry is Json {
+  variation: Named<Text>,
+  is_learned: Bool,
+  is_unbroken: Bool,
+  teacher: Named<Int>?,
+  lessons_away: Int?,
+}
+
+pub data Entry is Json {
+  skill: Named<Text>,
+  needs: List<Text>,
+  status: Text,
+  variations: List<WayEntry>,
+}
+
+pub data Path is Json { skills: List<Entry>, learn_next: Text? }
+
+pub fn path(away: [Int], seen: [Skill], person: Int) -> Path {
+  var listed = List<Skill>()
+  while listed.size < seen.size {
+    left = seen.filter(skill => not listed.has(skill))
+    listed.push(
+      left.first_where(skill => not left.any(other => skill.needs.has(other.id)))
+        else panic("there's no loop")
+    )
+  }
+
+  skills = listed.map(skill => skill.entry(away, listed, person))
+  to_learn = skills.filter(
+    entry => entry.status == "ready" and entry.variations.any(way => way.teacher is not none)
+  )
+  Path { skills, learn_next: to_learn.map(entry => entry.skill.id).first() }
+}
+
+fn Skill.entry(self, away: [Int], listed: [Skill], person: Int) -> Entry {
+  needed = listed.filter(other => @needs.has(other.id))
+  is_waiting = needed.any(other => not other.is_learned_by(person))
+  Entry {
+    skill: Named { id: @id, name: @name },
+    needs: needed.map(other => other.id),
+    status: if @is_learned_by(person) {
+      "learned"
+    } else if is_waiting {
+      "waiting"
+    } else {
+      "ready"
+    },
+    variations: @ways.map(way => {
+      nearest = @nearest(away, listed, Spot { person, way: way.id })
+      WayEntry {
+        variation: way.named(),
+        is_learned: @has_learned(person, way),
+        is_unbroken: @carries(person, way.id),
+        teacher: nearest.teacher,
+        lessons_away: nearest.lessons_away,
+      }
+    }),
   }
 }

@@ -7,7 +7,7 @@ import sim
 import uuid
 import server/scenarios { Reply, TestClient }
 import ./model {
-  Change, Forebear, Lesson, Nearest, Permission, Risk, Skill, Spot, Teacher, Way, people,
+  Change, Forebear, Lesson, Nearest, Path, Permission, Risk, Skill, Spot, Teacher, Way, people,
 }
 import ./scenes
 
@@ -17,7 +17,7 @@ with Keys, KeyChecks = scenes.test_keys()
 test "the server agrees with a slow model" (seed: sim.Seed) {
   set_time_limit(5m)
   scenes.with_server(() => {
-    var world = new_world(), rng = random.new(Int(seed))
+    var world = new_world([("Folding", false), ("Knot", true)]), rng = random.new(Int(seed))
     for step in 0..80 {
       at = rng.below(world.skills.size)
       (caller, change) = draw_change(edit rng, world.skills[at], step)
@@ -29,24 +29,50 @@ test "the server agrees with a slow model" (seed: sim.Seed) {
       (reader, about) = (pick(edit rng, people), pick(edit rng, people))
       world.compare_records(world.skills[at], reader)
       world.compare_answers(world.skills[at], reader, about)
+      world.compare_path(reader, about)
       world.compare_report()
     }
   })
 }
 
-// The model, and a client for each of its people.
-data World { clients: List<TestClient>, skills: List<Skill>, away: List<Int> = [] }
+test "paths through a craft with needs agree with a slow model" (seed: sim.Seed) {
+  set_time_limit(5m)
+  scenes.with_server(() => {
+    var world = new_world([
+      ("Waxing", false),
+      ("Knot", true),
+      ("Binding", false),
+      ("Gluing", false),
+      ("Cutting", false),
+    ])
+    var rng = random.new(Int(seed))
+    for step in 0..80 {
+      at = rng.below(world.skills.size)
+      (caller, change) = draw_change(edit rng, world.skills[at], step)
+      world.make(at, caller, change)
+      (from, to) = (rng.below(world.skills.size), rng.below(world.skills.size))
+      if rng.chance(0.5) { world.add_need(from, to) } else { world.remove_need(from, to) }
 
-fn new_world() -> World {
+      world.compare_path(pick(edit rng, people), pick(edit rng, people))
+      if rng.chance(0.2) { world.compare_report() }
+    }
+  })
+}
+
+// The model, and a client for each of its people.
+data World { clients: List<TestClient>, craft_id: Int, skills: List<Skill>, away: List<Int> = [] }
+
+// Each skill is a name, and whether it's restricted.
+fn new_world(named: [(Str, Bool)]) -> World {
   clients = [scenes.elder()] + model.names[1..].map(name => scenes.new_member(name).client)
   lanterns = scenes.new_craft("Lanterns")
-  skills = [("Folding", false), ("Knot", true)].map(((name, is_restricted)) => Skill {
+  skills = named.map(((name, is_restricted)) => Skill {
     id: scenes.post_skill(lanterns, name, is_restricted).text_at("id"),
     name,
     is_restricted,
   })
 
-  World { clients, skills }
+  World { clients, craft_id: lanterns, skills: skills.sorted_by(skill => skill.name[..]) }
 }
 
 // ## Changes
@@ -137,6 +163,24 @@ fn World.make(edit self, at: Int, caller: Int, change: Change) {
   }
 }
 
+fn World.add_need(edit self, at: Int, other: Int) {
+  id = copy @skills[other].id
+  reply = scenes.put_need(scenes.elder(), "/skills/{@skills[at].id}", id)
+  if @skills[at].may_need(@skills, @skills[other]) {
+    expect reply.status() == 204
+    @skills[at].needs.push_unique(id)
+  } else {
+    expect scenes.refusal(reply) == "409 needs_itself"
+  }
+}
+
+fn World.remove_need(edit self, at: Int, other: Int) {
+  id = copy @skills[other].id
+  reply = scenes.elder().delete(scenes.need("/skills/{@skills[at].id}", id))
+  expect reply.status() == if @skills[at].needs.has(id) { 204 } else { 404 }
+  @skills[at].needs.retain(needed => needed != id)
+}
+
 fn World.set_availability(edit self, person: Int, is_available: Bool) {
   expect scenes.set_availability(@clients[person - 1], person, is_available).status() == 204
   @away.retain(other => other != person)
@@ -203,9 +247,16 @@ fn World.compare_answers(self, skill: Skill, reader: Int, about: Int) {
   }
 }
 
+fn World.compare_path(self, reader: Int, about: Int) {
+  query = if about == reader { "" } else { "?person_id={about}" }
+  expect json.decode<Path>(@clients[reader - 1].get("/crafts/{@craft_id}/path{query}").body)
+    == model.path(@away, model.seen_by_both(@skills, reader, about), about)
+}
+
 fn World.compare_report(self) {
   reply = scenes.elder().get("/at-risk")
-  expect list_at<Risk>(reply, "skills") == @skills.filter_map(skill => skill.risk(@away, none))
+  expect list_at<Risk>(reply, "skills")
+    == @skills.filter_map(skill => skill.risk(@away, @skills, none))
   expect list_at<Risk>(reply, "variations")
-    == @skills.flat_map(skill => skill.ways.filter_map(way => skill.risk(@away, way)))
+    == @skills.flat_map(skill => skill.ways.filter_map(way => skill.risk(@away, @skills, way)))
 }
