@@ -6,7 +6,7 @@ import server/http
 import server/verbs { Verbs }
 import ./access { Bearer, Viewer }
 import ./lineage { Lineage }
-import ./nearest { are_joined, could_be_asked, gives_way, is_own_learner }
+import ./nearest { is_nearest }
 import ./people
 import ./records { NamedPerson, NamedVariation, Names }
 import ./roster { Roster, can_teach }
@@ -126,12 +126,15 @@ Nearest is Json { writes_null = true }
 fn show_nearest(viewer: Viewer, edit tx: Tx, variation_id: Uuid, about: About) -> Nearest {
   claim if succeeds {
     any records.roster_of(_, reader) returned roster {
+      asker = Place { variation_id, person_id: about.person_id else viewer.id }
       reader == viewer
-        and is_nearest(
-          roster,
-          Place { variation_id, person_id: about.person_id else viewer.id },
-          result,
-        )
+        and any Viewer.craft(caller, _, whose) returned craft {
+          (caller, whose) == (viewer, asker.person_id)
+            and any records.known_teachers(_, seen) returned known {
+              seen == craft
+                and is_nearest(roster, known, asker, result.teacher?.id, result.lessons_away)
+            }
+        }
     }
   }
 
@@ -193,26 +196,4 @@ spec fn are_teachers_in(roster: Roster, teachers: [Teacher]) -> Bool {
   }
 
   all_can_teach and is_whole and has_each_once
-}
-
-spec fn is_nearest(roster: Roster, asker: Place, reply: Nearest) -> Bool {
-  person = reply.teacher else return every other: Place { not could_be_asked(roster, asker, other) }
-
-  teacher = Place { ..asker, person_id: person.id }
-  could_be_asked(roster, asker, teacher)
-    and (if reply.lessons_away is some(steps) { are_joined(roster.lineage, asker, teacher, steps) })
-    and (every other: Place {
-      if could_be_asked(roster, asker, other) and is_own_learner(roster.lineage, asker, teacher) {
-        is_own_learner(roster.lineage, asker, other)
-      }
-    })
-    and every other: Place {
-      every steps: Int {
-        if could_be_asked(roster, asker, other)
-            and not gives_way(roster.lineage, asker, other, teacher)
-            and are_joined(roster.lineage, asker, other, steps) {
-          reply.lessons_away is some(least) and least <= steps
-        }
-      }
-    }
 }

@@ -21,7 +21,7 @@ pub data Suggestion {
 }
 
 // Whether this many lessons join two places, going up or down the line of one variation.
-pub spec fn are_joined(lineage: Lineage, asker: Place, other: Place, steps: Int) -> Bool {
+spec fn are_joined(lineage: Lineage, asker: Place, other: Place, steps: Int) -> Bool {
   if steps <= 0 { return steps == 0 and other == asker }
   any lesson in lineage.lessons {
     lesson.variation_id == other.variation_id
@@ -53,20 +53,67 @@ spec fn leads_down(lineage: Lineage, from: Place, to: Place, steps: Int) -> Bool
 }
 
 // Someone who has had the asker's teaching, at any remove, and has passed nothing back.
-pub spec fn is_own_learner(lineage: Lineage, asker: Place, other: Place) -> Bool {
+spec fn is_own_learner(lineage: Lineage, asker: Place, other: Place) -> Bool {
   (any steps: Int { leads_down(lineage, asker, other, steps) })
     and not any steps: Int { leads_down(lineage, other, asker, steps) }
 }
 
 // The one reason to be sent past a nearer teacher.
-pub spec fn gives_way(lineage: Lineage, asker: Place, other: Place, chosen: Place) -> Bool {
+spec fn gives_way(lineage: Lineage, asker: Place, other: Place, chosen: Place) -> Bool {
   is_own_learner(lineage, asker, other) and not is_own_learner(lineage, asker, chosen)
 }
 
-pub spec fn could_be_asked(roster: Roster, asker: Place, other: Place) -> Bool {
+// Whether another teacher is as near as the chosen one, who is this many lessons away.
+spec fn ties(
+  lineage: Lineage,
+  asker: Place,
+  other: Place,
+  chosen: Place,
+  lessons_away: Int?,
+) -> Bool {
+  not gives_way(lineage, asker, other, chosen)
+    and if lessons_away is some(steps) { are_joined(lineage, asker, other, steps) }
+}
+
+spec fn could_be_asked(roster: Roster, asker: Place, other: Place) -> Bool {
   other.variation_id == asker.variation_id
     and other.person_id != asker.person_id
     and can_teach(roster, other)
+}
+
+// What a reply has to say about whom to ask. It names nobody only if nobody could be asked.
+pub spec fn is_nearest(
+  roster: Roster,
+  known: KnownTeachers,
+  asker: Place,
+  teacher_id: Int?,
+  lessons_away: Int?,
+) -> Bool {
+  person_id = teacher_id else return every other: Place { not could_be_asked(roster, asker, other) }
+
+  teacher = Place { ..asker, person_id }
+  could_be_asked(roster, asker, teacher)
+    and (if lessons_away is some(steps) { are_joined(roster.lineage, asker, teacher, steps) })
+    and (every other: Place {
+      if could_be_asked(roster, asker, other) and is_own_learner(roster.lineage, asker, teacher) {
+        is_own_learner(roster.lineage, asker, other)
+      }
+    })
+    and (every other: Place {
+      if could_be_asked(roster, asker, other)
+          and ties(roster.lineage, asker, other, teacher, lessons_away) {
+        known.skills_from(other) <= known.skills_from(teacher)
+      }
+    })
+    and every other: Place {
+      every steps: Int {
+        if could_be_asked(roster, asker, other)
+            and not gives_way(roster.lineage, asker, other, teacher)
+            and are_joined(roster.lineage, asker, other, steps) {
+          lessons_away is some(least) and least <= steps
+        }
+      }
+    }
 }
 
 // Returns a teacher for each of these variations that has one. It's whoever is the fewest lessons
@@ -79,37 +126,18 @@ pub fn suggest(
   variation_ids: Set<Uuid>,
   known: KnownTeachers,
 ) -> Map<Uuid, Suggestion> {
-  claim every variation_id, found in result {
-    asker = Place { variation_id, person_id }
-    could_be_asked(roster, asker, found.teacher)
-      and if found.lessons_away is some(steps) {
-        are_joined(roster.lineage, asker, found.teacher, steps)
-      }
+  claim every variation_id in variation_ids {
+    found = result.get(variation_id)
+    is_nearest(
+      roster,
+      known,
+      Place { variation_id, person_id },
+      found?.teacher.person_id,
+      found?.lessons_away,
+    )
   }
 
-  // Nobody is left without a teacher, or sent to their own learner while anyone else can teach.
-  claim every other: Place {
-    asker = Place { ..other, person_id }
-    if variation_ids.has(other.variation_id) and could_be_asked(roster, asker, other) {
-      result.get(other.variation_id) is some(found)
-        and not gives_way(roster.lineage, asker, found.teacher, other)
-    }
-  }
-
-  claim every other: Place {
-    asker = Place { ..other, person_id }
-    every steps: Int {
-      if variation_ids.has(other.variation_id)
-          and could_be_asked(roster, asker, other)
-          and are_joined(roster.lineage, asker, other, steps) {
-        result.get(other.variation_id) is some(found)
-          and (gives_way(roster.lineage, asker, other, found.teacher)
-            or (found.lessons_away is some(least) and least <= steps))
-      }
-    }
-  }
-
-  distances = lessons_away(roster.lineage, person_id, variation_ids)
+  distances = lessons_apart(roster.lineage, person_id, variation_ids)
   learners = own_learners(roster.lineage, person_id, variation_ids)
   places = roster.teaching_places()
   var best = Map<Uuid, Suggestion>()
@@ -119,6 +147,7 @@ pub fn suggest(
         and could_be_asked(roster, Place { variation_id, person_id }, current.teacher)
         and current.is_own_learner == learners.has(current.teacher)
         and current.lessons_away == distances.get(current.teacher)
+        and current.skills_taught == known.skills_from(current.teacher)
     }
 
     invariant every other, _ in places {
@@ -128,6 +157,8 @@ pub fn suggest(
         best.get(other.variation_id) is some(current)
           and if current.is_own_learner != learners.has(other) {
             learners.has(other)
+          } else if current.lessons_away == distances.get(other) {
+            known.skills_from(other) <= current.skills_taught
           } else {
             if distances.get(other) is some(steps) {
               current.lessons_away is some(least) and least <= steps
@@ -204,7 +235,7 @@ fn distances_from(
   walk.distances(starts, links)
 }
 
-fn lessons_away(lineage: Lineage, person_id: Int, variation_ids: Set<Uuid>) -> Map<Place, Int> {
+fn lessons_apart(lineage: Lineage, person_id: Int, variation_ids: Set<Uuid>) -> Map<Place, Int> {
   claim every other, steps in result {
     if variation_ids.has(other.variation_id) {
       are_joined(lineage, Place { ..other, person_id }, other, steps)

@@ -1,5 +1,5 @@
-// Compares the suggestion with a slow model that's written from the rule's words. That covers how
-// ties are broken, which no claim does.
+// Compares the suggestion with a slow model that's written from the rule's words. That covers the
+// last two ways that ties are broken, which no claim does.
 import uuid { Uuid }
 import ./lineage { Lesson, Variation }
 
