@@ -1,14 +1,12 @@
 // Which variations come from which. `bases` has the base of each variation that's based on another.
 import uuid { Uuid }
+import ./walk { Steps }
 
 // Whether following this many bases leads from one variation to another.
 spec fn comes_from(bases: Map<Uuid, Uuid>, id: Uuid, older: Uuid, steps: Int) -> Bool {
   if steps <= 0 { return steps == 0 and id == older }
   bases.get(id) is some(base) and comes_from(bases, base, older, steps - 1)
 }
-
-// Unlike an Int, this has no limit, so one more step always fits.
-spec data Steps { count: Int }
 
 pub spec fn is_or_comes_from(bases: Map<Uuid, Uuid>, id: Uuid, older: Uuid) -> Bool {
   any steps: Steps { comes_from(bases, id, older, steps.count) }

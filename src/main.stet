@@ -25,6 +25,7 @@ import ./permissions
 import ./records
 import ./skills
 import ./variations
+import ./walk
 
 fn add_routes(edit router: http.Router<Bearer>) {
   people.add_routes(edit router)
@@ -180,5 +181,12 @@ claim before variations.set_origin(_, viewer, id, _, based_on) inside db.change 
     }
 }
 
-// Only the elder says that a skill needs another.
-claim before needs.insert(_, viewer, _) inside db.change { viewer.id == elder_id }
+// Only the elder says that a skill needs another, and never one that is that skill or needs it.
+claim before needs.insert(_, viewer, other_id) inside db.change {
+  viewer.id == elder_id and any access.Viewer.craft(reader, _, person_id) returned craft {
+    (reader, person_id) == (viewer, elder_id)
+      and any access.CraftViewer.outline(seen, _) returned recorded {
+        seen == craft and not walk.reaches(recorded.needs, other_id, viewer.skill_id)
+      }
+  }
+}

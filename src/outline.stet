@@ -1,7 +1,7 @@
 // Which of a craft's skills need which.
 import uuid { Uuid }
 import ./skills { Skill }
-import ./walk { Link }
+import ./walk { Link, Steps, leads_to, reaches }
 
 // It leads from a skill to one that should be learned first.
 pub type Need = Link<Uuid>
@@ -28,12 +28,14 @@ pub fn Outline.new(take skills: List<Skill>, needs: [Need]) -> Outline {
 
 // Whether a skill would need itself if this need were added.
 pub fn Outline.would_loop(self, need: Need) -> Bool {
-  walk.distances([need.to], @needs).has(need.from)
+  claim result == reaches(@needs, need.to, need.from)
+
+  walk.reached_from(need.to, @needs).has(need.from)
 }
 
 // Returns the other skills that need this one, by any number of steps.
 pub fn Outline.needed_by(self, id: Uuid) -> List<Uuid> {
-  held_up = walk.distances([id], @needs.map(need => need.reversed()))
+  held_up = walk.reached_from(id, @needs.map(need => need.reversed()))
   @skills.map(skill => skill.id).filter(other => other != id and held_up.has(other))
 }
 
@@ -53,4 +55,60 @@ pub fn Outline.in_order(self) -> List<Skill> {
 
 fn are_listed(needs: Map<Uuid, Set<Uuid>>, id: Uuid, listed: Set<Uuid>) -> Bool {
   (needs.get(id) else return true).all(needed => listed.has(needed))
+}
+
+// ## Proofs
+
+// Whether some skill needs itself, by any number of steps.
+spec fn has_loop(needs: [Need]) -> Bool {
+  any need in needs { reaches(needs, need.to, need.from) }
+}
+
+// Adding a need that `would_loop` lets through never makes any skill need itself. Nor does taking
+// any away.
+pub proof fn adds_no_loop(before: [Need], after: [Need], new: Need) {
+  require every need in after { need == new or before.has(need) }
+  require not reaches(before, new.to, new.from)
+  claim if has_loop(after) { has_loop(before) }
+
+  prove every need in after {
+    every steps: Steps {
+      if leads_to([need.to], after, need.from, steps.count) { has_loop(before) }
+    }
+  } by {
+    path_is_old_or_by_new(before, after, new, need.to, need.from, steps.count)
+    if need != new {
+      walk.path_extends(before, new.to, need)
+      walk.paths_join(before, new.to, need.to, new.from)
+    }
+  }
+}
+
+// A path either was there before, or runs to the new need and on from it.
+proof fn path_is_old_or_by_new(
+  before: [Need],
+  after: [Need],
+  new: Need,
+  from: Uuid,
+  to: Uuid,
+  steps: Int,
+) {
+  require every need in after { need == new or before.has(need) }
+  claim if leads_to([from], after, to, steps) {
+    reaches(before, from, to) or (reaches(before, from, new.from) and reaches(before, new.to, to))
+  }
+
+  prove leads_to([from], before, from, Steps { count: 0 }.count)
+  prove leads_to([new.to], before, new.to, Steps { count: 0 }.count)
+
+  if steps > 0 {
+    if after.first_where(need => need.to == to and leads_to([from], after, need.from, steps - 1))
+        is some(last) {
+      path_is_old_or_by_new(before, after, new, from, last.from, steps - 1)
+      if last != new {
+        walk.path_extends(before, from, last)
+        walk.path_extends(before, new.to, last)
+      }
+    }
+  }
 }

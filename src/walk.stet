@@ -17,6 +17,29 @@ pub spec fn leads_to<T: Key + Plain>(starts: [T], links: [Link<T>], place: T, st
   }
 }
 
+// Unlike an Int, this has no limit, so one more step always fits.
+pub spec data Steps { count: Int }
+
+// Whether any number of links, even none, lead from one place to another.
+pub spec fn reaches<T: Key + Plain>(links: [Link<T>], from: T, to: T) -> Bool {
+  any steps: Steps { leads_to([from], links, to, steps.count) }
+}
+
+pub fn reached_from<T: Key + Plain>(start: T, links: [Link<T>]) -> Set<T> {
+  claim every place: T { result.has(place) == reaches(links, start, place) }
+
+  found = distances([start], links)
+  prove every place: T {
+    every steps: Steps {
+      if leads_to([start], links, place, steps.count) { found.has(place) }
+    }
+  } by {
+    no_path_is_missed([start], links, found, place, steps.count)
+  }
+
+  Set.of(found.keys())
+}
+
 // Returns the fewest links from a start to each place that can be reached.
 pub fn distances<T: Key + Plain>(starts: [T], links: [Link<T>]) -> Map<T, Int> {
   claim every place, steps in result { leads_to(starts, links, place, steps) }
@@ -25,6 +48,13 @@ pub fn distances<T: Key + Plain>(starts: [T], links: [Link<T>]) -> Map<T, Int> {
       if leads_to(starts, links, place, steps) {
         result.get(place) is some(least) and least <= steps
       }
+    }
+  }
+
+  claim every start in starts { result.get(start) == 0 }
+  claim every link in links {
+    if result.get(link.from) is some(before) {
+      result.get(link.to) is some(after) and after <= before + 1
     }
   }
 
@@ -162,6 +192,46 @@ proof fn path_extends_back<T: Key + Plain>(links: [Link<T>], first: Link<T>, to:
       link => link.to == to and leads_to([first.to], links, link.from, steps - 1)
     ) is some(last) {
       path_extends_back(links, first, last.from, steps - 1)
+    }
+  }
+}
+
+pub proof fn paths_join<T: Key + Plain>(links: [Link<T>], from: T, by_way_of: T, to: T) {
+  claim if reaches(links, from, by_way_of) and reaches(links, by_way_of, to) {
+    reaches(links, from, to)
+  }
+
+  prove every steps: Steps {
+    if reaches(links, from, by_way_of) and leads_to([by_way_of], links, to, steps.count) {
+      reaches(links, from, to)
+    }
+  } by {
+    path_goes_on(links, from, by_way_of, to, steps.count)
+  }
+}
+
+proof fn path_goes_on<T: Key + Plain>(links: [Link<T>], from: T, by_way_of: T, to: T, steps: Int) {
+  claim if reaches(links, from, by_way_of) and leads_to([by_way_of], links, to, steps) {
+    reaches(links, from, to)
+  }
+
+  if steps > 0 {
+    if links.first_where(
+      link => link.to == to and leads_to([by_way_of], links, link.from, steps - 1)
+    ) is some(last) {
+      path_goes_on(links, from, by_way_of, last.from, steps - 1)
+      path_extends(links, from, last)
+    }
+  }
+}
+
+pub proof fn path_extends<T: Key + Plain>(links: [Link<T>], from: T, last: Link<T>) {
+  require links.has(last)
+  claim if reaches(links, from, last.from) { reaches(links, from, last.to) }
+
+  prove every steps: Steps {
+    if leads_to([from], links, last.from, steps.count) {
+      leads_to([from], links, last.to, Steps { count: steps.count + 1 }.count)
     }
   }
 }
