@@ -49,9 +49,10 @@ fn show_path(member: Member, edit tx: Tx, craft_id: Int, about: About) -> Path {
   crafts.must_exist(edit tx, craft_id)
   craft = member.craft(edit tx, craft_id, about.person(edit tx, member.id))
   outline = craft.outline(edit tx)
+  ordered = outline.in_order() else panic("no route saves a loop of needs")
   known = records.known_teachers(edit tx, craft)
   var listed = List<Progress>()
-  for skill in outline.in_order() {
+  for skill in ordered {
     variations = variations_of(edit tx, craft.viewer_of(skill), craft.person_id, known)
     listed.push(Progress { skill, variations })
   }
