@@ -325,7 +325,7 @@ pub fn elder_viewing_craft(_: Staff<Bearer>, edit tx: Tx, craft_id: Int) -> Craf
 }
 
 pub fn CraftViewer.viewer_of(self, skill: Skill) -> Viewer {
-  require @skills.has(skill)
+  proved require @skills.has(skill)
 
   Viewer { id: @id, skill_id: skill.id, is_restricted: skill.is_restricted }
 }

@@ -66,8 +66,18 @@ pub fn Lineage.generations(self) -> Map<Place, Int> {
   walk.distances(roots, links)
 }
 
-// Returns each variation that the person is the source of, or has given or had a lesson in.
+// The person is that variation's source, or has had or given a lesson in it, even on a broken line.
+pub spec fn has_learned(lineage: Lineage, place: Place) -> Bool {
+  is_held(lineage, place) or any lesson in lineage.lessons {
+    lesson.variation_id == place.variation_id and lesson.teacher_id == place.person_id
+  }
+}
+
 pub fn Lineage.learned_by(self, person_id: Int) -> Set<Uuid> {
+  claim every variation_id: Uuid {
+    result.has(variation_id) == has_learned(self, Place { variation_id, person_id })
+  }
+
   begun = @variations.filter(variation => variation.source_id == person_id)
   shared =
     @lessons.filter(lesson => lesson.teacher_id == person_id or lesson.learner_id == person_id)
