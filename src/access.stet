@@ -296,7 +296,7 @@ fn viewing_craft(edit tx: Tx, craft_id: Int, id: Int, person_id: Int) -> CraftVi
   claim if succeeds {
     any access_in_craft(_, which, caller, person) returned listed {
       (which, caller, person) == (craft_id, id, person_id)
-        and (result.craft_id, result.person_id) == (craft_id, person_id)
+        and (result.craft_id, result.id, result.person_id) == (craft_id, id, person_id)
         and result.skills
           == listed.filter(found => both_may_know(id, person_id, found)).map(found => found.skill)
     }
@@ -312,10 +312,22 @@ fn viewing_craft(edit tx: Tx, craft_id: Int, id: Int, person_id: Int) -> CraftVi
 }
 
 pub fn Member.craft(self, edit tx: Tx, craft_id: Int, person_id: Int) -> CraftViewer {
+  claim if succeeds {
+    any viewing_craft(_, which, caller, person) returned craft {
+      (which, caller, person) == (craft_id, @id, person_id) and craft == result
+    }
+  }
+
   viewing_craft(edit tx, craft_id, @id, person_id)
 }
 
 pub fn Viewer.craft(self, edit tx: Tx, person_id: Int) -> CraftViewer {
+  claim if succeeds {
+    any viewing_craft(_, _, caller, person) returned craft {
+      (caller, person) == (@id, person_id) and craft == result
+    }
+  }
+
   craft_id = row.required(tx.one<Int>("select craft_id from {@skill()}"))
   viewing_craft(edit tx, craft_id, @id, person_id)
 }

@@ -6,7 +6,7 @@ import server/http { Staff }
 import server/verbs { Verbs }
 import ./access { Bearer }
 import ./cover { Cover, is_true }
-import ./outline { Outline }
+import ./outline { Outline, held_up_by }
 import ./records { NamedPerson, NamedVariation, Names }
 import ./roster { Roster }
 import ./skills { Skill }
@@ -78,7 +78,7 @@ fn risks_of(elder: Staff<Bearer>, edit tx: Tx, skill: Skill, outline: Outline) -
     any records.roster_of(_, viewer) returned roster {
       viewer.skill_id == skill.id
         and roster.is_restricted == skill.is_restricted
-        and is_report_on(skill, roster, result)
+        and is_report_on(skill, outline, roster, result)
     }
   }
 
@@ -88,7 +88,7 @@ fn risks_of(elder: Staff<Bearer>, edit tx: Tx, skill: Skill, outline: Outline) -
 }
 
 fn report_on(skill: Skill, outline: Outline, roster: Roster, names: Names) -> Report {
-  claim is_report_on(skill, roster, result)
+  claim is_report_on(skill, outline, roster, result)
 
   assessment = cover.assess(roster)
   var report = Report {}
@@ -120,10 +120,12 @@ fn only_teacher(found: Cover, names: Names) -> NamedPerson? {
 
 // The skill, and each of its variations, is left out only if two different people can teach it.
 // What's listed names the one who can, or says truly that nobody can.
-spec fn is_report_on(skill: Skill, roster: Roster, report: Report) -> Bool {
+spec fn is_report_on(skill: Skill, outline: Outline, roster: Roster, report: Report) -> Bool {
   (report.skills.size > 0 or is_true(:several, roster, none))
     and (every risk in report.skills {
-      risk.skill == skill and is_true(as_cover(risk.only_teacher), roster, none)
+      risk.skill == skill
+        and is_true(as_cover(risk.only_teacher), roster, none)
+        and risk.needed_by == held_up_by(outline, skill.id)
     })
     and (every variation in roster.lineage.variations {
       is_true(:several, roster, variation.id)

@@ -33,9 +33,27 @@ pub fn Outline.would_loop(self, need: Need) -> Bool {
   walk.reached_from(need.to, @needs).has(need.from)
 }
 
-// Returns the other skills that need this one, by any number of steps.
+// The other skills that need this one, by any number of steps.
+pub spec fn held_up_by(outline: Outline, id: Uuid) -> [Uuid] {
+  outline.skills
+    .map(skill => skill.id)
+    .filter(other => other != id and reaches(outline.needs, other, id))
+}
+
 pub fn Outline.needed_by(self, id: Uuid) -> List<Uuid> {
-  held_up = walk.reached_from(id, @needs.map(need => need.reversed()))
+  claim result == held_up_by(self, id)
+
+  back = @needs.map(need => need.reversed())
+  prove every other: Uuid {
+    every steps: Steps {
+      leads_to([id], back, other, steps.count) == leads_to([other], @needs, id, steps.count)
+    }
+  } by {
+    walk.path_reverses(back, @needs, id, other, steps.count)
+    walk.path_reverses(@needs, back, other, id, steps.count)
+  }
+
+  held_up = walk.reached_from(id, back)
   @skills.map(skill => skill.id).filter(other => other != id and held_up.has(other))
 }
 
