@@ -143,17 +143,11 @@ proof fn path_is_old_or_by_new(
     reaches(before, from, to) or (reaches(before, from, new.from) and reaches(before, new.to, to))
   }
 
-  prove leads_to([from], before, from, Steps { count: 0 }.count)
-  prove leads_to([new.to], before, new.to, Steps { count: 0 }.count)
-
   if steps > 0 {
     if after.first_where(need => need.to == to and leads_to([from], after, need.from, steps - 1))
         is some(last) {
       path_is_old_or_by_new(before, after, new, from, last.from, steps - 1)
-      if last != new {
-        walk.path_extends(before, from, last)
-        walk.path_extends(before, new.to, last)
-      }
+      if last != new { walk.path_extends(before, from, last) }
     }
   }
 }
