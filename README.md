@@ -1,6 +1,6 @@
 # Lines of Teaching
 
-An HTTP service on Postgres that records who taught each part of a craft, and finds who can carry it on. An elder names the skills. Teachers record lessons, variations and permission to teach onward. Apprentices see whose teaching they carry and whom to ask next, and the elder sees which skills depend on one teacher.
+An HTTP service on Postgres that records who taught each part of a craft, and finds who can carry it on. An elder names the skills, and says which come first. Teachers record lessons, variations and permission to teach onward. Apprentices see whose teaching they carry, what to learn next and whom to ask, and the elder sees which skills depend on one teacher.
 
 NOTES.md has the rules.
 
@@ -31,7 +31,8 @@ Bodies are JSON, and a field with `?` is optional. Every route but `GET /healthz
 | `POST /crafts`, `PUT /crafts/:id/name` | elder | `name` |
 | `POST /crafts/:id/skills` | elder | `name`, `is_restricted` |
 | `GET /skills?craft_id=` | members | The skills that the caller may see |
-| `GET /at-risk?craft_id=` | elder | The `skills` and the `variations` with one teacher or none. Each has its `only_teacher`, or null |
+| `GET /at-risk?craft_id=` | elder | The `skills` and the `variations` with one teacher or none. Each has its `only_teacher`, or null. A skill also has `needed_by`: the skills that need it, by any number of steps |
+| `GET /crafts/:id/path?person_id=` | members | All of the craft's `skills` in an order to learn them, and `learn_next` (see below) |
 
 These are under `/skills/:id`. If the skill is restricted, they're for the elder and those she has admitted. Anyone else is answered as if it didn't exist.
 
@@ -40,6 +41,7 @@ These are under `/skills/:id`. If the skill is restricted, they're for the elder
 | `GET` | members | The skill |
 | `PATCH`, `DELETE` | elder | `name?`, `is_restricted?` |
 | `GET /admissions`; `PUT`, `DELETE /admissions/:person_id` | elder | Who may see it while it's restricted |
+| `PUT`, `DELETE /needs/:other_id` | elder | Says that another skill of the craft comes first, or takes that back. A loop gets 409 `needs_itself` |
 | `GET /variations`, `/permissions`, `/lessons?teacher_id=&learner_id=` | members | |
 | `POST /variations` | teachers, elder | `name`, `note?`, `based_on?`, `source_id?` (the caller) |
 | `PATCH`, `DELETE /variations/:id` | elder | `name?`, `note?`, `source_id?`, `based_on?` (null removes the base) |
@@ -49,24 +51,39 @@ These are under `/skills/:id`. If the skill is restricted, they're for the elder
 | `DELETE /permissions/:person_id` | its giver, elder | Withdraws it |
 | `GET /line?person_id=` | members | Each person and variation that their teaching came through, nearest first, with `taught_by` and `is_unbroken` |
 | `GET /teachers` | members | Who can teach it today, and which variations |
-| `GET /variations/:id/nearest?person_id=` | members | The `teacher` to ask, or null, and how many `lessons_away`. One's own learners come last |
+| `GET /variations/:id/nearest?person_id=` | members | The `teacher` to ask, or null, and how many `lessons_away`. One's own learners come last, and a tie goes to whoever has taught one the most skills of this craft |
 
 `person_id` in a query defaults to the caller. A list of records has `items`, and a `next` to pass as `after` if there are more than `limit` (100 at most). A write that's repeated with the same `Idempotency-Key` header is done once.
 
+### The path
+Each entry has its `skill`, the ids of the skills that it directly `needs`, a `status` (`learned`, `ready` or `waiting`) and its `variations`. Each of those has the `variation`, `is_learned`, `is_unbroken`, and the `teacher` and `lessons_away` that `/nearest` gives. `learn_next` is the id of the first `ready` skill with a teacher to suggest, or null. Needs are advice, and refuse no lesson or permission.
+
+**A path has only the skills that both the caller and its person may see.** Any other is treated as if it, its lessons and the needs that name it didn't exist. So:
+- A skill can be `ready` although it needs a hidden one. If Binding needs a hidden Knot, which needs Cutting, then Binding doesn't wait for Cutting either.
+- Those who are admitted to a skill can tell who else is, by asking for their paths.
+
 ## What's proved
-A proof can't see what a SQL statement does. So these begin once a route has gathered a skill's lessons, which may have any gaps and loops, and its lists of who is permitted, admitted and available. They end at its reply's fields or at the call that saves. The gathering (src/records.stet) is only tested, and so is finding whose token it is.
+A proof can't see what a SQL statement does. So these begin once a route has gathered a skill's lessons, which may have any gaps and loops, and its lists of who is permitted, admitted and available. For a craft, that's its skills in their usual order, its needs, and in how many skills each person has taught someone. They end at its reply's fields or at the call that saves. The gathering (src/records.stet, and the statements in src/access.stet) is only tested, and so is finding whose token it is.
 
 **What an apprentice is told** (src/lines.stet), if the request succeeds:
 - A line counts as unbroken exactly when recorded lessons in that variation lead back to its source, and from there through each variation that it was based on.
 - `/line` has just the people and variations that the person's teaching came through, each once and nearest first. Each has its fewest steps back, who taught them, and whether they're a source and their line is unbroken.
 - `/teachers` lists someone, once, exactly when they have permission, have an unbroken line, are available and may see the skill. It gives just the variations that they can teach.
-- `/nearest` names one of those, for the variation that was asked about, and never the person whom it's for. It names someone whenever there's such a teacher. It names the person's own learner only if all such teachers are their own learners, and no other in the same group (own learners, or the rest) is fewer lessons away.
+- `/nearest` names one of those, for the variation that was asked about, and never the person whom it's for. It names someone whenever there's such a teacher. It names the person's own learner only if all such teachers are their own learners, and no other in the same group (own learners, or the rest) is fewer lessons away. Of those who are as near, none has taught the person more skills.
+
+**What a path says** (src/path.stet and src/outline.stet), if the request succeeds:
+- It has each skill that the caller and the person may both see, once, and no other. Each place goes to the first skill whose needs among those are all listed already. Such an order is always found unless the needs have a loop, which no route saves.
+- Each entry's `needs` and `status`, and `learn_next`, are as NOTES.md says. So a skill is never `ready` while the person has learned no variation of one that it directly needs there.
+- An entry has each of its skill's variations, and says truly whether it's learned and whether the line is unbroken. Its teacher meets all that's proved above of `/nearest`. That the two name the very same teacher is only tested.
 
 **What the elder is told** (src/at_risk.stet), if the request succeeds:
 - Each skill that `/at-risk` reads, and each of its variations, is in the report with its one teacher or none, unless two different people can teach it. That the report has nothing else is only tested.
+- A skill's `needed_by` has just the other skills that need it, by any number of steps, in their usual order. That it's given its own craft's needs is only tested.
 
 **Who can reach a restricted skill** (src/access.stet):
-- A member's route under `/skills/:id` first makes one check. It asks whether their token still stands, and then lets in the elder, anyone if the skill is open, and otherwise just those who are admitted. Anyone else gets the very same failure as for a skill that doesn't exist, and the check reads nothing more. The compiler gives a route no way to a skill's records but that check, or being the elder's alone.
+- A member's route under `/skills/:id` first makes one check. It asks whether their token still stands, and then lets in the elder, anyone if the skill is open, and otherwise just those who are admitted. Anyone else gets the very same failure as for a skill that doesn't exist, and the check reads nothing more.
+- The path, and the ties in `/nearest`, start from a list of just those skills of the craft that the same rule lets both the caller and the person see. A need that names any other is dropped. That ties count lessons in those skills alone is SQL, so it's only tested.
+- The compiler gives a route no way to a skill's records but that check, that list, or being the elder's alone.
 - The list at `GET /skills` is filtered by SQL, so it's only tested.
 
 **What a teacher can change** (the end of src/main.stet), by any route, including one that's added later:
@@ -76,11 +93,15 @@ A proof can't see what a SQL statement does. So these begin once a route has gat
 - A teacher gives permission only while they have it, and only to someone they've taught in such a variation who has none on record. In a restricted skill, their lessons and permissions go only to those who are admitted.
 - A teacher removes only what they recorded or gave, and only while they have permission. Each of these checks goes by the skill's records as read in the same transaction.
 - When the elder gives or withdraws a permission, it's always saved as her own word, even if a teacher had given it.
-- Only a listed set of functions writes to the database. Those that admit people, or reword, correct or remove a variation, succeed only for the elder.
+- Only a listed set of functions writes to the database. Those that admit people, take back a need, or reword, correct or remove a variation, succeed only for the elder.
 
 **What the elder can correct** (src/bases.stet, and the end of src/main.stet):
 - A new source or base is saved only for the elder, and never with a base that is that variation or comes from it, going by the bases read in the same transaction. The check for a loop refuses no other base.
 - Such a change never makes any variation come from itself. That two of them at once can't either rests on Postgres's serializable transactions, and is only tested.
+
+**Which skills come first** (src/outline.stet, and the end of src/main.stet):
+- A need is saved only for the elder, and never on a skill that is the same one or needs it, going by the needs read in the same transaction. The check for a loop refuses no other need.
+- Such a need never makes any skill need itself. That two of them at once can't either rests on Postgres's serializable transactions, and is only tested.
 
 ## What's checked at each commit
 Postgres refuses these, whichever route or program sends them (src/database.stet). It goes by whom a row names as its recorder.
@@ -88,12 +109,13 @@ Postgres refuses these, whichever route or program sends them (src/database.stet
 - A teacher's lesson or variation that's in another's name or without their standing permission, or a variation of theirs that isn't based on another.
 - A teacher's permission for someone they haven't taught in that skill, or while they have none themselves.
 - Changing a lesson, changing a variation's source or base without making the elder its recorder, changing a permission in any name but the elder's, or deleting one of her decisions while its skill remains.
+- A need that joins two crafts, or a skill directly to itself. Postgres doesn't refuse a longer loop. If one is put in by hand, a path that has all of its skills gets 500 until the elder takes back one of its needs.
 
 ## What's only tested
-- The SQL, the names in replies, ties between teachers, and that a change which is allowed is accepted. src/replies.tests makes drawn changes through the routes, and compares the records, lines, teachers, suggestions and report with a slow model.
+- The SQL, the names in replies, the ties between teachers who have taught someone equally many skills, and that a change which is allowed is accepted. src/replies.tests makes drawn changes through the routes, and compares the records, lines, teachers, suggestions, paths and report with a slow model.
 - Which refusal a lesson gets when several apply. That a correction keeps the fields that it leaves out, changes nothing if it's refused, and makes the elder the recorder only if the source or base changes.
-- That nothing else gives a restricted skill away. One test compares what outsiders are sent with and without such a skill. Another tries the routes as another skill's teacher, and as a teacher whose admission has ended. Neither compares how long a reply takes. Measured by hand, a hidden skill's 404 took about 1% longer than a missing one's, and timing it needs the skill's random id.
+- That nothing else gives a restricted skill away. One test compares what outsiders are sent with and without such a skill. Another tries the routes as another skill's teacher, and as a teacher whose admission has ended. Neither compares how long a reply takes. Measured by hand, a hidden skill's 404 took about 1% longer than a missing one's, and timing it needs the skill's random id. A path and `/nearest` need no such id, and take a little longer for each skill in the craft, hidden or not.
 - Tokens, including one that ends while its request is waiting. Also people, crafts, the limits on names, dates and notes, quotas, callers who act at once, and retries through crashes.
-- Size. With a line of 50,000 people among 1,000 other skills, the answers above took under a second each. `/at-risk` takes longer for each large skill, and took 5 s for 40 full ones.
+- Size. With a line of 50,000 people among 1,000 other skills, the answers above took under a second each. `/at-risk` takes longer for each large skill, and took 5 s for 40 full ones. A path does too. It took 0.6 s for 100 skills with five variations and 1,000 lessons each, and 1.5 s with 5,000 each. With 1,000 skills in one chain of needs, `/at-risk` took 2.4 s.
 
 No check can tell that a sample is invented. That rests on whoever writes one.
