@@ -1,5 +1,12 @@
 # Notes
 
+## Open question
+May a teacher correct a lesson into one that they couldn't have recorded? The ticket for corrections
+lets whoever may remove a lesson change any field, but a teacher could then join a line, write in
+another's name or name the elder as their learner, against rules 5 and 7. So for now they can't, and
+the elder makes such a correction. The same goes for a variation where their line is broken, and for
+a learner who isn't admitted.
+
 ## Rules that must always hold
 1. Whoever I'm told to ask has permission for that very skill, has an unbroken recorded line in the
    variation that I asked about, and is available.
@@ -12,12 +19,14 @@
    another's name, or bring back a permission that she withdrew.
 6. Every sample is invented. No real person or real teaching is in this project.
 7. No lesson that I record as a teacher completes a line of my own, or names the elder as my
-   learner.
+   learner. Nor can I correct one so that it does.
 8. No variation ever comes from itself, even when two corrections arrive at once.
 9. No skill ever needs itself, even when two changes arrive at once.
 10. My path has each skill that I may see once, after all that it needs there, and never calls one
     ready while I haven't learned one that it directly needs there.
 11. A skill that's hidden from me changes nothing in what I'm told.
+12. A lesson's correction is saved whole or not at all, and changes no other lesson.
+13. After a lesson is corrected, every line is what it would be if it had been entered that way.
 
 ## Other rules
 - A line begins at the person whom the elder names as a variation's source. A variation that's based
@@ -45,11 +54,22 @@
 - The elder has permission for each skill that she names, until she withdraws it. She counts as one
   of its teachers only where she's in a line.
 - Removing a lesson deletes it. Lines that ran only through it are broken until it's recorded again.
+- Whoever may remove a lesson may correct it. Anyone else is answered as they would be on removing
+  it, whatever the body says.
+- A corrected lesson keeps its `id`, its `recorded_at` and its place in the list. Every answer follows
+  at once, even where that breaks a line. Permissions stay, and no history is kept.
+- A lesson's correction gets the 400s and then the 404s that a new lesson would. No quota refuses it.
+- If a teacher really changes a lesson's teacher, learner or variation, it's then refused just as a
+  new lesson of theirs would be, going by the records without the old one. They may correct its date
+  and note even if their line has since broken, or its learner is the elder or no longer admitted.
+- If the elder really changes a lesson's teacher, learner or variation, its `recorded_by` becomes the
+  elder. Its teacher can then no longer correct or remove it, and it leaves their quota. Otherwise
+  `recorded_by` stays.
 - The elder alone corrects a variation's source or base. Its lessons, permissions and branches stay,
   and every answer follows the correction at once, even where it breaks a line.
-- A correction gets 404 for an unknown person or a base that isn't in this skill, and then 409
-  `based_on_itself` for a base that is the variation or comes from it by any number of steps. A
-  refused one changes nothing.
+- A variation's correction gets 404 for an unknown person or a base that isn't in this skill, and
+  then 409 `based_on_itself` for a base that is the variation or comes from it by any number of
+  steps. A refused one changes nothing.
 - If a variation's source or base really changes, its `recorded_by` becomes the elder, and it no
   longer counts toward its teacher's quota. Otherwise `recorded_by` stays.
 - "Nearest" and `lessons_away` go by the fewest lessons between two people in that variation, going
