@@ -185,5 +185,21 @@ pub Migrations is db.Schema {
           foreign key (craft_id, other_id) references skill (craft_id, id) on delete cascade)
         """,
     ).ignorable(),
+    // A date or a note may always change. Who taught whom what is either the elder's word, or a
+    // change that its recorder could have added. An older build never updates a lesson.
+    db_rules.on_update(
+      "teacher_corrects_own_lesson",
+      "lesson",
+      """
+        new.id = old.id and new.skill_id = old.skill_id and new.recorded_at = old.recorded_at
+        and (new.recorded_by = 1 or (
+          new.recorded_by = old.recorded_by
+          and new.teacher_id = old.teacher_id
+          and ((new.variation_id = old.variation_id and new.learner_id = old.learner_id)
+            or exists (select 1 from permission
+              where skill_id = new.skill_id and person_id = new.recorded_by and is_standing))))
+        """,
+    ).ignorable(),
+    db_rules.drop("lesson_is_never_changed").ignorable(),
   ]
 }

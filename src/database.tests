@@ -55,7 +55,44 @@ test "a teacher's lesson is saved only in their own name, with permission" {
     expect add_lesson(recorded_by: fern, teacher_id: fern, learner_id: reed).contains(rule)
     expect add_lesson(recorded_by: moss, teacher_id: moss, learner_id: reed).contains(rule)
     expect add_lesson(recorded_by: wren, teacher_id: wren, learner_id: reed) == "saved"
-    expect outcome("update lesson set learner_id = {reed}").contains("lesson_is_never_changed")
+  })
+}
+
+test "a lesson keeps its identity, and a teacher's changes its learner only with permission" {
+  with_one_line(() => {
+    expect add_lesson(recorded_by: wren, teacher_id: wren, learner_id: fern) == "saved"
+    expect outcome("update lesson set learner_id = {reed} where recorded_by = {wren}") == "saved"
+
+    folding = "/skills/{elder().get("/skills").text_at("items.0.id")}"
+    _ = new_variation(folding, "Round", 1)
+    scenes.permit_all(folding, [moss])
+    scenes.permit_all("/skills/{elder().get("/skills").text_at("items.1.id")}", [wren])
+    expect scenes.withdraw(elder(), folding, wren).status() == 204
+    refused = [
+      outcome("update lesson set learner_id = {fern} where recorded_by = {wren}"),
+      outcome("""
+        update lesson set variation_id = (select id from variation where name = 'Round')
+        where recorded_by = {wren}
+        """),
+      outcome(
+        "update lesson set (teacher_id, recorded_by) = ({moss}, {moss}) where recorded_by = {wren}"
+      ),
+      outcome("update lesson set id = gen_random_uuid() where recorded_by = 1"),
+      outcome(
+        "update lesson set recorded_at = recorded_at - interval '1 day' where recorded_by = 1"
+      ),
+      outcome("""
+        update lesson
+        set (skill_id, variation_id) = (select skill_id, id from variation where name = 'Thin')
+        where recorded_by = 1
+        """),
+    ]
+
+    expect refused.filter(said => not said.contains("teacher_corrects_own_lesson")) == []
+    expect outcome("update lesson set note = 'Two folds', taught_on = '2026-05-01'") == "saved"
+    expect outcome(
+      "update lesson set teacher_id = {fern}, recorded_by = 1 where recorded_by = {wren}"
+    ) == "saved"
   })
 }
 
@@ -158,7 +195,7 @@ test "no update turns a teacher's row into one that couldn't have been added" {
       outcome("update variation set recorded_by = {wren} where name = 'Plain'"),
     ]
 
-    expect for_lessons.all(said => said.contains("lesson_is_never_changed"))
+    expect for_lessons.all(said => said.contains("teacher_corrects_own_lesson"))
     expect for_permissions.all(said => said.contains("only_elder_changes_permission"))
     expect for_variations.filter(said => not said.contains("teachers_branch_stays_as_added")) == []
   })
