@@ -89,6 +89,8 @@ fn main() {
 claim never uses Db.write except [
   // The rules below say who reaches these, and when.
   lessons.insert,
+  lessons.set_teaching,
+  lessons.set_date_and_note,
   lessons.delete,
   variations.insert,
   permissions.insert,

@@ -3,19 +3,21 @@ import json { Json }
 import sql { Row }
 import uuid { Uuid }
 import server/db { Tx }
-import ./access { CraftViewer, Viewer }
+import ./access { CraftViewer, Lessons, Viewer }
 import ./lineage { Lesson, Lineage, Variation }
 import ./nearest { KnownTeachers }
 import ./roster { Roster }
 
 pub fn lineage_of(edit tx: Tx, viewer: Viewer) -> Lineage {
+  lineage_with(edit tx, viewer, viewer.lessons().read_only())
+}
+
+fn lineage_with(edit tx: Tx, viewer: Viewer, lessons: sql.Rows<Lessons>) -> Lineage {
   Lineage {
     variations: tx.all<Variation>(
       "select id, source_id, based_on from {viewer.variations()} order by name, id"
     ),
-    lessons: tx.all<Lesson>(
-      "select distinct variation_id, teacher_id, learner_id from {viewer.lessons()}"
-    ),
+    lessons: tx.all<Lesson>("select distinct variation_id, teacher_id, learner_id from {lessons}"),
   }
 }
 
@@ -30,11 +32,22 @@ pub fn bases_of(edit tx: Tx, viewer: Viewer) -> Map<Uuid, Uuid> {
 pub fn roster_of(edit tx: Tx, viewer: Viewer) -> Roster {
   claim if succeeds { result.is_restricted == viewer.is_restricted }
 
+  roster_with(edit tx, viewer, viewer.lessons().read_only())
+}
+
+// The roster as it would be if one lesson had never been recorded.
+pub fn roster_without(edit tx: Tx, viewer: Viewer, lesson_id: Uuid) -> Roster {
+  claim if succeeds { result.is_restricted == viewer.is_restricted }
+
+  roster_with(edit tx, viewer, viewer.lessons().read_only().where("id <> {lesson_id}"))
+}
+
+fn roster_with(edit tx: Tx, viewer: Viewer, lessons: sql.Rows<Lessons>) -> Roster {
   permitted = tx.all<Int>("select person_id from {viewer.permissions()} where is_standing")
   available =
     tx.all<Int>("select id from {access.people()} where is_available and id = any({permitted})")
   Roster {
-    lineage: lineage_of(edit tx, viewer),
+    lineage: lineage_with(edit tx, viewer, lessons),
     is_restricted: viewer.is_restricted,
     permitted: Set.of(permitted),
     admitted: Set.of(viewer.admitted_ids(edit tx)),
