@@ -265,3 +265,101 @@ test "a tie follows corrected lessons, and still counts a skill once" {
     expect moss.client.get(nearest).text_at("teacher.name") == "Wren"
   })
 }
+
+// ## What a teacher can't do by correcting
+
+test "a teacher can't correct a lesson into one that they couldn't record, but the elder can" {
+  with_server(() => {
+    folding = new_folding()
+    (skill, ash, wren, reed) = (folding.skill, folding.ash, folding.wren, folding.reed)
+    round = new_variation(skill, "Round", reed.id)
+    lesson = folding.teach_plain(ash, folding.moss.id)
+    _ = elder().patch(skill, `{"is_restricted":true}`)
+    for id in [ash.id, folding.moss.id, reed.id] { _ = elder().put("{skill}/admissions/{id}", "") }
+
+    into_round = json.object().put("variation_id", round).put("teacher_id", reed.id)
+    before = folding.listed().body
+    attempts = [
+      (into_round.put("learner_id", ash.id).finish(), "403 anothers_name"),
+      (to_teacher(reed.id), "403 anothers_name"),
+      (to_variation(round), "403 no_line"),
+      (to_learner(wren.id), "409 not_admitted"),
+      (to_learner(1), "403 elders_lesson"),
+    ]
+
+    for (body, expected) in attempts {
+      expect refusal(ash.client.patch(lesson, with_new_note(body))) == expected
+    }
+
+    expect folding.listed().body == before
+    for (body, _) in attempts { expect elder().patch(lesson, body).status() == 204 }
+  })
+}
+
+// Moss made Pleated from Plain. Ash taught Wren Plain, Moss taught Wren Pleated, and Wren has
+// permission. So Wren's line in Pleated is broken until someone teaches Moss. Returns Pleated's id.
+fn Folding.add_gap(self) -> Text {
+  pleated = scenes.post_variation(elder(), @skill, "Pleated", @moss.id, @plain).text_at("id")
+  _ = new_line(@skill, @plain, [@ash.id, @wren.id])
+  _ = new_line(@skill, pleated, [@moss.id, @wren.id])
+  scenes.permit_all(@skill, [@wren.id])
+  pleated
+}
+
+fn Folding.what_wren_teaches(self) -> List<Text> {
+  each_text(elder().get("{@skill}/teachers"), "teachers.1.variations", "name")
+}
+
+test "only the elder corrects a lesson so that it completes its teacher's own line" {
+  with_server(() => {
+    folding = new_folding()
+    _ = folding.add_gap()
+    lesson = folding.teach_plain(folding.wren, folding.reed.id)
+    expect refusal(folding.wren.client.patch(lesson, to_learner(folding.moss.id))) == "403 own_line"
+    expect folding.what_wren_teaches() == ["Plain"]
+
+    expect elder().patch(lesson, to_learner(folding.moss.id)).status() == 204
+    expect folding.what_wren_teaches() == ["Plain", "Pleated"]
+  })
+}
+
+test "a lesson that has become part of its teacher's line can't vouch for its own correction" {
+  with_server(() => {
+    folding = new_folding()
+    (wren, moss, reed) = (folding.wren, folding.moss, folding.reed)
+    pleated = folding.add_gap()
+    lesson = folding.teach_plain(wren, reed.id)
+    _ = new_line(folding.skill, folding.plain, [reed.id, moss.id])
+    expect folding.what_wren_teaches() == ["Plain", "Pleated"]
+
+    expect refusal(wren.client.patch(lesson, to_learner(moss.id))) == "403 own_line"
+    expect refusal(wren.client.patch(lesson, to_variation(pleated))) == "403 no_line"
+    expect wren.client.patch(lesson, with_new_note(to_learner(reed.id))).status() == 204
+
+    // Another lesson that says the same can vouch for it. Wren may then break the line.
+    twin = folding.teach_plain(wren, reed.id)
+    expect wren.client.patch(lesson, to_variation(pleated)).status() == 204
+    expect wren.client.patch(twin, to_learner(folding.ash.id)).status() == 204
+    expect folding.what_wren_teaches() == ["Plain"]
+  })
+}
+
+test "a teacher corrects a date or a note even if they couldn't record that lesson today" {
+  with_server(() => {
+    folding = new_folding()
+    (skill, ash) = (folding.skill, folding.ash)
+    lesson = folding.teach_plain(ash, folding.moss.id)
+    _ = elder().patch("{skill}/variations/{folding.plain}", `{"source_id":1}`)
+    _ = elder().patch(skill, `{"is_restricted":true}`)
+    _ = elder().put("{skill}/admissions/{ash.id}", "")
+
+    for body in [with_new_note(to_learner(folding.moss.id)), `{"taught_on":"1990-06-01"}`] {
+      expect ash.client.patch(lesson, body).status() == 204
+    }
+
+    saved = folding.listed()
+    expect saved.text_at("items.0.note") == "Two folds"
+    expect saved.text_at("items.0.taught_on") == "1990-06-01"
+    expect refusal(ash.client.patch(lesson, to_learner(folding.reed.id))) == "403 no_line"
+  })
+}

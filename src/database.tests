@@ -102,6 +102,10 @@ test "a teacher's lesson to the elder stands if it's already saved" {
     expect add_lesson(recorded_by: wren, teacher_id: wren, learner_id: 1) == "saved"
     folding = elder().get("/skills").text_at("items.0.id")
     expect elder().get("/skills/{folding}/line").json_at("line.0.taught_by") == "[{wren}]"
+
+    id = elder().get("/skills/{folding}/lessons?learner_id=1").text_at("items.0.id")
+    as_wren = scenes.with_token("Wren", elder().post("/people/{wren}/token", "").text_at("token"))
+    expect as_wren.patch("/skills/{folding}/lessons/{id}", `{"note":"Two folds"}`).status() == 204
   })
 }
 

@@ -1,3 +1,4 @@
+import json
 import keys
 import server/db
 import server/scenarios
@@ -41,12 +42,19 @@ test "a teacher has a share of a skill's lessons, and the skill has a limit" {
     scenes.permit_all(folding, [wren.id])
 
     add_lessons(9_999, recorded_by: wren.id, learner_id: moss.id)
-    expect post_lesson(wren.client, folding, plain, wren.id, moss.id).status() == 201
+    last = post_lesson(wren.client, folding, plain, wren.id, moss.id)
+    expect last.status() == 201
     expect refusal(post_lesson(wren.client, folding, plain, wren.id, moss.id)) == "409 over_quota"
 
     add_lessons(39_998, recorded_by: 1, learner_id: wren.id)
     expect post_lesson(elder(), folding, plain, wren.id, 1).status() == 201
     expect refusal(post_lesson(elder(), folding, plain, wren.id, 1)) == "409 skill_is_full"
+
+    // A correction takes no more room.
+    for (client, learner_id) in [(wren.client, new_member("Reed").id), (elder(), moss.id)] {
+      body = json.object().put("learner_id", learner_id).finish()
+      expect client.patch("{folding}/lessons/{last.text_at("id")}", body).status() == 204
+    }
 
     // Another skill has its own room, so a refusal shows nothing of a hidden one.
     tails = new_skill(new_craft("Kites"), "Tails")
