@@ -15,7 +15,15 @@ pub data Lesson is Json {
   variation_id: Text,
   teacher_id: Int,
   learner_id: Int,
+  taught_on: Text? = none,
+  note: Text = "",
   recorded_by: Int,
+}
+
+fn Lesson.says_same_as(self, other: Lesson) -> Bool {
+  @variation_id == other.variation_id
+    and @teacher_id == other.teacher_id
+    and @learner_id == other.learner_id
 }
 
 pub data Permission is Json { person_id: Int, is_standing: Bool, decided_by: Int }
@@ -100,6 +108,7 @@ pub type Change =
   | correct_way(Way, source: Int, based_on: Text?)
   | remove_way(Way)
   | add_lesson(way: Text, teacher: Int, learner: Int)
+  | correct_lesson(Lesson, wanted: Lesson)
   | remove_lesson(Lesson)
   | give(person: Int)
   | withdraw(person: Int)
@@ -118,6 +127,7 @@ fn Skill.is_possible(self, change: Change) -> Bool {
     :remove_way(way) => @lessons.all(lesson => lesson.variation_id != way.id)
       and @ways.all(other => other.based_on != way.id)
     :add_lesson(_, teacher, learner) => teacher != learner
+    :correct_lesson(_, wanted) => wanted.teacher_id != wanted.learner_id
     else => true
   }
 }
@@ -138,6 +148,8 @@ fn Skill.teacher_may(self, caller: Int, change: Change) -> Bool {
       and @is_seen_by(learner)
       and learner != elder
       and not @mends_own_line(caller, change)
+    :correct_lesson(lesson, wanted) => lesson.recorded_by == caller
+      and (wanted.says_same_as(lesson) or @may_enter_instead(caller, lesson, wanted))
     :remove_lesson(lesson) => lesson.recorded_by == caller
     :give(person) => @permission_of(person) is none
       and @is_seen_by(person)
@@ -147,6 +159,12 @@ fn Skill.teacher_may(self, caller: Int, change: Change) -> Bool {
       })
     :withdraw(person) => @permission_of(person)?.decided_by == caller
   }
+}
+
+fn Skill.may_enter_instead(self, caller: Int, lesson: Lesson, wanted: Lesson) -> Bool {
+  var without = copy self
+  without.apply(caller, :remove_lesson(lesson), "")
+  without.allows(caller, :add_lesson(wanted.variation_id, wanted.teacher_id, wanted.learner_id))
 }
 
 fn Skill.mends_own_line(self, caller: Int, change: Change) -> Bool {
@@ -171,6 +189,11 @@ pub fn Skill.apply(edit self, caller: Int, change: Change, id: Str) {
     :remove_way(way) => @ways.retain(other => other != way)
     :add_lesson(variation_id, teacher_id, learner_id) =>
       @lessons.push(Lesson { id, variation_id, teacher_id, learner_id, recorded_by: caller })
+    :correct_lesson(lesson, wanted) => {
+      is_elders_now = caller == elder and not wanted.says_same_as(lesson)
+      @lessons.retain(other => other != lesson)
+      @lessons.push(Lesson { ..wanted, recorded_by: if is_elders_now { elder } else { lesson.recorded_by } })
+    }
     :remove_lesson(lesson) => @lessons.retain(other => other != lesson)
     :give(person_id) | :withdraw(person_id) => {
       @permissions.retain(permission => permission.person_id != person_id)

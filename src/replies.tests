@@ -100,7 +100,7 @@ fn draw_change(edit rng: Rng, skill: Skill, step: Int) -> (Int, Change) {
 }
 
 // There's one for each arm below.
-const kind_weights: List<F64> = [1.0, 3.0, 1.0, 2.0, 1.0, 9.0, 2.0, 7.0, 2.0, 3.0]
+const kind_weights: List<F64> = [1.0, 3.0, 1.0, 2.0, 1.0, 9.0, 2.0, 7.0, 2.0, 5.0, 3.0]
 
 // A new variation or lesson is usually in the name of `author`.
 fn draw_of_kind(edit rng: Rng, skill: Skill, kind: Int, author: Int, step: Int) -> Change {
@@ -118,6 +118,17 @@ fn draw_of_kind(edit rng: Rng, skill: Skill, kind: Int, author: Int, step: Int) 
     6 => :remove_lesson(rng.choice(skill.lessons) else return :remove_way(way))
     7 => :give(person)
     8 => :withdraw(person)
+    9 => {
+      lesson = rng.choice(skill.lessons) else return :add_lesson(way.id, named, person)
+      :correct_lesson(lesson, Lesson {
+        ..lesson,
+        variation_id: pick(edit rng, [lesson.variation_id, way.id]),
+        teacher_id: if rng.chance(0.7) { lesson.teacher_id } else { named },
+        learner_id: pick(edit rng, [lesson.learner_id, person]),
+        taught_on: pick(edit rng, [lesson.taught_on, none, "{1900 + step}-05-01"]),
+        note: pick(edit rng, [lesson.note, "", "Note {step}"]),
+      })
+    }
     else => :correct_way(way, if rng.chance(0.5) { way.source_id } else { person }, pick(edit rng, [
       way.based_on,
       none,
@@ -128,6 +139,20 @@ fn draw_of_kind(edit rng: Rng, skill: Skill, kind: Int, author: Int, step: Int) 
 
 data Origin { source_id: Int, based_on: Text? }
 Origin is Json { writes_null = true }
+
+// Returns a body with just the fields that differ.
+fn differences(lesson: Lesson, wanted: Lesson) -> Text {
+  var body = json.object()
+  if wanted.variation_id != lesson.variation_id {
+    body = body.put("variation_id", wanted.variation_id)
+  }
+
+  if wanted.teacher_id != lesson.teacher_id { body = body.put("teacher_id", wanted.teacher_id) }
+  if wanted.learner_id != lesson.learner_id { body = body.put("learner_id", wanted.learner_id) }
+  if wanted.taught_on != lesson.taught_on { body = body.put("taught_on", wanted.taught_on) }
+  if wanted.note != lesson.note { body = body.put("note", wanted.note) }
+  body.finish()
+}
 
 fn send(client: TestClient, skill: Str, change: Change) -> Reply {
   match change {
@@ -140,6 +165,8 @@ fn send(client: TestClient, skill: Str, change: Change) -> Reply {
       client.patch("{skill}/variations/{way.id}", json.encode(Origin { source_id, based_on }))
     :remove_way(way) => client.delete("{skill}/variations/{way.id}")
     :add_lesson(way, teacher, learner) => scenes.post_lesson(client, skill, way, teacher, learner)
+    :correct_lesson(lesson, wanted) =>
+      client.patch("{skill}/lessons/{lesson.id}", differences(lesson, wanted))
     :remove_lesson(lesson) => client.delete("{skill}/lessons/{lesson.id}")
     :give(person) => scenes.permit(client, skill, person)
     :withdraw(person) => scenes.withdraw(client, skill, person)
