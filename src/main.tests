@@ -200,3 +200,86 @@ test "a retried lesson is recorded once, through lost replies and crashes" {
     expect elder().get("{circle.skill}/lessons").int_at("items.size") == 4 + 1
   })
 }
+
+// The first teacher records a lesson. Returns its path.
+fn Circle.new_lesson(self) -> Text {
+  "{@skill}/lessons/{@teach(@teachers[0].client, @teachers[0].id).text_at("id")}"
+}
+
+fn Circle.lessons_of(self, learner_id: Int) -> scenarios.Reply {
+  elder().get("{@skill}/lessons?learner_id={learner_id}")
+}
+
+test "corrections to different fields of one lesson at once are all kept" {
+  with_server(() => {
+    circle = new_circle()
+    (lesson, teacher, reed) = (circle.new_lesson(), circle.teachers[0].client, new_member("Reed"))
+    corrections = [
+      (teacher, json.object().put("learner_id", reed.id).finish()),
+      (teacher, json.object().put("note", "Two folds").finish()),
+      (elder(), json.object().put("taught_on", "2026-05-01").finish()),
+    ]
+
+    statuses = simulate(
+      only: [],
+      () => tasks.map(corrections, ((client, body)) => client.patch(lesson, body).status()),
+    )
+    expect statuses == [204, 204, 204]
+    saved = circle.lessons_of(reed.id)
+    expect saved.text_at("items.0.note") == "Two folds"
+    expect saved.text_at("items.0.taught_on") == "2026-05-01"
+    expect saved.int_at("items.0.recorded_by") == circle.teachers[0].id
+  })
+}
+
+test "the elder's correction of a lesson stands, whatever its teacher sends at the same time" {
+  with_server(() => {
+    circle = new_circle()
+    (lesson, reed) = (circle.new_lesson(), new_member("Reed"))
+    to_fern = json.object().put("learner_id", circle.teachers[1].id).put("note", "Two folds")
+    (by_teacher, by_elder) = simulate(
+      only: [],
+      () => tasks.all(
+        () => circle.teachers[0].client.patch(lesson, to_fern.finish()).status(),
+        () => elder().patch(lesson, json.object().put("learner_id", reed.id).finish()).status(),
+      ),
+    )
+    saved = circle.lessons_of(reed.id)
+    expect by_elder == 204 and saved.int_at("items.0.recorded_by") == 1
+    expect (by_teacher, saved.text_at("items.0.note")) is (204, "Two folds") | (403, "")
+  })
+}
+
+test "a correction that's sent as its teacher's permission ends is saved or plainly refused" {
+  with_server(() => {
+    circle = new_circle()
+    (lesson, teacher, reed) = (circle.new_lesson(), circle.teachers[0], new_member("Reed"))
+    (corrected, withdrawn) = simulate(
+      only: [],
+      () => tasks.all(
+        () => teacher.client.patch(lesson, json.object().put("learner_id", reed.id).finish())
+          .status(),
+        () => scenes.withdraw(elder(), circle.skill, teacher.id).status(),
+      ),
+    )
+    expect (corrected, circle.lessons_of(reed.id).int_at("items.size")) is (204, 1) | (403, 0)
+    expect withdrawn == 204
+  })
+}
+
+test "a lesson's correction is saved whole or not at all, through lost replies and crashes" {
+  set_time_limit(120s)
+  with_server(() => {
+    circle = new_circle()
+    (lesson, reed) = (circle.new_lesson(), new_member("Reed"))
+    list = "{circle.skill}/lessons"
+    before = elder().get(list).body
+    body = json.object().put("learner_id", reed.id).put("note", "Two folds").finish()
+    reply = simulate(() => circle.teachers[0].client.patch(lesson, body))
+    expect scenarios.becomes_true(2m, () => elder().get(list).end is :status(200))
+    after = elder().get(list).body
+
+    expect circle.teachers[0].client.patch(lesson, body).status() == 204
+    expect after == elder().get(list).body or (after == before and reply.end is not :status(204))
+  })
+}
