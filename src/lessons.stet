@@ -175,6 +175,15 @@ fn remove_lesson(viewer: Viewer, edit tx: Tx, id: Uuid) {
 
 // Fails unless the viewer may remove this lesson, and so may correct it.
 fn find_removable(edit tx: Tx, viewer: Viewer, id: Uuid) -> Lesson {
+  claim if succeeds and viewer.id != access.elder_id {
+    (any find(_, reader, which) returned found {
+      reader == viewer and which == id and found?.recorded_by == viewer.id
+    })
+      and any records.roster_of(_, reader) returned roster {
+        reader == viewer and roster.permitted.has(viewer.id)
+      }
+  }
+
   lesson = error.found(find(edit tx, viewer, id))
   if not viewer.is_elder() {
     roster = records.roster_of(edit tx, viewer)

@@ -152,7 +152,35 @@ claim before permissions.insert(_, viewer, person_id) inside db.change {
     }
 }
 
-// A teacher removes only their own word, and only while they have permission.
+// A teacher's correction is one that they could have recorded in place of that lesson.
+claim before lessons.set_teaching(_, viewer, id, lesson) inside db.change {
+  viewer.id == elder_id or any records.roster_without(_, reader, left_out) returned roster {
+    reader == viewer and left_out == id and authority.may_add_lesson(roster, viewer.id, lesson)
+  }
+}
+
+// Nobody else corrects their way into a line, into another's name or into having taught the elder.
+claim before lessons.set_teaching(_, viewer, id, lesson) inside db.change {
+  viewer.id == elder_id
+    or (lesson.teacher_id == viewer.id
+      and lesson.learner_id != viewer.id
+      and lesson.learner_id != elder_id
+      and any records.roster_without(_, reader, left_out) returned roster {
+        reader == viewer
+          and left_out == id
+          and not lineage.completes_line(roster.lineage, lesson, viewer.id)
+      })
+}
+
+// A teacher corrects or removes only their own word, and only while they have permission.
+claim before lessons.set_teaching(_, viewer, id, _) inside db.change {
+  any lessons.find_removable(_, reader, which) returned _ { reader == viewer and which == id }
+}
+
+claim before lessons.set_date_and_note(_, viewer, id, _, _) inside db.change {
+  any lessons.find_removable(_, reader, which) returned _ { reader == viewer and which == id }
+}
+
 claim before lessons.delete(_, viewer, id) inside db.change {
   viewer.id == elder_id
     or ((any lessons.find(_, reader, which) returned found {

@@ -192,7 +192,10 @@ pub fn Skill.apply(edit self, caller: Int, change: Change, id: Str) {
     :correct_lesson(lesson, wanted) => {
       is_elders_now = caller == elder and not wanted.says_same_as(lesson)
       @lessons.retain(other => other != lesson)
-      @lessons.push(Lesson { ..wanted, recorded_by: if is_elders_now { elder } else { lesson.recorded_by } })
+      @lessons.push(Lesson {
+        ..wanted,
+        recorded_by: if is_elders_now { elder } else { lesson.recorded_by },
+      })
     }
     :remove_lesson(lesson) => @lessons.retain(other => other != lesson)
     :give(person_id) | :withdraw(person_id) => {

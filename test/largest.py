@@ -128,7 +128,11 @@ def ask_about_the_full_skill():
     assert (len(report["skills"]), len(report["variations"])) == (1000, 1000 + 499)
 
     lesson = timed(last, "POST", f"{SKILL}/lessons", variation_id=PLAIN, learner_id=2, note="Ꭰ" * 2000)
-    timed(last, "DELETE", f"{SKILL}/lessons/{lesson['id']}")
+    own = f"{SKILL}/lessons/{lesson['id']}"
+    timed(last, "PATCH", own, learner_id=3, taught_on="2026-05-01", note="Ꭱ" * 2000)
+    [saved] = call(last, "GET", f"{SKILL}/lessons?teacher_id={LAST}")["items"]
+    assert (saved["learner_id"], saved["taught_on"], saved["note"]) == (3, "2026-05-01", "Ꭱ" * 2000)
+    timed(last, "DELETE", own)
 
 
 def correct_the_full_skill():
