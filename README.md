@@ -46,6 +46,7 @@ These are under `/skills/:id`. If the skill is restricted, they're for the elder
 | `POST /variations` | teachers, elder | `name`, `note?`, `based_on?`, `source_id?` (the caller) |
 | `PATCH`, `DELETE /variations/:id` | elder | `name?`, `note?`, `source_id?`, `based_on?` (null removes the base) |
 | `POST /lessons` | teachers, elder | `variation_id`, `learner_id`, `taught_on?`, `note?`, `teacher_id?` (the caller) |
+| `PATCH /lessons/:id` | its recorder, elder | `variation_id?`, `teacher_id?`, `learner_id?`, `taught_on?` (null clears it), `note?`. A teacher can change its people or variation only to what they could have recorded |
 | `DELETE /lessons/:id` | its recorder, elder | Removes a mistake |
 | `PUT /permissions/:person_id` | their teacher, elder | Gives permission to teach this skill |
 | `DELETE /permissions/:person_id` | its giver, elder | Withdraws it |
@@ -90,8 +91,9 @@ A proof can't see what a SQL statement does. So these begin once a route has gat
 - A teacher's lesson or variation is saved only in their own name, while they have permission, and from a variation where their line is unbroken.
 - A teacher's lesson is never saved if it would make their own line unbroken in a variation where it's broken. **This goes by the records at that moment.** A lesson that was accepted stands, and may become part of its teacher's own line through what's recorded, corrected or removed later.
 - A teacher's lesson is never saved with the elder as its learner.
+- A teacher's correction to a lesson's teacher, learner or variation meets all that's said here of their lessons, going by the records without that lesson. Leaving it out is SQL, so it's only tested. A correction to just its date or note needs only the check for removing it.
 - A teacher gives permission only while they have it, and only to someone they've taught in such a variation who has none on record. In a restricted skill, their lessons and permissions go only to those who are admitted.
-- A teacher removes only what they recorded or gave, and only while they have permission. Each of these checks goes by the skill's records as read in the same transaction.
+- A teacher corrects or removes only what they recorded or gave, and only while they have permission. Each of these checks goes by the skill's records as read in the same transaction.
 - When the elder gives or withdraws a permission, it's always saved as her own word, even if a teacher had given it.
 - Only a listed set of functions writes to the database. Those that admit people, take back a need, or reword, correct or remove a variation, succeed only for the elder.
 
@@ -108,14 +110,16 @@ Postgres refuses these, whichever route or program sends them (src/database.stet
 
 - A teacher's lesson or variation that's in another's name or without their standing permission, or a variation of theirs that isn't based on another.
 - A teacher's permission for someone they haven't taught in that skill, or while they have none themselves.
-- Changing a lesson, changing a variation's source or base without making the elder its recorder, changing a permission in any name but the elder's, or deleting one of her decisions while its skill remains.
+- Changing a lesson's id, skill or time of recording. Unless the elder is then its recorder, also changing its teacher or recorder, or changing its learner or variation without the recorder's standing permission.
+- Changing a variation's source or base without making the elder its recorder, changing a permission in any name but the elder's, or deleting one of her decisions while its skill remains.
 - A need that joins two crafts, or a skill directly to itself. Postgres doesn't refuse a longer loop. If one is put in by hand, a path that has all of its skills gets 500 until the elder takes back one of its needs.
 
 ## What's only tested
 - The SQL, the names in replies, the ties between teachers who have taught someone equally many skills, and that a change which is allowed is accepted. src/replies.tests makes drawn changes through the routes, and compares the records, lines, teachers, suggestions, paths and report with a slow model.
-- Which refusal a lesson gets when several apply. That a correction keeps the fields that it leaves out, changes nothing if it's refused, and makes the elder the recorder only if the source or base changes.
+- Which refusal a lesson gets when several apply. That a correction keeps the fields that it leaves out, changes nothing if it's refused, and makes the elder the recorder only if a variation's source or base changes, or a lesson's teacher, learner or variation.
+- That a lesson's correction is saved whole or not at all, even through a crash or beside another, that it changes no other lesson, and that every line is then as if the lesson had been entered that way.
 - That nothing else gives a restricted skill away. One test compares what outsiders are sent with and without such a skill. Another tries the routes as another skill's teacher, and as a teacher whose admission has ended. Neither compares how long a reply takes. Measured by hand, a hidden skill's 404 took about 1% longer than a missing one's, and timing it needs the skill's random id. A path and `/nearest` need no such id, and take a little longer for each skill in the craft, hidden or not.
 - Tokens, including one that ends while its request is waiting. Also people, crafts, the limits on names, dates and notes, quotas, callers who act at once, and retries through crashes.
-- Size. With a line of 50,000 people among 1,000 other skills, the answers above took under a second each. `/at-risk` takes longer for each large skill, and took 5 s for 40 full ones. A path does too. It took 0.6 s for 100 skills with five variations and 1,000 lessons each, and 1.5 s with 5,000 each. With 1,000 skills in one chain of needs, `/at-risk` took 2.4 s.
+- Size. With a line of 50,000 people among 1,000 other skills, the answers above took at most about a second each, and a teacher's correction of a lesson took 0.3 s. `/at-risk` takes longer for each large skill, and took 5 s for 40 full ones. A path does too. It took 0.6 s for 100 skills with five variations and 1,000 lessons each, and 1.5 s with 5,000 each. With 1,000 skills in one chain of needs, `/at-risk` took 2.4 s.
 
 No check can tell that a sample is invented. That rests on whoever writes one.
