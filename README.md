@@ -64,21 +64,23 @@ Each entry has its `skill`, the ids of the skills that it directly `needs`, a `s
 - Those who are admitted to a skill can tell who else is, by asking for their paths.
 
 ## What's proved
-A proof can't see what a SQL statement does. So these begin once a route has gathered a skill's lessons, which may have any gaps and loops, and its lists of who is permitted, admitted and available. For a craft, that's its skills in their usual order, its needs, and in how many skills each person has taught someone. They end at its reply's fields or at the call that saves. The gathering (src/records.stet, and the statements in src/access.stet) is only tested, and so is finding whose token it is.
+A proof can't see what a SQL statement does. So these are about what a route does between reading the records and replying or saving. They hold whatever gaps and loops the lessons have. **That the right records are read, and the right rows saved, is only tested.** So are finding whose token it is, and counting the skills in which each teacher has taught someone.
+
+The proofs also take the records as true. Nobody confirms a teacher's lessons or permissions, and someone who is entered twice counts as two people. Either can make a skill look safe in the elder's report.
 
 **What an apprentice is told** (src/lines.stet), if the request succeeds:
 - A line counts as unbroken exactly when recorded lessons in that variation lead back to its source, and from there through each variation that it was based on.
 - `/line` has just the people and variations that the person's teaching came through, each once and nearest first. Each has its fewest steps back, who taught them, and whether they're a source and their line is unbroken.
 - `/teachers` lists someone, once, exactly when they have permission, have an unbroken line, are available and may see the skill. It gives just the variations that they can teach.
-- `/nearest` names one of those, for the variation that was asked about, and never the person whom it's for. It names someone whenever there's such a teacher. It names the person's own learner only if all such teachers are their own learners, and no other in the same group (own learners, or the rest) is fewer lessons away. Of those who are as near, none has taught the person more skills.
+- `/nearest` names one of those, for the variation that was asked about, and never the person whom it's for. It names someone whenever there's such a teacher. It passes over the person's own learners unless nobody else can teach. Of the teachers who are left, none is fewer lessons away, and none who is as near has taught the person more skills.
 
 **What a path says** (src/path.stet and src/outline.stet), if the request succeeds:
-- It has each skill that the caller and the person may both see, once, and no other. Each place goes to the first skill whose needs among those are all listed already. Such an order is always found unless the needs have a loop, which no route saves.
+- It has each skill that the caller and the person may both see, once, and no other. Each place goes to the first skill whose needs among those are all listed already. Such an order is always found unless the needs have a loop.
 - Each entry's `needs` and `status`, and `learn_next`, are as NOTES.md says. So a skill is never `ready` while the person has learned no variation of one that it directly needs there.
 - An entry has each of its skill's variations, and says truly whether it's learned and whether the line is unbroken. Its teacher meets all that's proved above of `/nearest`. That the two name the very same teacher is only tested.
 
 **What the elder is told** (src/at_risk.stet), if the request succeeds:
-- Each skill that `/at-risk` reads, and each of its variations, is in the report with its one teacher or none, unless two different people can teach it. That the report has nothing else is only tested.
+- Unless two different people can teach it, each skill and each variation is in `/at-risk`, with its one teacher or none. That the report reads every skill that was asked for, and has nothing else, is only tested.
 - A skill's `needed_by` has just the other skills that need it, by any number of steps, in their usual order. That it's given its own craft's needs is only tested.
 
 **Who can reach a restricted skill** (src/access.stet):
@@ -87,15 +89,17 @@ A proof can't see what a SQL statement does. So these begin once a route has gat
 - The compiler gives a route no way to a skill's records but that check, that list, or being the elder's alone.
 - The list at `GET /skills` is filtered by SQL, so it's only tested.
 
-**What a teacher can change** (the end of src/main.stet), by any route, including one that's added later:
+**What a teacher can change** (the end of src/main.stet). These rules don't bind the elder. Each check goes by the skill's records as read in the same transaction:
 - A teacher's lesson or variation is saved only in their own name, while they have permission, and from a variation where their line is unbroken.
 - A teacher's lesson is never saved if it would make their own line unbroken in a variation where it's broken. **This goes by the records at that moment.** A lesson that was accepted stands, and may become part of its teacher's own line through what's recorded, corrected or removed later.
-- A teacher's lesson is never saved with the elder as its learner.
-- A teacher's correction to a lesson's teacher, learner or variation meets all that's said here of their lessons, going by the records without that lesson. Leaving it out is SQL, so it's only tested. A correction to just its date or note needs only the check for removing it.
-- A teacher gives permission only while they have it, and only to someone they've taught in such a variation who has none on record. In a restricted skill, their lessons and permissions go only to those who are admitted.
-- A teacher corrects or removes only what they recorded or gave, and only while they have permission. Each of these checks goes by the skill's records as read in the same transaction.
+- A teacher's lesson is never saved with the elder as its learner. It can still complete her line, by way of someone who taught her.
+- A teacher gives permission only while they have it, and only to someone who has none on record, whether standing or withdrawn. They must have taught that person in a variation where their own line is unbroken.
+- In a restricted skill, a teacher's lessons and permissions go only to those who are admitted.
+- A teacher corrects or removes only what they recorded or gave, and only while they have permission.
+- If a teacher changes a lesson's teacher, learner or variation, it has to meet the rules above for a new lesson. That it's judged without the old lesson is only tested. To change just its date or note, they need only to have recorded it and to have permission.
 - When the elder gives or withdraws a permission, it's always saved as her own word, even if a teacher had given it.
-- Only a listed set of functions writes to the database. Those that admit people, take back a need, or reword, correct or remove a variation, succeed only for the elder.
+- Only the elder admits people or ends an admission, takes back a need, or rewords, corrects or removes a variation.
+- Only the functions that are listed there write to the database. So a route that's added later is held to these rules too, unless that list or a function on it is changed.
 
 **What the elder can correct** (src/bases.stet, and the end of src/main.stet):
 - A new source or base is saved only for the elder, and never with a base that is that variation or comes from it, going by the bases read in the same transaction. The check for a loop refuses no other base.
