@@ -51,3 +51,49 @@ names. The people are invented, and Ash is Plain's source and its only teacher.
 
 NOTES.md's open question still stands. As it says, a teacher's correction into another's name, to the
 elder as learner or into a line of their own got 403.
+
+## 2027-01-07, at 848cbb4
+**No bug found.** This review looked where the one above didn't. All of it was sent to the built
+server, on Postgres 15.
+
+- An upgrade from the first build (8cda2f8), with both running at once, and a return to that build
+  and to 750eed4. A dump and a restore, a restart of Postgres, and a new `ELDER_TOKEN`. Records, lines
+  and teachers read the same after the upgrade, the returns, the restart and the restore.
+- The database's connections, cut 61 times while 800 lessons were recorded and corrected with
+  retries. Each was saved once, and the only failures were 503s.
+- Repeats of an `Idempotency-Key` by another person, with a new token, and after the skill was hidden
+  or removed. A hidden skill's replies were the same as a removed one's. So were those to 360 requests
+  with other methods and headers, against a missing skill.
+- 150 rounds each of eight races, such as removing a skill or a variation while it's being used, and
+  restricting a skill while renaming it. No change was lost. A lesson whose body was still arriving
+  was refused once its skill was restricted or its teacher's permission withdrawn.
+- 2,100 damaged cursors, cursors from other lists, paging while rows go, and odd ids and bodies. None
+  got a 500. With names under an English collation, the list, the path and the report kept one order.
+- Size. Crafts of up to 5,000 skills or 180,000 needs were answered, the slowest in 11 s. 200 people
+  asking at once for a path through 30 skills of 200 lessons waited at most 1.2 s.
+
+### For the owner to decide
+Each of these was seen, and none breaks a written rule. They're numbered on from the list above,
+which still stands.
+
+9. **A teacher's withdrawal can be undone by the learner's own learner.** Ash gives Moss permission,
+   and Moss gives it to Reed. Ash withdraws Moss's. Reed records teaching Moss and gives it back: 204.
+   Ash now gets 403 on withdrawing either, so only the elder can. Her own withdrawal does hold (409).
+10. **Stopping a teacher takes more than one step, and nothing says what's left.** Ash and Moss are
+    Folding's two teachers. If the elder ends Moss's token, Moss is still suggested and Folding stays
+    out of `/at-risk`. If she only marks Moss unavailable, Moss can undo that, and Folding leaves the
+    report again. If she withdraws Moss's permission, the one that Moss gave Reed still keeps it out.
+11. **An apprentice can't dispute a lesson.** Moss records teaching Wren by mistake. Wren's path calls
+    Folding `learned` and the next skill `ready`, and Wren gets 403 on removing the lesson.
+12. **A misspelled query gets an answer about someone else.** `/line?person=3` gives the caller's own
+    line with 200. `/nearest?learner_id=3`, which is the name that `/lessons` uses, told Ash that there
+    was no teacher, while `?person_id=3` named one. A misspelled field in a body gets 400.
+13. **A restore brings back what the elder ended.** After a backup she ended Moss's token and
+    restricted a skill. On the restored copy, that token read that skill. README.md doesn't mention
+    backups, or that such changes have to be made again.
+14. **`/healthz` says `ok` while Postgres is down,** when the other routes that were tried got 503.
+15. **Many paths at once hold up the elder.** There's no rate limit, as NOTES.md says. In a craft of
+    100 skills with 5,000 lessons each, one member kept 300 requests going, and ending their token took
+    11 s. With 200 members asking at once, 85 got 504 and the elder waited 29 s.
+16. **A name can be invisible, or look like another.** A person's name can be just U+200B, a space of
+    no width. A teacher can add "Plain" followed by one, beside the skill's "Plain".
