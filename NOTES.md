@@ -1,12 +1,5 @@
 # Notes
 
-## Open question
-May a teacher correct a lesson into one that they couldn't have recorded? The ticket for corrections
-lets whoever may remove a lesson change any field, but a teacher could then join a line, write in
-another's name or name the elder as their learner, against rules 5 and 7. So for now they can't, and
-the elder makes such a correction. The same goes for a variation where their line is broken, and for
-a learner who isn't admitted.
-
 ## Rules that must always hold
 1. Whoever I'm told to ask has permission for that very skill, has an unbroken recorded line in the
    variation that I asked about, and is available.
@@ -27,6 +20,8 @@ a learner who isn't admitted.
 11. A skill that's hidden from me changes nothing in what I'm told.
 12. A lesson's correction is saved whole or not at all, and changes no other lesson.
 13. After a lesson is corrected, every line is what it would be if it had been entered that way.
+14. A teacher can't correct a lesson into one that they couldn't have recorded. The elder makes such
+    a correction.
 
 ## Other rules
 - A line begins at the person whom the elder names as a variation's source. A variation that's based
