@@ -4,42 +4,12 @@ import keys
 import uuid
 import server/scenarios { Reply, TestClient }
 import ./scenes {
-  Member, each_text, elder, new_craft, new_line, new_member, new_skill, new_variation, post_lesson,
-  refusal, with_server,
+  Folding, Member, teach, each_text, elder, new_craft, new_folding, new_line, new_member, new_skill,
+  new_variation, post_lesson, refusal, with_server,
 }
 
 with scenarios
 with Keys, KeyChecks = scenes.test_keys()
-
-// Ash is the source of Plain, and has permission.
-data Folding {
-  craft_id: Int,
-  skill: Text,
-  plain: Text,
-  ash: Member,
-  moss: Member,
-  wren: Member,
-  reed: Member,
-}
-
-fn new_folding() -> Folding {
-  (ash, moss, wren, reed) =
-    (new_member("Ash"), new_member("Moss"), new_member("Wren"), new_member("Reed"))
-  craft_id = new_craft("Lanterns")
-  skill = new_skill(craft_id, "Folding")
-  scenes.permit_all(skill, [ash.id])
-  Folding { craft_id, skill, plain: new_variation(skill, "Plain", ash.id), ash, moss, wren, reed }
-}
-
-// The teacher records the lesson. Returns its path.
-fn teach(teacher: Member, skill: Str, variation_id: Str, learner_id: Int) -> Text {
-  added = post_lesson(teacher.client, skill, variation_id, teacher.id, learner_id)
-  "{skill}/lessons/{added.text_at("id")}"
-}
-
-fn Folding.teach_plain(self, teacher: Member, learner_id: Int) -> Text {
-  teach(teacher, @skill, @plain, learner_id)
-}
 
 fn Folding.listed(self) -> Reply { elder().get("{@skill}/lessons") }
 

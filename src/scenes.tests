@@ -143,3 +143,33 @@ pub fn skill_names(reply: Reply, list: Str) -> List<Text> {
   json.decode<List<Text>>(reply.json_at(list))
     .map(id => elder().get("/skills/{id}").text_at("name"))
 }
+
+// Ash is the source of Plain, and has permission.
+pub data Folding {
+  craft_id: Int,
+  skill: Text,
+  plain: Text,
+  ash: Member,
+  moss: Member,
+  wren: Member,
+  reed: Member,
+}
+
+pub fn new_folding() -> Folding {
+  (ash, moss, wren, reed) =
+    (new_member("Ash"), new_member("Moss"), new_member("Wren"), new_member("Reed"))
+  craft_id = new_craft("Lanterns")
+  skill = new_skill(craft_id, "Folding")
+  permit_all(skill, [ash.id])
+  Folding { craft_id, skill, plain: new_variation(skill, "Plain", ash.id), ash, moss, wren, reed }
+}
+
+// The teacher records the lesson. Returns its path.
+pub fn teach(teacher: Member, skill: Str, variation_id: Str, learner_id: Int) -> Text {
+  added = post_lesson(teacher.client, skill, variation_id, teacher.id, learner_id)
+  "{skill}/lessons/{added.text_at("id")}"
+}
+
+pub fn Folding.teach_plain(self, teacher: Member, learner_id: Int) -> Text {
+  teach(teacher, @skill, @plain, learner_id)
+}
