@@ -1,8 +1,8 @@
 import keys
 import server/scenarios
 import ./scenes {
-  each_text, elder, new_craft, new_member, new_skill, new_line, new_variation, permit, refusal,
-  with_server,
+  Folding, Member, each_text, elder, new_craft, new_folding, new_member, new_skill, new_line,
+  new_variation, permit, refusal, with_server,
 }
 
 with scenarios
@@ -84,5 +84,101 @@ test "once the elder gives a permission that a teacher gave, it's hers alone to 
     expect refusal(scenes.withdraw(wren.client, folding, moss.id)) == "403 anothers_name"
     expect each_text(elder().get("{folding}/teachers"), "teachers", "person.name")
       == ["Elder", "Wren", "Moss"]
+  })
+}
+
+// The teacher records a lesson, and gives its learner permission.
+fn Folding.pass_on(self, teacher: Member, learner: Member) {
+  _ = @teach_plain(teacher, learner.id)
+  expect permit(teacher.client, @skill, learner.id).status() == 204
+}
+
+fn Folding.teacher_names(self) -> List<Text> {
+  each_text(elder().get("{@skill}/teachers"), "teachers", "person.name")
+}
+
+test "a teacher's withdrawal holds until that teacher gives the permission back" {
+  with_server(() => {
+    folding = new_folding()
+    Folding { skill, ash, moss, reed, .. } = folding
+    folding.pass_on(ash, moss)
+    folding.pass_on(moss, reed)
+    expect scenes.withdraw(ash.client, skill, moss.id).status() == 204
+    expect folding.teacher_names() == ["Ash", "Reed"]
+
+    expect refusal(permit(reed.client, skill, moss.id)) == "403 not_your_learner"
+    _ = folding.teach_plain(reed, moss.id)
+    expect refusal(permit(reed.client, skill, moss.id)) == "409 withdrawn_by_teacher"
+    for teacher in [ash, reed] {
+      expect scenes.withdraw(teacher.client, skill, moss.id).status() == 404
+    }
+
+    expect reed.client.get("{skill}/permissions").json_at("items.2")
+      == "\{\"person_id\":{moss.id},\"is_standing\":false,\"decided_by\":{ash.id}}"
+
+    expect permit(ash.client, skill, moss.id).status() == 204
+    expect folding.teacher_names() == ["Ash", "Moss", "Reed"]
+    expect scenes.withdraw(ash.client, skill, moss.id).status() == 204
+  })
+}
+
+test "the elder gives back what a teacher withdrew, and it's then hers" {
+  with_server(() => {
+    folding = new_folding()
+    Folding { skill, plain, ash, moss, reed, .. } = folding
+    folding.pass_on(ash, moss)
+    expect scenes.withdraw(ash.client, skill, moss.id).status() == 204
+    expect each_text(elder().get("/at-risk"), "skills", "only_teacher.name") == ["Ash"]
+    expect refusal(scenes.post_lesson(moss.client, skill, plain, moss.id, reed.id))
+      == "403 no_permission"
+
+    expect permit(elder(), skill, moss.id).status() == 204
+    expect elder().get("/at-risk").int_at("skills.size") == 0
+    for id in [moss.id, ash.id] {
+      expect refusal(scenes.withdraw(ash.client, skill, id)) == "403 anothers_name"
+    }
+
+    expect scenes.withdraw(elder(), skill, moss.id).status() == 204
+    expect refusal(permit(ash.client, skill, moss.id)) == "409 withdrawn_by_elder"
+  })
+}
+
+test "a teacher gives back only what's still their own word, and only with permission" {
+  with_server(() => {
+    folding = new_folding()
+    Folding { skill, ash, moss, wren, .. } = folding
+    for learner in [moss, wren] {
+      folding.pass_on(ash, learner)
+      expect scenes.withdraw(ash.client, skill, learner.id).status() == 204
+    }
+
+    expect scenes.withdraw(elder(), skill, wren.id).status() == 204
+    expect refusal(permit(ash.client, skill, wren.id)) == "409 withdrawn_by_elder"
+
+    expect scenes.withdraw(elder(), skill, ash.id).status() == 204
+    expect refusal(permit(ash.client, skill, moss.id)) == "403 no_permission"
+    expect scenes.withdraw(ash.client, skill, moss.id).status() == 404
+    scenes.permit_all(skill, [ash.id])
+    expect permit(ash.client, skill, moss.id).status() == 204
+  })
+}
+
+test "a teacher's withdrawal is the last reason to refuse, and outlasts their lesson" {
+  with_server(() => {
+    folding = new_folding()
+    Folding { skill, ash, moss, reed, .. } = folding
+    lesson = folding.teach_plain(ash, moss.id)
+    folding.pass_on(ash, reed)
+    _ = folding.teach_plain(reed, moss.id)
+    expect permit(ash.client, skill, moss.id).status() == 204
+    expect scenes.withdraw(ash.client, skill, moss.id).status() == 204
+
+    expect ash.client.delete(lesson).status() == 204
+    expect refusal(permit(ash.client, skill, moss.id)) == "403 not_your_learner"
+    expect refusal(permit(reed.client, skill, moss.id)) == "409 withdrawn_by_teacher"
+
+    _ = elder().patch(skill, `{"is_restricted":true}`)
+    _ = elder().put("{skill}/admissions/{reed.id}", "")
+    expect refusal(permit(reed.client, skill, moss.id)) == "409 not_admitted"
   })
 }
