@@ -62,6 +62,23 @@ test "the elder's withdrawal stands, whatever a teacher does at the same time" {
   })
 }
 
+test "a teacher's withdrawal stands, whatever another teacher does at the same time" {
+  with_server(() => {
+    circle = new_circle()
+    (giver, other) = (circle.teachers[0].client, circle.teachers[1].client)
+    expect permit(giver, circle.skill, circle.learner.id).status() == 204
+    (withdrawn, given) = simulate(
+      only: [],
+      () => tasks.all(
+        () => scenes.withdraw(giver, circle.skill, circle.learner.id).status(),
+        () => scenes.refusal(permit(other, circle.skill, circle.learner.id)),
+      ),
+    )
+    expect withdrawn == 204 and given is "409 already_permitted" | "409 withdrawn_by_teacher"
+    expect circle.teacher_names() == ["Elder", "Wren", "Fern"]
+  })
+}
+
 test "a permission that the elder gives stands, even if its teacher withdraws it at the same time" {
   with_server(() => {
     circle = new_circle()

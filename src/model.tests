@@ -100,6 +100,10 @@ fn Skill.permission_of(self, person: Int) -> Permission? {
 
 pub fn Skill.permits(self, person: Int) -> Bool { @permission_of(person)?.is_standing else false }
 
+fn Skill.withdrawer_of(self, person: Int) -> Int? {
+  if @permits(person) { none } else { @permission_of(person)?.decided_by }
+}
+
 pub type Change =
   | restrict(is_restricted: Bool)
   | admit(person: Int)
@@ -151,13 +155,13 @@ fn Skill.teacher_may(self, caller: Int, change: Change) -> Bool {
     :correct_lesson(lesson, wanted) => lesson.recorded_by == caller
       and (wanted.says_same_as(lesson) or @may_enter_instead(caller, lesson, wanted))
     :remove_lesson(lesson) => lesson.recorded_by == caller
-    :give(person) => @permission_of(person) is none
+    :give(person) => (@permission_of(person) is none or @withdrawer_of(person) == caller)
       and @is_seen_by(person)
       and @lessons.any(lesson => {
         (lesson.teacher_id, lesson.learner_id) == (caller, person)
           and @carries(caller, lesson.variation_id)
       })
-    :withdraw(person) => @permission_of(person)?.decided_by == caller
+    :withdraw(person) => @permits(person) and @permission_of(person)?.decided_by == caller
   }
 }
 
@@ -201,9 +205,7 @@ pub fn Skill.apply(edit self, caller: Int, change: Change, id: Str) {
     :give(person_id) | :withdraw(person_id) => {
       @permissions.retain(permission => permission.person_id != person_id)
       is_standing = change is :give(_)
-      if is_standing or caller == elder {
-        @permissions.push(Permission { person_id, is_standing, decided_by: caller })
-      }
+      @permissions.push(Permission { person_id, is_standing, decided_by: caller })
     }
   }
 

@@ -59,6 +59,42 @@ test "paths through a craft with needs agree with a slow model" (seed: sim.Seed)
   })
 }
 
+// Everyone has taught everyone here, so a permission can be given back from any side.
+test "only a withdrawal's own teacher, or the elder, ever undoes it" (seed: sim.Seed) {
+  set_time_limit(5m)
+  scenes.with_server(() => {
+    var world = new_world([("Folding", false)]), rng = random.new(Int(seed))
+    members = people[1..]
+    world.make(0, model.elder, :add_way("Plain", members[0], none))
+    world.make(0, model.elder, :give(members[0]))
+    plain = copy world.skills[0].ways[0].id
+    for teacher in members {
+      for learner in members {
+        world.make(0, model.elder, :add_lesson(plain, teacher, learner))
+      }
+    }
+
+    // This goes by the server's own list, so it doesn't share the model's rules.
+    list = "/skills/{world.skills[0].id}/permissions"
+    var withdrawers = Map<Int, Int>(), standing: List<Int> = [model.elder, members[0]]
+    for _ in 0..80 {
+      caller = pick(edit rng, if rng.chance(0.2) { people } else { standing[1..] })
+      person = pick(edit rng, members[1..])
+      world.make(0, caller, if rng.chance(0.5) { :give(person) } else { :withdraw(person) })
+
+      listed = list_at<Permission>(scenes.elder().get(list), "items")
+      now = listed.filter(saved => saved.is_standing).map(saved => saved.person_id)
+      if standing.has(person) and not now.has(person) { withdrawers[person] = caller }
+      for id in now.filter(id => not standing.has(id)) {
+        expect withdrawers.get(id) is none or withdrawers[id] == caller or caller == model.elder
+      }
+
+      expect listed == world.skills[0].permissions
+      standing = now
+    }
+  })
+}
+
 // The model, and a client for each of its people.
 data World { clients: List<TestClient>, craft_id: Int, skills: List<Skill>, away: List<Int> = [] }
 
