@@ -90,7 +90,7 @@ pub Migrations is db.Schema {
         create index lesson_by_skill on lesson (skill_id, recorded_at, id)
         """,
     ),
-    // A row that isn't standing is a permission that the elder has withdrawn.
+    // A row that isn't standing is a permission that `decided_by` has withdrawn.
     db.step(
       "create_permission",
       """
@@ -201,5 +201,29 @@ pub Migrations is db.Schema {
         """,
     ).ignorable(),
     db_rules.drop("lesson_is_never_changed").ignorable(),
+    // A teacher withdraws what they gave, and gives it back as they could have given it. An older
+    // build takes any withdrawal for the elder's, so there only she can give it back.
+    db_rules.on_update(
+      "giver_or_elder_changes_permission",
+      "permission",
+      """
+        new.skill_id = old.skill_id and new.person_id = old.person_id
+        and (new.decided_by = 1 or (
+          new.decided_by = old.decided_by
+          and exists (select 1 from permission givers
+            where givers.skill_id = new.skill_id and givers.person_id = new.decided_by
+              and givers.is_standing)
+          and (not new.is_standing or exists (select 1 from lesson
+            where skill_id = new.skill_id and teacher_id = new.decided_by
+              and learner_id = new.person_id))))
+        """,
+    ).ignorable(),
+    db_rules.drop("only_elder_changes_permission").ignorable(),
+    // An older build withdraws a teacher's permission by deleting it while it stands.
+    db_rules.on_delete(
+      "withdrawal_lasts_as_long_as_skill",
+      "permission",
+      "old.is_standing or not exists (select 1 from skill where id = old.skill_id)",
+    ).ignorable(),
   ]
 }

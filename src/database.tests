@@ -160,11 +160,49 @@ test "the elder's withdrawal can't be overwritten by a teacher, moved or deleted
   with_one_line(() => {
     expect outcome(
       "update permission set is_standing = true, decided_by = {wren} where not is_standing"
-    ).contains("only_elder_changes_permission")
+    ).contains("giver_or_elder_changes_permission")
     expect outcome("update permission set person_id = {reed} where not is_standing")
-      .contains("only_elder_changes_permission")
+      .contains("giver_or_elder_changes_permission")
     expect outcome("delete from permission where not is_standing")
       .contains("elders_word_lasts_as_long_as_skill")
+  })
+}
+
+fn set_wrens_word(is_standing: Bool) -> Text {
+  outcome("update permission set is_standing = {is_standing} where decided_by = {wren}")
+}
+
+test "a teacher's withdrawal can't be overwritten by another teacher, or deleted" {
+  with_one_line(() => {
+    expect add_permission(decided_by: wren, person_id: moss) == "saved"
+    expect set_wrens_word(is_standing: false) == "saved"
+
+    scenes.permit_all("/skills/{elder().get("/skills").text_at("items.0.id")}", [fern])
+    expect outcome(
+      "update permission set is_standing = true, decided_by = {fern} where not is_standing"
+    ).contains("giver_or_elder_changes_permission")
+    expect outcome("delete from permission where not is_standing")
+      .contains("withdrawal_lasts_as_long_as_skill")
+    expect set_wrens_word(is_standing: true) == "saved"
+  })
+}
+
+test "a teacher's word changes only with permission, and stands again only for their learner" {
+  with_one_line(() => {
+    rule = "giver_or_elder_changes_permission"
+    folding = "/skills/{elder().get("/skills").text_at("items.0.id")}"
+    expect add_permission(decided_by: wren, person_id: moss) == "saved"
+    expect scenes.withdraw(elder(), folding, wren).status() == 204
+    expect set_wrens_word(is_standing: false).contains(rule)
+
+    scenes.permit_all(folding, [wren])
+    expect outcome("delete from lesson where teacher_id = {wren}") == "saved"
+    expect set_wrens_word(is_standing: false) == "saved"
+    expect set_wrens_word(is_standing: true).contains(rule)
+
+    // A withdrawal doesn't keep its skill from being removed.
+    expect outcome("delete from lesson") == "saved" and outcome("delete from variation") == "saved"
+    expect elder().delete(folding).status() == 204
   })
 }
 
@@ -182,7 +220,6 @@ test "no update turns a teacher's row into one that couldn't have been added" {
     for_permissions = [
       outcome("update permission set decided_by = {fern} where decided_by = {wren}"),
       outcome("update permission set person_id = {reed} where decided_by = {wren}"),
-      outcome("update permission set is_standing = false where decided_by = {wren}"),
     ]
 
     for_variations = [
@@ -200,7 +237,7 @@ test "no update turns a teacher's row into one that couldn't have been added" {
     ]
 
     expect for_lessons.all(said => said.contains("teacher_corrects_own_lesson"))
-    expect for_permissions.all(said => said.contains("only_elder_changes_permission"))
+    expect for_permissions.all(said => said.contains("giver_or_elder_changes_permission"))
     expect for_variations.filter(said => not said.contains("teachers_branch_stays_as_added")) == []
   })
 }
