@@ -22,6 +22,7 @@
 13. After a lesson is corrected, every line is what it would be if it had been entered that way.
 14. A teacher can't correct a lesson into one that they couldn't have recorded. The elder makes such
     a correction.
+15. Once I withdraw a permission that I gave, nobody but me or the elder can bring it back.
 
 ## Other rules
 - A line begins at the person whom the elder names as a variation's source. A variation that's based
@@ -38,14 +39,20 @@
   as `own_line`, and last over a quota. Lessons that are already saved stand.
 - A teacher adds a variation only as its source, based on one where their own line is unbroken.
 - A teacher gives permission only to someone they've taught in a variation where their own line is
-  unbroken, and who has no permission on record, whether standing or withdrawn by the elder.
+  unbroken, and who has no permission on record, unless it's one that this teacher withdrew.
+- A withdrawal stays in `/permissions`, with `is_standing` false and whoever made it as `decided_by`.
+  Any other teacher who gives it gets 409 `withdrawn_by_elder` or `withdrawn_by_teacher`, after every
+  other refusal. A teacher's withdrawal that isn't on record binds nobody.
+- A teacher gets 404 on withdrawing a permission that any teacher has withdrawn already.
 - Nobody confirms a teacher's lessons or permissions. They count at once, in the elder's report too,
   even a lesson that completes her line by way of someone who taught her.
 - When a teacher's permission is withdrawn, the lessons and permissions that they gave stand until
   someone removes them.
 - In a restricted skill, a teacher gives lessons and permission only to those who are admitted.
-- A teacher removes only the lessons that they recorded and the permissions that they gave.
-- If the elder gives a permission that a teacher already gave, it's then hers alone to withdraw.
+- A teacher removes only the lessons that they recorded, and withdraws only the permissions that
+  they gave.
+- The elder's word replaces any teacher's. A permission that she gives is hers alone to withdraw,
+  and one that she withdraws is hers alone to give back, even if a teacher had done the same.
 - The elder has permission for each skill that she names, until she withdraws it. She counts as one
   of its teachers only where she's in a line.
 - Removing a lesson deletes it. Lines that ran only through it are broken until it's recorded again.

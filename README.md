@@ -49,7 +49,7 @@ These are under `/skills/:id`. If the skill is restricted, they're for the elder
 | `PATCH /lessons/:id` | its recorder, elder | `variation_id?`, `teacher_id?`, `learner_id?`, `taught_on?` (null clears it), `note?`. A teacher can change its people or variation only to what they could have recorded |
 | `DELETE /lessons/:id` | its recorder, elder | Removes a mistake |
 | `PUT /permissions/:person_id` | their teacher, elder | Gives permission to teach this skill |
-| `DELETE /permissions/:person_id` | its giver, elder | Withdraws it |
+| `DELETE /permissions/:person_id` | its giver, elder | Withdraws it. Only whoever withdrew it, or the elder, can give it back |
 | `GET /line?person_id=` | members | Each person and variation that their teaching came through, nearest first, with `taught_by` and `is_unbroken` |
 | `GET /teachers` | members | Who can teach it today, and which variations |
 | `GET /variations/:id/nearest?person_id=` | members | The `teacher` to ask, or null, and how many `lessons_away`. One's own learners come last, and a tie goes to whoever has taught one the most skills of this craft |
@@ -93,11 +93,11 @@ The proofs also take the records as true. Nobody confirms a teacher's lessons or
 - A teacher's lesson or variation is saved only in their own name, while they have permission, and from a variation where their line is unbroken.
 - A teacher's lesson is never saved if it would make their own line unbroken in a variation where it's broken. **This goes by the records at that moment.** A lesson that was accepted stands, and may become part of its teacher's own line through what's recorded, corrected or removed later.
 - A teacher's lesson is never saved with the elder as its learner. It can still complete her line, by way of someone who taught her.
-- A teacher gives permission only while they have it, and only to someone who has none on record, whether standing or withdrawn. They must have taught that person in a variation where their own line is unbroken.
+- A teacher gives permission only while they have it, and only to someone who has none on record, or whose permission that same teacher withdrew. So no other teacher can undo a withdrawal. They must have taught that person in a variation where their own line is unbroken.
 - In a restricted skill, a teacher's lessons and permissions go only to those who are admitted.
-- A teacher corrects or removes only what they recorded or gave, and only while they have permission.
+- A teacher corrects, removes or withdraws only what they recorded or gave, and only while they have permission.
 - If a teacher changes a lesson's teacher, learner or variation, it has to meet the rules above for a new lesson. That it's judged without the old lesson is only tested. To change just its date or note, they need only to have recorded it and to have permission.
-- When the elder gives or withdraws a permission, it's always saved as her own word, even if a teacher had given it.
+- When anyone gives or withdraws a permission, it's always saved as their own word. The elder's is, even if a teacher had given or withdrawn it.
 - Only the elder admits people or ends an admission, takes back a need, or rewords, corrects or removes a variation.
 - Only the functions that are listed there write to the database. So a route that's added later is held to these rules too, unless that list or a function on it is changed.
 
@@ -115,7 +115,9 @@ Postgres refuses these, whichever route or program sends them (src/database.stet
 - A teacher's lesson or variation that's in another's name or without their standing permission, or a variation of theirs that isn't based on another.
 - A teacher's permission for someone they haven't taught in that skill, or while they have none themselves.
 - Changing a lesson's id, skill or time of recording. Unless the elder is then its recorder, also changing its teacher or recorder, or changing its learner or variation without the recorder's standing permission.
-- Changing a variation's source or base without making the elder its recorder, changing a permission in any name but the elder's, or deleting one of her decisions while its skill remains.
+- Changing a variation's source or base without making the elder its recorder.
+- Changing a permission in any name but the elder's or that of the teacher who decided it. That teacher needs standing permission, and to give it back, a lesson with that person.
+- Deleting a withdrawal, or one of the elder's decisions, while its skill remains.
 - A need that joins two crafts, or a skill directly to itself. Postgres doesn't refuse a longer loop. If one is put in by hand, a path that has all of its skills gets 500 until the elder takes back one of its needs.
 
 ## What's only tested

@@ -17,6 +17,7 @@ pub type Refusal =
   | not_your_learner
   | already_permitted
   | withdrawn_by_elder
+  | withdrawn_by_teacher
 
 // Fails with the reply for a refusal, if there is one.
 pub fn enforce(refusal: Refusal?) {
@@ -45,6 +46,10 @@ pub fn enforce(refusal: Refusal?) {
       error.conflict("That person has permission already.", code: "already_permitted")
     :withdrawn_by_elder =>
       error.conflict("Only the elder can give this back.", code: "withdrawn_by_elder")
+    :withdrawn_by_teacher => error.conflict(
+      "Only the teacher who withdrew this, or the elder, can give it back.",
+      code: "withdrawn_by_teacher",
+    )
   }
 }
 
@@ -126,14 +131,16 @@ pub spec fn may_permit(roster: Roster, caller_id: Int, learner_id: Int) -> Bool 
     }
 }
 
-// `was_decided` says whether the learner has a permission on record, standing or withdrawn.
+// `decided_by` is whoever last gave or withdrew the learner's permission, if it's on record.
 pub fn permission_refusal(
   roster: Roster,
   caller_id: Int,
   learner_id: Int,
-  was_decided: Bool,
+  decided_by: Int?,
 ) -> Refusal? {
-  claim (result is none) == (may_permit(roster, caller_id, learner_id) and not was_decided)
+  claim (result is none)
+    == (may_permit(roster, caller_id, learner_id)
+      and (decided_by is none or decided_by == caller_id))
 
   // Nobody gives themselves permission.
   claim if learner_id == caller_id { result is not none }
@@ -149,8 +156,9 @@ pub fn permission_refusal(
   if not has_taught { return :not_your_learner }
   if not roster.may_see(learner_id) { return :not_admitted }
   if roster.permitted.has(learner_id) { return :already_permitted }
-  if was_decided { return :withdrawn_by_elder }
-  none
+  withdrawn_by = decided_by else return none
+  if withdrawn_by == caller_id { return none }
+  if withdrawn_by == elder_id { :withdrawn_by_elder } else { :withdrawn_by_teacher }
 }
 
 // A teacher takes back only their own word, and only while they may still teach. So someone whom

@@ -93,14 +93,12 @@ claim never uses Db.write except [
   lessons.set_date_and_note,
   lessons.delete,
   variations.insert,
-  permissions.insert,
-  permissions.delete,
+  permissions.save,
   needs.insert,
   // These claim that they succeed only for the elder.
   admissions.admit,
   admissions.end_admission,
   needs.remove_need,
-  permissions.decide,
   variations.change_variation,
   variations.remove_variation,
   // These take a `Staff`, which only the elder has.
@@ -142,14 +140,19 @@ claim before variations.insert(_, viewer, source_id, new) inside db.change {
   }
 }
 
-claim before permissions.insert(_, viewer, person_id) inside db.change {
-  person_id != viewer.id
-    and (any permissions.find(_, reader, whose) returned found {
-      reader == viewer and whose == person_id and found is none
-    })
-    and any records.roster_of(_, reader) returned roster {
+claim before permissions.save(_, viewer, person_id, is_standing) inside db.change {
+  viewer.id == elder_id
+    or not is_standing
+    or (person_id != viewer.id and any records.roster_of(_, reader) returned roster {
       reader == viewer and authority.may_permit(roster, viewer.id, person_id)
-    }
+    })
+}
+
+// No teacher's word replaces anyone else's. So only its teacher or the elder undoes a withdrawal.
+claim before permissions.save(_, viewer, person_id, _) inside db.change {
+  viewer.id == elder_id or any permissions.find(_, reader, whose) returned found {
+    reader == viewer and whose == person_id and (found is none or found?.decided_by == viewer.id)
+  }
 }
 
 // A teacher's correction is one that they could have recorded in place of that lesson.
@@ -191,14 +194,19 @@ claim before lessons.delete(_, viewer, id) inside db.change {
       })
 }
 
-claim before permissions.delete(_, viewer, person_id) inside db.change {
-  viewer.id != elder_id
-    and (any permissions.find(_, reader, whose) returned found {
-      reader == viewer and whose == person_id and found?.decided_by == viewer.id
+claim before permissions.save(_, viewer, person_id, is_standing) inside db.change {
+  viewer.id == elder_id
+    or is_standing
+    or ((any permissions.find(_, reader, whose) returned found {
+      reader == viewer
+        and whose == person_id
+        and found is some(given)
+        and given.is_standing
+        and given.decided_by == viewer.id
     })
-    and any records.roster_of(_, reader) returned roster {
-      reader == viewer and roster.permitted.has(viewer.id)
-    }
+      and any records.roster_of(_, reader) returned roster {
+        reader == viewer and roster.permitted.has(viewer.id)
+      })
 }
 
 // Only the elder moves where a line begins, and never onto a base that comes from that variation.

@@ -19,6 +19,10 @@ pub fn add_routes(edit router: http.Router<Bearer>) {
 
 data Permission is Json, Row { person_id: Int, is_standing: Bool, decided_by: Int }
 
+fn Permission.is_withdrawn_by_teacher(self) -> Bool {
+  not @is_standing and @decided_by != access.elder_id
+}
+
 fn list_permissions(viewer: Viewer, edit tx: Tx, paging: owned.Wanted<100>) -> Page<Permission> {
   tx.page<Permission>(viewer.permissions(), "person_id", paging.page())
 }
@@ -28,57 +32,49 @@ fn find(edit tx: Tx, viewer: Viewer, person_id: Int) -> Permission? {
 }
 
 fn give(viewer: Viewer, edit tx: Tx, person_id: Int) {
-  // The elder's word is always saved, even if a teacher has given the same permission.
-  claim if succeeds and viewer.id == access.elder_id {
-    any decide(_, by, whose, is_standing) returned _ {
+  // The caller's word is always saved. The elder's is, even if a teacher gave the same permission.
+  claim if succeeds {
+    any save(_, by, whose, is_standing) returned _ {
       by == viewer and whose == person_id and is_standing
     }
   }
 
   people.must_exist(edit tx, person_id)
-  if viewer.is_elder() { return decide(edit tx, viewer, person_id, is_standing: true) }
+  if not viewer.is_elder() {
+    decided_by = find(edit tx, viewer, person_id)?.decided_by
+    roster = records.roster_of(edit tx, viewer)
+    authority.enforce(authority.permission_refusal(roster, viewer.id, person_id, decided_by))
+  }
 
-  was_decided = find(edit tx, viewer, person_id) is not none
-  roster = records.roster_of(edit tx, viewer)
-  authority.enforce(authority.permission_refusal(roster, viewer.id, person_id, was_decided))
-  insert(edit tx, viewer, person_id)
+  save(edit tx, viewer, person_id, is_standing: true)
 }
 
-fn insert(edit tx: Tx, viewer: Viewer, person_id: Int) {
-  tx.execute("""
-    insert into {viewer.permissions()} (skill_id, person_id, is_standing, decided_by)
-    values ({viewer.skill_id}, {person_id}, true, {viewer.id})
-    """)
-}
-
-// The elder's withdrawal stays on record, so that no teacher can undo it. A teacher's doesn't.
+// A withdrawal stays on record, so that no other teacher can undo it.
 fn withdraw(viewer: Viewer, edit tx: Tx, person_id: Int) {
-  claim if succeeds and viewer.id == access.elder_id {
-    any decide(_, by, whose, is_standing) returned _ {
+  claim if succeeds {
+    any save(_, by, whose, is_standing) returned _ {
       by == viewer and whose == person_id and not is_standing
     }
   }
 
   people.must_exist(edit tx, person_id)
-  if viewer.is_elder() {
-    return decide(edit tx, viewer, person_id, is_standing: false)
+  if not viewer.is_elder() {
+    permission = error.found(find(edit tx, viewer, person_id))
+    if permission.is_withdrawn_by_teacher() { fail error.not_found() }
+    roster = records.roster_of(edit tx, viewer)
+    authority.enforce(authority.removal_refusal(roster, viewer.id, permission.decided_by))
   }
 
-  permission = error.found(find(edit tx, viewer, person_id))
-  roster = records.roster_of(edit tx, viewer)
-  authority.enforce(authority.removal_refusal(roster, viewer.id, permission.decided_by))
-  delete(edit tx, viewer, person_id)
+  save(edit tx, viewer, person_id, is_standing: false)
 }
 
-fn delete(edit tx: Tx, viewer: Viewer, person_id: Int) {
-  tx.must_change("delete from {viewer.permissions()} where person_id = {person_id}")
-}
-
-// The elder's word replaces whatever was decided before.
-pub fn decide(edit tx: Tx, viewer: Viewer, person_id: Int, is_standing: Bool) {
-  claim if succeeds { viewer.id == access.elder_id }
-
+pub fn give_to_elder(edit tx: Tx, viewer: Viewer) {
   viewer.must_be_elder()
+  save(edit tx, viewer, viewer.id, is_standing: true)
+}
+
+// The caller's word replaces whatever was decided before.
+fn save(edit tx: Tx, viewer: Viewer, person_id: Int, is_standing: Bool) {
   tx.execute("""
     insert into {viewer.permissions()} (skill_id, person_id, is_standing, decided_by)
     values ({viewer.skill_id}, {person_id}, {is_standing}, {viewer.id})

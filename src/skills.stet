@@ -59,7 +59,7 @@ fn add_skill(elder: Staff<Bearer>, edit tx: Tx, craft_id: Int, new: Details) -> 
 
   // The elder may teach what she names. She still counts as its teacher only if she's in a line.
   viewer = access.elder_viewing(elder, added.id.value, new.is_restricted)
-  permissions.decide(edit tx, viewer, access.elder_id, is_standing: true)
+  permissions.give_to_elder(edit tx, viewer)
   Created(added)
 }
 
