@@ -8,6 +8,7 @@ import ./walk { Place }
 
 pub type Refusal =
   | anothers_name
+  | anothers_permission
   | no_permission
   | no_line
   | not_admitted
@@ -26,6 +27,10 @@ pub fn enforce(refusal: Refusal?) {
   fail match refusal else return {
     :anothers_name =>
       error.forbidden("Only the elder acts in another's name.", code: "anothers_name")
+    :anothers_permission => error.forbidden(
+      "Only the permission's giver or the elder can withdraw it.",
+      code: "anothers_name",
+    )
     :no_permission =>
       error.forbidden("You have no permission to teach this skill.", code: "no_permission")
     :no_line => error.forbidden("You have no unbroken line in that variation.", code: "no_line")
@@ -169,4 +174,12 @@ pub fn removal_refusal(roster: Roster, caller_id: Int, recorded_by: Int) -> Refu
   if recorded_by != caller_id { return :anothers_name }
   if not roster.permitted.has(caller_id) { return :no_permission }
   none
+}
+
+// The same rule for a permission, in words that suit one.
+pub fn withdrawal_refusal(roster: Roster, caller_id: Int, decided_by: Int) -> Refusal? {
+  claim (result is none) == (decided_by == caller_id and roster.permitted.has(caller_id))
+
+  if decided_by != caller_id { return :anothers_permission }
+  removal_refusal(roster, caller_id, decided_by)
 }

@@ -94,7 +94,9 @@ test "a teacher removes only what they recorded, and only while they may teach" 
       _ => post_lesson(wren.client, folding, plain, wren.id, moss.id).text_at("id"),
     )
 
-    expect refusal(wren.client.delete(by_elder[1])) == "403 anothers_name"
+    refused = wren.client.delete(by_elder[1])
+    expect refusal(refused) == "403 anothers_name"
+    expect refused.text_at("error") == "Only the elder acts in another's name."
     expect refusal(moss.client.delete("{folding}/lessons/{own[0]}")) == "403 anothers_name"
     expect wren.client.delete("{folding}/lessons/{own[0]}").status() == 204
     _ = scenes.withdraw(elder(), folding, wren.id)

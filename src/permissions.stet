@@ -62,7 +62,7 @@ fn withdraw(viewer: Viewer, edit tx: Tx, person_id: Int) {
     permission = error.found(find(edit tx, viewer, person_id))
     if permission.is_withdrawn_by_teacher() { fail error.not_found() }
     roster = records.roster_of(edit tx, viewer)
-    authority.enforce(authority.removal_refusal(roster, viewer.id, permission.decided_by))
+    authority.enforce(authority.withdrawal_refusal(roster, viewer.id, permission.decided_by))
   }
 
   save(edit tx, viewer, person_id, is_standing: false)

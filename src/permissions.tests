@@ -135,7 +135,9 @@ test "the elder gives back what a teacher withdrew, and it's then hers" {
     expect permit(elder(), skill, moss.id).status() == 204
     expect elder().get("/at-risk").int_at("skills.size") == 0
     for id in [moss.id, ash.id] {
-      expect refusal(scenes.withdraw(ash.client, skill, id)) == "403 anothers_name"
+      refused = scenes.withdraw(ash.client, skill, id)
+      expect refusal(refused) == "403 anothers_name"
+      expect refused.text_at("error") == "Only the permission's giver or the elder can withdraw it."
     }
 
     expect scenes.withdraw(elder(), skill, moss.id).status() == 204
