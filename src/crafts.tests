@@ -17,3 +17,24 @@ test "only the elder names crafts, and no two have one name" {
     expect each_text(wren.client.get("/crafts"), "items", "name") == ["Paper lanterns", "Kites"]
   })
 }
+
+test "a craft that doesn't exist has no report and no skills, unlike an empty or hidden one" {
+  with_server(() => {
+    folding = scenes.new_folding()
+    moss = folding.moss.client
+    expect elder().get("/at-risk?craft_id=99999").status() == 404
+    expect elder().get("/skills?craft_id=99999").status() == 404
+    expect moss.get("/at-risk?craft_id=99999").status() == 403
+    expect moss.get("/skills?craft_id=99999").status() == 404
+
+    _ = elder().patch(folding.skill, `{"is_restricted":true}`)
+    kites = new_craft("Kites")
+    for id in [folding.craft_id, kites] {
+      listed = moss.get("/skills?craft_id={id}")
+      expect (listed.status(), listed.body) == (200, `{"items":[]}`)
+    }
+
+    report = elder().get("/at-risk?craft_id={kites}")
+    expect (report.status(), report.body) == (200, `{"skills":[],"variations":[]}`)
+  })
+}
