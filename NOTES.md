@@ -23,6 +23,7 @@
 14. A teacher can't correct a lesson into one that they couldn't have recorded. The elder makes such
     a correction.
 15. Once I withdraw a permission that I gave, nobody but me or the elder can bring it back.
+16. The path, `/at-risk` and the list of skills never give me 200 for a craft that doesn't exist.
 
 ## Other rules
 - A line begins at the person whom the elder names as a variation's source. A variation that's based

@@ -60,7 +60,7 @@ spec fn Report.includes(self, part: Report) -> Bool {
 }
 
 fn chosen_skills(elder: Staff<Bearer>, edit tx: Tx, filter: skills.Filter) -> List<Skill> {
-  chosen = filter.narrow(access.skills_for_elder(elder).read_only())
+  chosen = filter.narrow(edit tx, access.skills_for_elder(elder).read_only())
   tx.all<Skill>("select * from {chosen} order by craft_id, name, id")
 }
 

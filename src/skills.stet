@@ -26,8 +26,10 @@ pub fn add_routes(edit router: http.Router<Bearer>) {
 pub data Skill is Json, Row { id: Uuid, craft_id: Int, name: Text, is_restricted: Bool }
 pub data Filter is http.Query { craft_id: Int? = none }
 
-pub fn Filter.narrow(self, skills: sql.Rows<Skills>) -> sql.Rows<Skills> {
+// Fails with 404 for a craft that doesn't exist, which would otherwise pass for an empty one.
+pub fn Filter.narrow(self, edit tx: Tx, skills: sql.Rows<Skills>) -> sql.Rows<Skills> {
   craft_id = @craft_id else return skills
+  crafts.must_exist(edit tx, craft_id)
   skills.where("craft_id = {craft_id}")
 }
 
@@ -37,7 +39,8 @@ fn list_skills(
   filter: Filter,
   paging: owned.Wanted<100>,
 ) -> Page<Skill> {
-  tx.page<Skill>(filter.narrow(access.visible_skills(member)), "name, id", paging.page())
+  skills = filter.narrow(edit tx, access.visible_skills(member))
+  tx.page<Skill>(skills, "name, id", paging.page())
 }
 
 fn show_skill(viewer: Viewer, edit tx: Tx) -> Skill {
