@@ -1,5 +1,6 @@
 // What any read does with a mistaken query. These find each route by themselves.
 import keys
+import uuid
 import server/scenarios
 import ./scenes { Folding, elder, new_craft, new_folding, with_server }
 
@@ -33,6 +34,58 @@ test "a read that tells two crafts apart gets 404 for one that doesn't exist" (i
     expect by_craft.sorted() == ["/at-risk", "/crafts/:craft_id/path", "/skills"]
     for id in ids.filter(id => id != folding.craft_id and id != kites) {
       expect by_craft.filter(route => folding.ask_about_craft(route, id).status() != 404) == []
+    }
+  })
+}
+
+fn unknown_name(reply: scenarios.Reply) -> Text {
+  expect scenes.refusal(reply) == "400 unknown_name"
+  reply.text_at("field")
+}
+
+test "a misspelled query is refused, and not answered about someone else" {
+  with_server(() => {
+    folding = new_folding()
+    Folding { craft_id, skill, plain, ash, moss, wren, .. } = folding
+    _ = folding.teach_plain(ash, wren.id)
+    nearest = "{skill}/variations/{plain}/nearest"
+    expect unknown_name(ash.client.get("{skill}/line?person={wren.id}")) == "person"
+    expect unknown_name(ash.client.get("{nearest}?learner_id={wren.id}")) == "learner_id"
+    expect unknown_name(ash.client.get("/crafts/{craft_id}/path?person={wren.id}")) == "person"
+    expect unknown_name(ash.client.get("{skill}/lessons?learner={wren.id}")) == "learner"
+    expect unknown_name(elder().get("/at-risk?craft={craft_id}")) == "craft"
+    expect unknown_name(elder().get("/skills?craft={craft_id}")) == "craft"
+    expect unknown_name(ash.client.get("{skill}/line?person_id={wren.id}&limit=1")) == "limit"
+
+    expect ash.client.get("{nearest}?person_id={wren.id}").text_at("teacher.name") == "Ash"
+    expect ash.client.get("{skill}/lessons?learner_id={wren.id}&limit=1").int_at("items.size") == 1
+
+    expect moss.client.get("/at-risk?craft={craft_id}").status() == 403
+    _ = elder().patch(skill, `{"is_restricted":true}`)
+    replies = [skill, "/skills/{uuid.nil}"].map(path => moss.client.get("{path}/line?person=1"))
+    expect replies[0].body == replies[1].body and replies.all(reply => reply.status() == 404)
+  })
+}
+
+test "a query's names are judged as they're decoded, and before their values" {
+  with_server(() => {
+    line = "{new_folding().skill}/line"
+    for query in ["", "person_id=", "person%5Fid=1", "&person_id=1&"] {
+      expect elder().get("{line}?{query}").status() == 200
+    }
+
+    for (query, name) in [
+      ("person", "person"),
+      ("Person_id=1", "Person_id"),
+      ("person_id+=1", "person_id "),
+      ("?person_id=1", "?person_id"),
+      ("x=1;person_id=1", "x"),
+      ("%zz=1", "%zz"),
+      ("%ff=1", "\u{fffd}"),
+      ("person_id=99&x=1", "x"),
+      ("person_id=one&x=1", "x"),
+    ] {
+      expect unknown_name(elder().get("{line}?{query}")) == name
     }
   })
 }
