@@ -1,4 +1,5 @@
 // What any read does with a mistaken query. These find each route by themselves.
+import json
 import keys
 import uuid
 import server/scenarios
@@ -86,6 +87,45 @@ test "a query's names are judged as they're decoded, and before their values" {
       ("person_id=one&x=1", "x"),
     ] {
       expect unknown_name(elder().get("{line}?{query}")) == name
+    }
+  })
+}
+
+// The query names that a read takes, or none if it ignores any others. A route that's added later
+// takes no name until it's listed here.
+fn names_taken_by(route: Str) -> List<Text>? {
+  match route {
+    "/skills" => ["craft_id", "limit", "after"]
+    "/skills/:skill_id/lessons" => ["teacher_id", "learner_id", "limit", "after"]
+    "/at-risk" => ["craft_id"]
+    "/skills/:skill_id/line" | "/skills/:skill_id/variations/:variation_id/nearest"
+      | "/crafts/:craft_id/path" => ["person_id"]
+    "/healthz" | "/me" | "/people" | "/crafts" | "/skills/:skill_id" => none
+    "/skills/:skill_id/admissions" | "/skills/:skill_id/permissions" | "/skills/:skill_id/teachers"
+      | "/skills/:skill_id/variations" => none
+    else => []
+  }
+}
+
+const likely_names: List<Text> = [
+  "person_id", "teacher_id", "learner_id", "craft_id", "skill_id", "limit", "after", "",
+]
+
+test "a query's unknown name is answered just as a body's is" (drawn: [Text; 3]) {
+  with_server(() => {
+    folding = new_folding()
+    for name in likely_names + drawn.map(text => text) {
+      // Each of these two bodies takes one name, so at least one doesn't know this.
+      other = if name == "name" { "/people/1/availability" } else { "/people/1/name" }
+      in_body = elder().put(other, json.object().put(name, 1).finish())
+      for route in read_routes() {
+        reply = elder().get("{folding.address(route)}?{name.percent_encode()}=")
+        if names_taken_by(route) is some(taken) and not taken.has(name) {
+          expect (route, reply.status(), reply.body) == (route, 400, in_body.body)
+        } else {
+          expect (route, reply.status()) == (route, 200)
+        }
+      }
     }
   })
 }
