@@ -23,7 +23,8 @@
 14. A teacher can't correct a lesson into one that they couldn't have recorded. The elder makes such
     a correction.
 15. Once I withdraw a permission that I gave, nobody but me or the elder can bring it back.
-16. The path, `/at-risk` and the list of skills never give me 200 for a craft that doesn't exist.
+16. `/line`, `/nearest`, the path, `/at-risk` and the lists of lessons and skills never give me 200
+    for a craft that doesn't exist, or for a query name that they don't take.
 
 ## Other rules
 - A line begins at the person whom the elder names as a variation's source. A variation that's based
@@ -100,6 +101,8 @@
 - `learn_next` is the first `ready` skill with a teacher to suggest in any variation, or null.
 - A skill's `needed_by` in `/at-risk` has each skill that needs it by any number of steps, once, in
   the order of `GET /skills`, whether or not that one is at risk.
+- A query's unknown name is refused after a hidden skill's 404 and the report's 403, and before the
+  query's values are looked at.
 - Whoever can see a skill can see all of its lessons and permissions, and anyone's line in it.
 - Every member sees the names of all crafts and people, even a craft whose skills are all
   restricted. So those names shouldn't hold anything restricted.

@@ -54,7 +54,11 @@ These are under `/skills/:id`. If the skill is restricted, they're for the elder
 | `GET /teachers` | members | Who can teach it today, and which variations |
 | `GET /variations/:id/nearest?person_id=` | members | The `teacher` to ask, or null, and how many `lessons_away`. One's own learners come last, and a tie goes to whoever has taught one the most skills of this craft |
 
-`person_id` in a query defaults to the caller. A `craft_id` gets 404 if there's no such craft, and 200 if its skills are all hidden or it has none. A list of records has `items`, and a `next` to pass as `after` if there are more than `limit` (100 at most). A write that's repeated with the same `Idempotency-Key` header is done once.
+`person_id` in a query defaults to the caller. A `craft_id` gets 404 if there's no such craft, and 200 if its skills are all hidden or it has none. A list of records has `items`, and a `next` to pass as `after` if there are more than `limit` (100 at most).
+
+`/line`, `/nearest`, the path, `/at-risk` and the lists of lessons and skills refuse a query name that they don't take, as any route does an unknown field in a body: 400 `unknown_name`, with one such name in `field`. Other routes ignore such names.
+
+A write that's repeated with the same `Idempotency-Key` header is done once.
 
 ### The path
 Each entry has its `skill`, the ids of the skills that it directly `needs`, a `status` (`learned`, `ready` or `waiting`) and its `variations`. Each of those has the `variation`, `is_learned`, `is_unbroken`, and the `teacher` and `lessons_away` that `/nearest` gives. `learn_next` is the id of the first `ready` skill with a teacher to suggest, or null. Needs are advice, and refuse no lesson or permission.

@@ -7,6 +7,7 @@ import server/verbs { Verbs }
 import ./access { Bearer }
 import ./cover { Cover, is_true }
 import ./outline { Outline, held_up_by }
+import ./query
 import ./records { NamedPerson, NamedVariation, Names }
 import ./roster { Roster }
 import ./skills { Skill }
@@ -23,7 +24,12 @@ VariationAtRisk is Json { writes_null = true }
 
 data Report is Json { skills: List<SkillAtRisk> = [], variations: List<VariationAtRisk> = [] }
 
-fn show_at_risk(elder: Staff<Bearer>, edit tx: Tx, filter: skills.Filter) -> Report {
+fn show_at_risk(
+  elder: Staff<Bearer>,
+  edit tx: Tx,
+  _: query.Only<skills.Filter>,
+  filter: skills.Filter,
+) -> Report {
   // No skill is passed over, and nothing that's found about one is dropped.
   claim if succeeds {
     any chosen_skills(_, _, _) returned chosen {

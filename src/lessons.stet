@@ -14,6 +14,7 @@ import ./access { Bearer, Lessons, Viewer }
 import ./authority
 import ./lineage
 import ./people
+import ./query
 import ./quota
 import ./records
 import ./variations
@@ -42,6 +43,7 @@ data Filter is http.Query { teacher_id: Int? = none, learner_id: Int? = none }
 fn list_lessons(
   viewer: Viewer,
   edit tx: Tx,
+  _: query.OnlyPaged<Filter>,
   filter: Filter,
   paging: owned.Wanted<100>,
 ) -> Page<Lesson> {

@@ -8,6 +8,7 @@ import ./access { Bearer, Viewer }
 import ./lineage { Lineage }
 import ./nearest { is_nearest }
 import ./people
+import ./query
 import ./records { NamedPerson, NamedVariation, Names }
 import ./roster { Roster, can_teach }
 import ./variations
@@ -40,7 +41,7 @@ data Forebear is Json {
 data Line is Json { line: List<Forebear> }
 
 // Whose teaching do I carry?
-fn show_line(viewer: Viewer, edit tx: Tx, about: About) -> Line {
+fn show_line(viewer: Viewer, edit tx: Tx, _: query.Only<About>, about: About) -> Line {
   claim if succeeds {
     any records.lineage_of(_, reader) returned recorded {
       reader == viewer
@@ -123,7 +124,13 @@ data Nearest { teacher: NamedPerson?, lessons_away: Int? }
 Nearest is Json { writes_null = true }
 
 // Whom do I ask next?
-fn show_nearest(viewer: Viewer, edit tx: Tx, variation_id: Uuid, about: About) -> Nearest {
+fn show_nearest(
+  viewer: Viewer,
+  edit tx: Tx,
+  variation_id: Uuid,
+  _: query.Only<About>,
+  about: About,
+) -> Nearest {
   claim if succeeds {
     any records.roster_of(_, reader) returned roster {
       asker = Place { variation_id, person_id: about.person_id else viewer.id }

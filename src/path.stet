@@ -10,6 +10,7 @@ import ./lineage { has_learned, is_unbroken }
 import ./lines { About }
 import ./nearest { KnownTeachers, is_nearest }
 import ./outline { Need, Outline, is_in_order }
+import ./query
 import ./records { NamedPerson, NamedVariation }
 import ./roster { Roster }
 import ./skills { Skill }
@@ -46,7 +47,13 @@ data Progress { skill: Skill, variations: List<VariationEntry> }
 
 fn Progress.is_learned(self) -> Bool { @variations.any(variation => variation.is_learned) }
 
-fn show_path(member: Member, edit tx: Tx, craft_id: Int, about: About) -> Path {
+fn show_path(
+  member: Member,
+  edit tx: Tx,
+  craft_id: Int,
+  _: query.Only<About>,
+  about: About,
+) -> Path {
   claim if succeeds {
     any Member.craft(caller, _, which, whose) returned craft {
       (caller, which, whose) == (member, craft_id, about.person_id else member.id)

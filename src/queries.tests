@@ -107,25 +107,36 @@ fn names_taken_by(route: Str) -> List<Text>? {
   }
 }
 
-const likely_names: List<Text> = [
-  "person_id", "teacher_id", "learner_id", "craft_id", "skill_id", "limit", "after", "",
-]
+// Sends the name to every read. Returns the replies of those that should refuse it.
+fn Folding.refusals_of(self, name: Str) -> List<scenarios.Reply> {
+  value = if name == "limit" { "1" } else { "" }
+  read_routes().filter_map(route => {
+    reply = elder().get("{@address(route)}?{name.percent_encode()}={value}")
+    if names_taken_by(route) is some(taken) and not taken.has(name) { return reply }
+    expect (route, reply.status()) == (route, 200)
+    none
+  })
+}
 
-test "a query's unknown name is answered just as a body's is" (drawn: [Text; 3]) {
+test "a query's unknown name is answered just as a body's is" {
   with_server(() => {
     folding = new_folding()
-    for name in likely_names + drawn.map(text => text) {
-      // Each of these two bodies takes one name, so at least one doesn't know this.
-      other = if name == "name" { "/people/1/availability" } else { "/people/1/name" }
-      in_body = elder().put(other, json.object().put(name, 1).finish())
-      for route in read_routes() {
-        reply = elder().get("{folding.address(route)}?{name.percent_encode()}=")
-        if names_taken_by(route) is some(taken) and not taken.has(name) {
-          expect (route, reply.status(), reply.body) == (route, 400, in_body.body)
-        } else {
-          expect (route, reply.status()) == (route, 200)
-        }
+    for name in ["person_id", "teacher_id", "learner_id", "craft_id", "limit", "after", ""] {
+      in_body = elder().post("/crafts", json.object().put(name, 1).finish())
+      for reply in folding.refusals_of(name) {
+        expect (reply.status(), reply.body) == (400, in_body.body)
       }
+    }
+  })
+}
+
+test "any unknown name is refused, and sent back in the refusal" (drawn: Text) {
+  with_server(() => {
+    folding = new_folding()
+    for name in [drawn[..], "\n", "a.b[0]", "Ꭰ".repeat(300)[..]].filter(
+      text => not text.is_empty()
+    ) {
+      for reply in folding.refusals_of(name) { expect unknown_name(reply) == name }
     }
   })
 }

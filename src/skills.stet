@@ -13,6 +13,7 @@ import server/verbs { Verbs }
 import ./access { Bearer, Member, Skills, Viewer }
 import ./crafts
 import ./permissions
+import ./query
 import ./words { Name }
 
 pub fn add_routes(edit router: http.Router<Bearer>) {
@@ -36,6 +37,7 @@ pub fn Filter.narrow(self, edit tx: Tx, skills: sql.Rows<Skills>) -> sql.Rows<Sk
 fn list_skills(
   member: Member,
   edit tx: Tx,
+  _: query.OnlyPaged<Filter>,
   filter: Filter,
   paging: owned.Wanted<100>,
 ) -> Page<Skill> {
