@@ -11,3 +11,6 @@ limits src/main.stet
 
   // These let a caller in without asking, in the request's transaction, whether their token stands.
   nobody may use http.SignedIn.admit, http.MaybeStaff.admit, http.IfSignedIn.admit
+
+  // This would have every route do a repeated write again.
+  nobody may use http.Router.ignore_idempotency_keys

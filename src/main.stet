@@ -228,3 +228,8 @@ claim before needs.insert(_, viewer, other_id) inside db.change {
       }
   }
 }
+
+// ## Repeated writes
+
+// Every route that writes heeds an idempotency key, so that a repeat isn't done again.
+claim before http.Router.use_of_keys(_, given) { given is not :ignored }
