@@ -25,6 +25,7 @@
 15. Once I withdraw a permission that I gave, nobody but me or the elder can bring it back.
 16. `/line`, `/nearest`, the path, `/at-risk` and the lists of lessons and skills never give me 200
     for a craft that doesn't exist, or for a query name that they don't take.
+17. Repeating a request within a day, with the same key, never ends a token.
 
 ## Other rules
 - A line begins at the person whom the elder names as a variation's source. A variation that's based
@@ -110,6 +111,7 @@
   it's marked unavailable.
 - Requests have no rate limit. Each write with a new `Idempotency-Key` keeps about 400 bytes for
   a day.
+- Only a write that was done uses up its key. A refused one is judged afresh if it's sent again.
 - Once a token is ended or replaced, a request that came with it and is still waiting gets 401. One
   that's already being carried out may finish, and so may one whose permission or admission ends.
 - Ending a token doesn't stop someone being suggested. For that, mark them unavailable or withdraw

@@ -58,7 +58,7 @@ These are under `/skills/:id`. If the skill is restricted, they're for the elder
 
 `/line`, `/nearest`, the path, `/at-risk` and the lists of lessons and skills refuse a query name that they don't take, as any route does an unknown field in a body: 400 `unknown_name`, with one such name in `field`. Other routes ignore such names.
 
-A write that's repeated with the same `Idempotency-Key` header is done once.
+A write that's repeated with the same `Idempotency-Key` header within a day is done once. A token is shown once and never stored, so a repeat of `POST /people/:id/token` gets 409 `already_done` and changes nothing. If the first reply was lost, the elder asks again with a new key or none.
 
 ### The path
 Each entry has its `skill`, the ids of the skills that it directly `needs`, a `status` (`learned`, `ready` or `waiting`) and its `variations`. Each of those has the `variation`, `is_learned`, `is_unbroken`, and the `teacher` and `lessons_away` that `/nearest` gives. `learn_next` is the id of the first `ready` skill with a teacher to suggest, or null. Needs are advice, and refuse no lesson or permission.
@@ -112,6 +112,9 @@ The proofs also take the records as true. Nobody confirms a teacher's lessons or
 **Which skills come first** (src/outline.stet, and the end of src/main.stet):
 - A need is saved only for the elder, and never on a skill that is the same one or needs it, going by the needs read in the same transaction. The check for a loop refuses no other need.
 - Such a need never makes any skill need itself. That two of them at once can't either rests on Postgres's serializable transactions, and is only tested.
+
+**Repeated writes** (the end of src/main.stet, and package.stet):
+- No route is told to ignore an `Idempotency-Key`. That a repeat then changes nothing rests on the server library, and is only tested.
 
 ## What's checked at each commit
 Postgres refuses these, whichever route or program sends them (src/database.stet). It goes by whom a row names as its recorder.

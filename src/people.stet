@@ -18,8 +18,8 @@ pub fn add_routes(edit router: http.Router<Bearer>) {
   router.change("PUT /people/:id/name", rename_person)
   router.change("PUT /people/:id/availability", set_availability)
 
-  // A token is never stored, so a retry can't be sent the same one. It gets a new one.
-  router.change("POST /people/:id/token", replace_token, key: :ignored)
+  // A token is never stored, so a repeat can't be sent the same one. It gets 409 `already_done`.
+  router.change("POST /people/:id/token", replace_token)
   router.change("DELETE /people/:id/token", end_token)
 }
 
