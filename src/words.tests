@@ -1,6 +1,8 @@
 // Names, wherever they're typed.
 import json
 import keys
+import random
+import sim
 import server/db
 import server/scenarios { Reply }
 import server/test_db
@@ -45,5 +47,70 @@ test "a name with an invisible character is refused, but a note isn't" {
     lesson = json.object().put("variation_id", folding.plain).put("learner_id", folding.moss.id)
     body = lesson.put("note", "Two\u{200b}folds").finish()
     expect folding.ash.client.post("{folding.skill}/lessons", body).status() == 201
+  })
+}
+
+// The address of each name that can be changed, and the method that changes it.
+fn Folding.renamings(self) -> List<(Text, Text)> {
+  [
+    ("PUT", "/people/{@moss.id}/name"),
+    ("PUT", "/crafts/{@craft_id}/name"),
+    ("PATCH", @skill),
+    ("PATCH", "{@skill}/variations/{@plain}"),
+  ]
+}
+
+fn Folding.rename_all(self, name: Str) -> List<Reply> {
+  @renamings().map(((method, path)) => elder().call(method, path, named(name)))
+}
+
+// Unicode's Default_Ignorable_Code_Point, as the first and last of each range.
+const invisible: List<(u32, u32)> = [
+  (0xad, 0xad),
+  (0x34f, 0x34f),
+  (0x61c, 0x61c),
+  (0x115f, 0x1160),
+  (0x17b4, 0x17b5),
+  (0x180b, 0x180f),
+  (0x200b, 0x200f),
+  (0x202a, 0x202e),
+  (0x2060, 0x206f),
+  (0x3164, 0x3164),
+  (0xfe00, 0xfe0f),
+  (0xfeff, 0xfeff),
+  (0xffa0, 0xffa0),
+  (0xfff0, 0xfff8),
+  (0x1bca0, 0x1bca3),
+  (0x1d173, 0x1d17a),
+  (0xe0000, 0xe0fff),
+]
+
+fn char_of(code: u32) -> Char { Char.of(code) else panic("it's a character") }
+
+test "no invisible character fits in a name" {
+  for (first, last) in invisible {
+    for code in first..=last { expect Name.of("Pla{char_of(code)}in") is none }
+  }
+}
+
+test "no route saves a name with an invisible character, wherever it is" (seed: sim.Seed) {
+  with_server(() => {
+    var rng = random.new(Int(seed))
+    folding = new_folding()
+    before = folding.all_names()
+    for (first, last) in invisible {
+      (code, at) = (first + u32(rng.below(last - first + 1)), rng.below(6))
+      name = "{"Plain"[..at]}{char_of(code)}{"Plain"[at..]}"
+      added = [
+        post_person(name),
+        elder().post("/crafts", named(name)),
+        post_skill(folding.craft_id, name, is_restricted: false),
+        folding.post_branch(name),
+      ]
+
+      for reply in added + folding.rename_all(name) { expect_bad_name(reply) }
+    }
+
+    expect folding.all_names() == before
   })
 }
