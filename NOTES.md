@@ -121,5 +121,7 @@
 - Names of crafts, of a craft's skills and of a skill's variations are unique, whatever their case.
   People may share a name.
 - A lesson's date can't be a day that hasn't begun anywhere, and nobody is their own teacher.
+- A name that's sent again just as it's saved isn't changed, so it's accepted even with an invisible
+  character.
 - A name has at most 200 characters, and a note 2,000. A skill holds 50,000 lessons and 500
   variations, of which one teacher may record 10,000 and 100.

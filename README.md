@@ -60,6 +60,8 @@ These are under `/skills/:id`. If the skill is restricted, they're for the elder
 
 A write that's repeated with the same `Idempotency-Key` header within a day is done once. A token is shown once and never stored, so a repeat of `POST /people/:id/token` gets 409 `already_done` and changes nothing. If the first reply was lost, the elder asks again with a new key or none.
 
+A new or changed name of a person, craft, skill or variation gets 400 if it has an invisible character, which is any that Unicode calls default ignorable. Those include the joiners and variation selectors that some scripts and emoji use. Saved names stand, and notes may have them. **Names can still look alike,** as with letters from different scripts.
+
 ### The path
 Each entry has its `skill`, the ids of the skills that it directly `needs`, a `status` (`learned`, `ready` or `waiting`) and its `variations`. Each of those has the `variation`, `is_learned`, `is_unbroken`, and the `teacher` and `lessons_away` that `/nearest` gives. `learn_next` is the id of the first `ready` skill with a teacher to suggest, or null. Needs are advice, and refuse no lesson or permission.
 

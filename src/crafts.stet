@@ -37,7 +37,10 @@ fn add_craft(elder: Staff<Bearer>, edit tx: Tx, new: NewName) -> Created<Added> 
     """)))
 }
 
-fn rename_craft(elder: Staff<Bearer>, edit tx: Tx, id: Int, new: NewName) {
+data Renaming is Json { name: Text }
+
+fn rename_craft(elder: Staff<Bearer>, edit tx: Tx, id: Int, new: Renaming) {
+  words.check_renaming(tx.find<Craft>(access.crafts(), id)?.name, new.name)
   tx.must_change("""
     update {access.crafts_for_elder(elder)}
     set name = {new.name}, name_key = {unicode.name_key(new.name)} where id = {id}

@@ -47,9 +47,10 @@ fn add_person(elder: Staff<Bearer>, edit tx: Tx, new: NewPerson) -> Created<Adde
     """)))
 }
 
-data NewName is Json { name: Name }
+data Renaming is Json { name: Text }
 
-fn rename_person(elder: Staff<Bearer>, edit tx: Tx, id: Int, new: NewName) {
+fn rename_person(elder: Staff<Bearer>, edit tx: Tx, id: Int, new: Renaming) {
+  words.check_renaming(tx.find<Person>(access.people(), id)?.name, new.name)
   tx.must_change("update {access.people_for_elder(elder)} set name = {new.name} where id = {id}")
 }
 

@@ -50,11 +50,11 @@ fn show_skill(viewer: Viewer, edit tx: Tx) -> Skill {
 }
 
 // `is_restricted` has no default, so that no skill is shown by an oversight.
-data Details is Json, Row { name: Name, is_restricted: Bool }
+data NewSkill is Json { name: Name, is_restricted: Bool }
 data Added is Json, Row { id: Id<Skills> }
 
 // If the craft has a skill of that name, the unique key makes the reply a 409.
-fn add_skill(elder: Staff<Bearer>, edit tx: Tx, craft_id: Int, new: Details) -> Created<Added> {
+fn add_skill(elder: Staff<Bearer>, edit tx: Tx, craft_id: Int, new: NewSkill) -> Created<Added> {
   crafts.must_exist(edit tx, craft_id)
   added = row.required(tx.execute_one<Added>("""
     insert into {access.skills_for_elder(elder)} (craft_id, name, name_key, is_restricted)
@@ -68,11 +68,14 @@ fn add_skill(elder: Staff<Bearer>, edit tx: Tx, craft_id: Int, new: Details) -> 
   Created(added)
 }
 
+data Details is Json, Row { name: Text, is_restricted: Bool }
+
 fn change_skill(elder: Staff<Bearer>, edit tx: Tx, skill_id: Uuid, patch: http.Patch<Details>) {
   skills = access.skills_for_elder(elder)
-  new = patch.applied_to(
+  current =
     error.found(tx.one<Details>("select name, is_restricted from {skills} where id = {skill_id}"))
-  )
+  new = patch.applied_to(current)
+  words.check_renaming(current.name, new.name)
   tx.must_change("""
     update {skills}
     set name = {new.name}, name_key = {unicode.name_key(new.name)},

@@ -75,7 +75,7 @@ fn insert(edit tx: Tx, viewer: Viewer, source_id: Int, new: NewVariation) -> Add
     """))
 }
 
-data Details is Json, Row { name: Name, note: Note, source_id: Int, based_on: Uuid? }
+data Details is Json, Row { name: Text, note: Note, source_id: Int, based_on: Uuid? }
 
 fn change_variation(viewer: Viewer, edit tx: Tx, id: Uuid, patch: http.Patch<Details>) {
   claim if succeeds { viewer.id == access.elder_id }
@@ -87,6 +87,7 @@ fn change_variation(viewer: Viewer, edit tx: Tx, id: Uuid, patch: http.Patch<Det
     )
   )
   new = patch.applied_to(current)
+  words.check_renaming(current.name, new.name)
   if (new.source_id, new.based_on) != (current.source_id, current.based_on) {
     people.must_exist(edit tx, new.source_id)
     if new.based_on is some(older) { must_fit_as_base(edit tx, viewer, id, older) }

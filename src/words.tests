@@ -114,3 +114,45 @@ test "no route saves a name with an invisible character, wherever it is" (seed: 
     expect folding.all_names() == before
   })
 }
+
+test "a name that's changed has to be one that could be new" {
+  with_server(() => {
+    folding = new_folding()
+    for name in ["", " ", "two\nlines", "a\u{0}b", "a".repeat(201)[..]] {
+      as_new = post_person(name)
+      expect_bad_name(as_new)
+      for reply in folding.rename_all(name) + [elder().put("/people/99/name", named(name))] {
+        expect (reply.status(), reply.body) == (400, as_new.body)
+      }
+    }
+  })
+}
+
+// Older databases hold such names, though no route saves one.
+fn set_saved_names(name: Str) {
+  with db.Pool = db.new_pool(), db.Db = test_db.of_scene() {
+    _ = db.execute("update person set name = {name}")
+    _ = db.execute("update craft set name = {name}, name_key = lower({name})")
+    _ = db.execute("update skill set name = {name}, name_key = lower({name})")
+    _ = db.execute("update variation set name = {name}, name_key = lower({name})")
+  }
+}
+
+test "a saved name with an invisible character stands, and stops no other change" {
+  with_server(() => {
+    (folding, saved) = (new_folding(), "Plain\u{200b}")
+    set_saved_names(saved)
+    plain = "{folding.skill}/variations/{folding.plain}"
+    expect elder().patch(folding.skill, `{"is_restricted":true}`).status() == 204
+    expect folding.ash.client.get(folding.skill).status() == 404
+    expect elder().patch(plain, `{"note":"Two folds","source_id":1}`).status() == 204
+    expect elder().get("{folding.skill}/variations").text_at("items.0.note") == "Two folds"
+
+    expect folding.rename_all(saved).all(reply => reply.status() == 204)
+    for reply in folding.rename_all("Round\u{200b}") { expect_bad_name(reply) }
+    expect folding.all_names().all(name => name == saved)
+
+    expect folding.rename_all("Round").all(reply => reply.status() == 204)
+    expect folding.all_names().count(name => name == "Round") == 4
+  })
+}
