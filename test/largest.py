@@ -135,6 +135,25 @@ def ask_about_the_full_skill():
     timed(last, "DELETE", own)
 
 
+def withdraw_in_the_full_skill():
+    last = token_of(LAST)
+    reed = call(ELDER, "POST", "/people", name="Reed", is_available=True)["id"]
+    call(ELDER, "PUT", f"{SKILL}/admissions/{reed}")
+    lesson = call(last, "POST", f"{SKILL}/lessons", variation_id=PLAIN, learner_id=reed)["id"]
+    permission = f"{SKILL}/permissions/{reed}"
+    for method in ["PUT", "DELETE", "PUT", "DELETE"]:
+        timed(last, method, permission)
+
+    call(ELDER, "PATCH", f"{SKILL}/lessons/{lesson}", teacher_id=2)
+    assert refusal(timed, token_of(2), "PUT", permission) == "withdrawn_by_teacher"
+    call(ELDER, "DELETE", f"{SKILL}/lessons/{lesson}")
+
+
+def send_the_longest_queries():
+    for query in ["a&" * 15_000, "a" * 30_000]:
+        assert refusal(call, ELDER, "GET", f"{SKILL}/line?{query}") == "unknown_name"
+
+
 def correct_the_full_skill():
     page = call(ELDER, "GET", f"{SKILL}/variations")
     listed = page["items"]
@@ -237,6 +256,8 @@ try:
     wait_for_server()
     load(ROWS)
     ask_about_the_full_skill()
+    withdraw_in_the_full_skill()
+    send_the_longest_queries()
     correct_the_full_skill()
     record_lessons_at_once()
     correct_at_once()
