@@ -134,7 +134,8 @@ Postgres refuses these, whichever route or program sends them (src/database.stet
 - Which refusal a lesson gets when several apply. That a correction keeps the fields that it leaves out, changes nothing if it's refused, and makes the elder the recorder only if a variation's source or base changes, or a lesson's teacher, learner or variation.
 - That a lesson's correction is saved whole or not at all, even through a crash or beside another, that it changes no other lesson, and that every line is then as if the lesson had been entered that way.
 - That nothing else gives a restricted skill away. One test compares what outsiders are sent with and without such a skill. Another tries the routes as another skill's teacher, and as a teacher whose admission has ended. Neither compares how long a reply takes. Measured by hand, a hidden skill's 404 took about 1% longer than a missing one's, and timing it needs the skill's random id. A path and `/nearest` need no such id, and take a little longer for each skill in the craft, hidden or not.
-- Tokens, including one that ends while its request is waiting. Also people, crafts, the limits on names, dates and notes, quotas, callers who act at once, and retries through crashes.
+- That a missing craft gets 404 and a query's unknown name 400. src/queries.tests tries every route that reads, including any that's added later.
+- Tokens, including one that ends while its request is waiting, and that a repeated request ends none. Also people, crafts, invisible characters in names, the limits on names, dates and notes, quotas, callers who act at once, and retries through crashes.
 - Size. With a line of 50,000 people among 1,000 other skills, the answers above took at most about a second each, and a teacher's correction of a lesson took 0.3 s. `/at-risk` takes longer for each large skill, and took 5 s for 40 full ones. A path does too. It took 0.6 s for 100 skills with five variations and 1,000 lessons each, and 1.5 s with 5,000 each. With 1,000 skills in one chain of needs, `/at-risk` took 2.4 s.
 
 No check can tell that a sample is invented. That rests on whoever writes one.
