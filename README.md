@@ -2,6 +2,8 @@
 
 An HTTP service on Postgres that records who taught each part of a craft, and finds who can carry it on. An elder names the skills, and says which come first. Teachers record lessons, variations and permission to teach onward. Apprentices see whose teaching they carry, what to learn next and whom to ask, and the elder sees which skills depend on one teacher.
 
+A line begins at the person whom the elder names as a variation's source. A variation that's based on another has a line that runs back through that one. A teacher is a member with permission for the skill.
+
 NOTES.md has the rules.
 
 ## Running it
@@ -16,7 +18,9 @@ Once it's listening, load the sample and ask it something. The sample's people a
     python3 samples/lanterns.py
     curl 127.0.0.1:8080/at-risk -H "Authorization: Bearer $ELDER_TOKEN"
 
-For real use, build with `stet release`, which writes to out/, and set `DATABASE_URL` and `ELDER_TOKEN` (16 bytes or more). `HOST` and `PORT` default to 127.0.0.1 and 8080, and `HOSTS` lists the names that it answers to. It speaks plain HTTP, so put TLS in front of it.
+For real use, build with `stet release`, which writes to out/, and set `DATABASE_URL` and `ELDER_TOKEN` (16 bytes or more). `HOST` and `PORT` default to 127.0.0.1 and 8080, and `HOSTS` lists the names that it answers to. It speaks plain HTTP, so put TLS in front of it. Requests have no rate limit, and each write with a new `Idempotency-Key` keeps about 400 bytes for a day.
+
+Ending a token doesn't stop someone being suggested. People aren't merged or removed, so mark a second entry for one person unavailable.
 
 ## Routes
 Bodies are JSON, and a field with `?` is optional. Every route but `GET /healthz` needs `Authorization: Bearer TOKEN`. The elder is person 1, and her token is `ELDER_TOKEN`. A *member* is anyone with a token.
