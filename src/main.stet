@@ -5,10 +5,11 @@ import cores
 import keys
 import settings
 import system
+import uuid { Uuid }
 import server/config
 import server/db { Db }
 import server/http
-import ./access { Bearer, Role, elder_id }
+import ./access { Bearer, Role, Viewer, elder_id }
 import ./admissions
 import ./at_risk
 import ./authority
@@ -23,6 +24,7 @@ import ./path
 import ./people
 import ./permissions
 import ./records
+import ./roster { Roster }
 import ./skills
 import ./variations
 import ./walk
@@ -93,6 +95,7 @@ claim never uses Db.write except [
   lessons.set_date_and_note,
   lessons.delete,
   variations.insert,
+  variations.set_origin,
   permissions.save,
   needs.insert,
   // These claim that they succeed only for the elder.
@@ -115,98 +118,55 @@ claim never uses Db.write except [
   people.set_availability,
 ]
 
-// Each of a teacher's writes is allowed by that skill's records, as read in the same transaction.
+// There's one rule for each write in the first group. It goes by the skill's records, as read in
+// the same transaction.
+
+// A teacher's lesson is one that they may record.
 claim before lessons.insert(_, viewer, lesson, _, _) inside db.change {
   viewer.id == elder_id or any records.roster_of(_, reader) returned roster {
-    reader == viewer and authority.may_add_lesson(roster, viewer.id, lesson)
+    reader == viewer
+      and authority.may_add_lesson(roster, viewer.id, lesson)
+      and is_harmless(roster, viewer.id, lesson)
   }
 }
 
-// No lesson that a teacher records completes a line of their own.
-claim before lessons.insert(_, viewer, lesson, _, _) inside db.change {
-  viewer.id == elder_id or any records.roster_of(_, reader) returned roster {
-    reader == viewer and not lineage.completes_line(roster.lineage, lesson, viewer.id)
-  }
+// A teacher corrects only a lesson that they may remove, into one that they could have recorded in
+// its place.
+claim before lessons.set_teaching(_, viewer, id, lesson) inside db.change {
+  was_found_removable(viewer, id)
+    and (viewer.id == elder_id or any records.roster_without(_, reader, left_out) returned roster {
+      reader == viewer
+        and left_out == id
+        and authority.may_add_lesson(roster, viewer.id, lesson)
+        and is_harmless(roster, viewer.id, lesson)
+    })
 }
 
-// Only the elder says that she was taught.
-claim before lessons.insert(_, viewer, lesson, _, _) inside db.change {
-  viewer.id == elder_id or lesson.learner_id != elder_id
+claim before lessons.set_date_and_note(_, viewer, id, _, _) inside db.change {
+  was_found_removable(viewer, id)
 }
 
+claim before lessons.delete(_, viewer, id) inside db.change { was_found_removable(viewer, id) }
+
+// No teacher gets into a line, into another's name or into having taught the elder. This overlaps
+// `may_add_lesson` on purpose: if that rule is ever loosened, these harms are still ruled out.
+spec fn is_harmless(roster: Roster, caller_id: Int, lesson: lineage.Lesson) -> Bool {
+  lesson.teacher_id == caller_id
+    and lesson.learner_id != caller_id
+    and lesson.learner_id != elder_id
+    and not lineage.completes_line(roster.lineage, lesson, caller_id)
+}
+
+// `find_removable` claims that a teacher then recorded the lesson, and still has permission.
+spec fn was_found_removable(viewer: Viewer, id: Uuid) -> Bool {
+  any lessons.find_removable(_, reader, which) returned _ { reader == viewer and which == id }
+}
+
+// A teacher's variation is one that they may add.
 claim before variations.insert(_, viewer, source_id, new) inside db.change {
   viewer.id == elder_id or any records.roster_of(_, reader) returned roster {
     reader == viewer and authority.may_add_variation(roster, viewer.id, source_id, new.based_on)
   }
-}
-
-claim before permissions.save(_, viewer, person_id, is_standing) inside db.change {
-  viewer.id == elder_id
-    or not is_standing
-    or (person_id != viewer.id and any records.roster_of(_, reader) returned roster {
-      reader == viewer and authority.may_permit(roster, viewer.id, person_id)
-    })
-}
-
-// No teacher's word replaces anyone else's. So only its teacher or the elder undoes a withdrawal.
-claim before permissions.save(_, viewer, person_id, _) inside db.change {
-  viewer.id == elder_id or any permissions.find(_, reader, whose) returned found {
-    reader == viewer and whose == person_id and (found is none or found?.decided_by == viewer.id)
-  }
-}
-
-// A teacher's correction is one that they could have recorded in place of that lesson.
-claim before lessons.set_teaching(_, viewer, id, lesson) inside db.change {
-  viewer.id == elder_id or any records.roster_without(_, reader, left_out) returned roster {
-    reader == viewer and left_out == id and authority.may_add_lesson(roster, viewer.id, lesson)
-  }
-}
-
-// Nobody else corrects their way into a line, into another's name or into having taught the elder.
-claim before lessons.set_teaching(_, viewer, id, lesson) inside db.change {
-  viewer.id == elder_id
-    or (lesson.teacher_id == viewer.id
-      and lesson.learner_id != viewer.id
-      and lesson.learner_id != elder_id
-      and any records.roster_without(_, reader, left_out) returned roster {
-        reader == viewer
-          and left_out == id
-          and not lineage.completes_line(roster.lineage, lesson, viewer.id)
-      })
-}
-
-// A teacher corrects or removes only their own word, and only while they have permission.
-claim before lessons.set_teaching(_, viewer, id, _) inside db.change {
-  any lessons.find_removable(_, reader, which) returned _ { reader == viewer and which == id }
-}
-
-claim before lessons.set_date_and_note(_, viewer, id, _, _) inside db.change {
-  any lessons.find_removable(_, reader, which) returned _ { reader == viewer and which == id }
-}
-
-claim before lessons.delete(_, viewer, id) inside db.change {
-  viewer.id == elder_id
-    or ((any lessons.find(_, reader, which) returned found {
-      reader == viewer and which == id and found?.recorded_by == viewer.id
-    })
-      and any records.roster_of(_, reader) returned roster {
-        reader == viewer and roster.permitted.has(viewer.id)
-      })
-}
-
-claim before permissions.save(_, viewer, person_id, is_standing) inside db.change {
-  viewer.id == elder_id
-    or is_standing
-    or ((any permissions.find(_, reader, whose) returned found {
-      reader == viewer
-        and whose == person_id
-        and found is some(given)
-        and given.is_standing
-        and given.decided_by == viewer.id
-    })
-      and any records.roster_of(_, reader) returned roster {
-        reader == viewer and roster.permitted.has(viewer.id)
-      })
 }
 
 // Only the elder moves where a line begins, and never onto a base that comes from that variation.
@@ -217,6 +177,24 @@ claim before variations.set_origin(_, viewer, id, _, based_on) inside db.change 
         reader == viewer and not bases.is_or_comes_from(recorded, base, id)
       }
     }
+}
+
+// A teacher gives a permission only if they may, and never to themselves. They withdraw only one
+// that stands, while they have their own. Either way their word replaces nobody else's, so only its
+// teacher or the elder undoes a withdrawal.
+claim before permissions.save(_, viewer, person_id, is_standing) inside db.change {
+  viewer.id == elder_id or any permissions.find(_, finder, whose) returned found {
+    (finder, whose) == (viewer, person_id)
+      and (found is none or found?.decided_by == viewer.id)
+      and any records.roster_of(_, reader) returned roster {
+        reader == viewer
+          and if is_standing {
+            person_id != viewer.id and authority.may_permit(roster, viewer.id, person_id)
+          } else {
+            found is some(given) and given.is_standing and roster.permitted.has(viewer.id)
+          }
+      }
+  }
 }
 
 // Only the elder says that a skill needs another, and never one that is that skill or needs it.
