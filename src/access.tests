@@ -6,8 +6,8 @@ import server/scenarios { anonymous }
 import server/test_db
 import server/two_worlds
 import ./scenes {
-  Member, elder, new_craft, new_line, new_member, new_skill, new_variation, post_lesson,
-  with_server,
+  Member, admit_all, elder, end_admission, new_craft, new_line, new_member, new_skill,
+  new_variation, post_lesson, run_sql, with_server,
 }
 
 with scenarios
@@ -16,7 +16,7 @@ with Keys, KeyChecks = scenes.test_keys()
 // Gives a restricted skill a row of every kind, with the teacher admitted to it. `first` is a
 // variation whose source is that teacher.
 fn fill(skill: Str, first: Str, name: Str, teacher: Member, learner_id: Int) {
-  for id in [teacher.id, learner_id] { _ = elder().put("{skill}/admissions/{id}", "") }
+  admit_all(skill, [teacher.id, learner_id])
   scenes.permit_all(skill, [teacher.id])
   expect post_lesson(teacher.client, skill, first, teacher.id, learner_id).status() == 201
   own = scenes.post_variation(teacher.client, skill, "{name} own way", teacher.id, first)
@@ -50,7 +50,7 @@ test "someone who isn't admitted can't tell that a restricted skill exists" {
         knot = "/skills/{added.text_at("id")}"
         fill(knot, new_variation(knot, "Hidden first way", wren.id), "Hidden", wren, moss.id)
         scenes.new_needs([binding, knot, folding])
-        expect elder().delete("{knot}/admissions/{moss.id}").status() == 204
+        end_admission(knot, moss.id)
         added
       },
     )
@@ -72,13 +72,13 @@ test "a write's reply isn't repeated once its caller's admission has ended" {
     (wren, knot) =
       (new_member("Wren"), new_skill(new_craft("Lanterns"), "Knot", is_restricted: true))
     moss = new_member("Moss")
-    for id in [wren.id, moss.id] { _ = elder().put("{knot}/admissions/{id}", "") }
+    admit_all(knot, [wren.id, moss.id])
     own = new_variation(knot, "Plain", wren.id)
     scenes.permit_all(knot, [wren.id])
     keyed = wren.client.with_header("idempotency-key", "k")
     expect post_lesson(keyed, knot, own, wren.id, moss.id).status() == 201
 
-    _ = elder().delete("{knot}/admissions/{wren.id}")
+    end_admission(knot, wren.id)
     expect scenes.refusal(post_lesson(keyed, knot, own, wren.id, moss.id)) == "409 already_done"
   })
 }
@@ -116,13 +116,11 @@ test "what's written in a restricted skill goes only to the database" {
 
 // The access test won't try a route that the set-up has sent as the elder, unless it's hers alone.
 fn begin_line_in_database(skill: Str, name: Str, source_id: Int) -> Text {
-  with db.Pool = db.new_pool(), db.Db = test_db.of_scene() {
-    _ = db.execute("""
-      insert into variation (skill_id, name, name_key, note, source_id, recorded_by)
-      values ({skill.trim_prefix("/skills/")}::text::uuid, {name}, {name}, '', {source_id}, 1)
-      """) catch e {
-      panic("the first variation wasn't saved: {e}")
-    }
+  run_sql("""
+    insert into variation (skill_id, name, name_key, note, source_id, recorded_by)
+    values ({scenes.id_of(skill)}::text::uuid, {name}, {name}, '', {source_id}, 1)
+    """) catch e {
+    panic("the first variation wasn't saved: {e}")
   }
 
   elder().get("{skill}/variations").text_at("items.0.id")
@@ -150,7 +148,7 @@ fn set_up_teacher(name: Str) -> Customer {
 
   // Once this teacher's admission ends, their line and permission mustn't show them anything.
   leaver = new_member("Leaver {number}")
-  _ = elder().put("{skill}/admissions/{leaver.id}", "")
+  admit_all(skill, [leaver.id])
   expect post_lesson(teacher.client, skill, first, teacher.id, leaver.id).status() == 201
   scenes.permit_all(skill, [leaver.id])
 

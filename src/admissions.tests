@@ -1,6 +1,6 @@
 import keys
 import server/scenarios
-import ./scenes { each_text, elder, new_craft, new_member, new_skill, with_server }
+import ./scenes { admit_all, each_text, elder, new_craft, new_member, new_skill, with_server }
 
 with scenarios
 with Keys, KeyChecks = scenes.test_keys()
@@ -31,7 +31,7 @@ test "only the elder admits people, and an outsider's refusal doesn't show the s
   with_server(() => {
     (wren, moss) = (new_member("Wren"), new_member("Moss"))
     knot = new_skill(new_craft("Lanterns"), "Knot", is_restricted: true)
-    _ = elder().put("{knot}/admissions/{wren.id}", "")
+    admit_all(knot, [wren.id])
 
     for (member, status) in [(wren, 403), (moss, 404)] {
       expect member.client.get("{knot}/admissions").status() == status

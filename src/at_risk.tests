@@ -1,7 +1,8 @@
 import keys
 import server/scenarios
 import ./scenes {
-  elder, new_craft, new_line, new_member, new_person, new_skill, new_variation, with_server,
+  admit_all, elder, new_craft, new_line, new_member, new_person, new_skill, new_variation,
+  with_server,
 }
 
 with scenarios
@@ -54,7 +55,7 @@ test "a restricted skill's teacher doesn't count until they're admitted" {
     expect at_risk("skills", "skill") == ["Knot: Elder"]
     expect at_risk("variations", "variation") == ["Plain: Elder"]
 
-    _ = elder().put("{knot}/admissions/{wren.id}", "")
+    admit_all(knot, [wren.id])
     expect at_risk("skills", "skill") == [] and at_risk("variations", "variation") == []
   })
 }

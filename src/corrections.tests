@@ -4,8 +4,8 @@ import keys
 import uuid
 import server/scenarios { Reply, TestClient }
 import ./scenes {
-  Folding, Member, teach, each_text, elder, new_craft, new_folding, new_line, new_member, new_skill,
-  new_variation, post_lesson, refusal, with_server,
+  Folding, Member, each_text, elder, new_craft, new_folding, new_line, new_member, new_skill,
+  new_variation, refusal, restrict, teach, teacher_names, with_server,
 }
 
 with scenarios
@@ -99,7 +99,7 @@ test "the report follows a corrected teacher, and permissions stay" {
     expect each_text(report, "skills", "only_teacher.name") == ["Ash"]
 
     expect elder().patch(lesson, to_teacher(folding.ash.id)).status() == 204
-    expect each_text(elder().get("{skill}/teachers"), "teachers", "person.name") == ["Ash", "Wren"]
+    expect teacher_names(skill) == ["Ash", "Wren"]
     expect elder().get("/at-risk").int_at("skills.size") == 0
 
     expect elder().patch(lesson, to_teacher(reed.id)).status() == 204
@@ -193,8 +193,7 @@ test "whoever can't remove a lesson is answered as on removing it, whatever they
     lesson = folding.teach_plain(ash, wren.id)
     scenes.permit_all(skill, [wren.id])
     _ = scenes.withdraw(elder(), skill, ash.id)
-    _ = elder().patch(skill, `{"is_restricted":true}`)
-    for id in [ash.id, wren.id] { _ = elder().put("{skill}/admissions/{id}", "") }
+    restrict(skill, admitted: [ash.id, wren.id])
 
     for (member, status) in [(ash, 403), (wren, 403), (folding.moss, 404)] {
       removal = member.client.delete(lesson)
@@ -244,8 +243,7 @@ test "a teacher can't correct a lesson into one that they couldn't record, but t
     (skill, ash, wren, reed) = (folding.skill, folding.ash, folding.wren, folding.reed)
     round = new_variation(skill, "Round", reed.id)
     lesson = folding.teach_plain(ash, folding.moss.id)
-    _ = elder().patch(skill, `{"is_restricted":true}`)
-    for id in [ash.id, folding.moss.id, reed.id] { _ = elder().put("{skill}/admissions/{id}", "") }
+    restrict(skill, admitted: [ash.id, folding.moss.id, reed.id])
 
     into_round = json.object().put("variation_id", round).put("teacher_id", reed.id)
     before = folding.listed().body
@@ -320,8 +318,7 @@ test "a teacher corrects a date or a note even if they couldn't record that less
     (skill, ash) = (folding.skill, folding.ash)
     lesson = folding.teach_plain(ash, folding.moss.id)
     _ = elder().patch("{skill}/variations/{folding.plain}", `{"source_id":1}`)
-    _ = elder().patch(skill, `{"is_restricted":true}`)
-    _ = elder().put("{skill}/admissions/{ash.id}", "")
+    restrict(skill, admitted: [ash.id])
 
     for body in [with_new_note(to_learner(folding.moss.id)), `{"taught_on":"1990-06-01"}`] {
       expect ash.client.patch(lesson, body).status() == 204

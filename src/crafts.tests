@@ -1,6 +1,6 @@
 import keys
 import server/scenarios
-import ./scenes { new_craft, new_member, each_text, elder, named, with_server }
+import ./scenes { each_text, elder, named, new_craft, new_member, restrict, with_server }
 
 with scenarios
 with Keys, KeyChecks = scenes.test_keys()
@@ -27,7 +27,7 @@ test "a craft that doesn't exist has no report and no skills, unlike an empty or
     expect moss.get("/at-risk?craft_id=99999").status() == 403
     expect moss.get("/skills?craft_id=99999").status() == 404
 
-    _ = elder().patch(folding.skill, `{"is_restricted":true}`)
+    restrict(folding.skill)
     kites = new_craft("Kites")
     for id in [folding.craft_id, kites] {
       listed = moss.get("/skills?craft_id={id}")

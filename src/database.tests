@@ -2,8 +2,7 @@
 import keys
 import sql
 import server/scenarios
-import server/test_db
-import ./scenes { elder, new_craft, new_line, new_member, new_skill, new_variation }
+import ./scenes { elder, new_craft, new_line, new_member, new_skill, new_variation, run_sql }
 
 with scenarios
 with Keys, KeyChecks = scenes.test_keys()
@@ -33,10 +32,7 @@ fn with_one_line(scene: fn()) {
 }
 
 fn outcome(statement: sql.Statement) -> Text {
-  with db.Pool = db.new_pool(), db.Db = test_db.of_scene() {
-    _ = db.execute(statement) catch e { return "{e.detail()}" }
-  }
-
+  run_sql(statement) catch e { return "{e.detail()}" }
   "saved"
 }
 

@@ -1,8 +1,8 @@
 import keys
 import server/scenarios { Reply }
 import ./scenes {
-  Member, elder, new_craft, new_line, new_member, new_skill, new_variation, post_lesson, refusal,
-  with_server,
+  Member, admit_all, elder, new_craft, new_line, new_member, new_skill, new_variation, post_lesson,
+  refusal, restrict, with_server,
 }
 
 with scenarios
@@ -74,10 +74,9 @@ test "a teacher records only their own lessons, with permission and a line" {
     expect refusal(post_lesson(wren.client, folding, round, wren.id, moss.id)) == "403 no_line"
     expect post_lesson(wren.client, folding, plain, wren.id, moss.id).status() == 201
 
-    _ = elder().patch(folding, `{"is_restricted":true}`)
-    _ = elder().put("{folding}/admissions/{wren.id}", "")
+    restrict(folding, admitted: [wren.id])
     expect refusal(post_lesson(wren.client, folding, plain, wren.id, moss.id)) == "409 not_admitted"
-    _ = elder().put("{folding}/admissions/{moss.id}", "")
+    admit_all(folding, [moss.id])
     expect post_lesson(wren.client, folding, plain, wren.id, moss.id).status() == 201
   })
 }
@@ -189,8 +188,7 @@ test "a lesson's other refusals come before elders_lesson, and that before own_l
     expect refusal(post_lesson(wren.client, skill, round, wren.id, 1)) == "403 no_line"
     expect refusal(gap.teach_plain(wren, 1)) == "403 elders_lesson"
 
-    _ = elder().patch(skill, `{"is_restricted":true}`)
-    _ = elder().put("{skill}/admissions/{wren.id}", "")
+    restrict(skill, admitted: [wren.id])
     expect refusal(gap.teach_plain(wren, gap.moss.id)) == "409 not_admitted"
     _ = scenes.withdraw(elder(), skill, wren.id)
     expect refusal(gap.teach_plain(wren, gap.moss.id)) == "403 no_permission"

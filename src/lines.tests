@@ -2,8 +2,8 @@ import json
 import keys
 import server/scenarios { TestClient }
 import ./scenes {
-  each_text, elder, new_craft, new_line, new_member, new_person, new_skill, new_variation,
-  with_server,
+  admit_all, each_text, elder, end_admission, new_craft, new_line, new_member, new_person,
+  new_skill, new_variation, restrict, teacher_names, with_server,
 }
 
 with scenarios
@@ -34,10 +34,6 @@ test "an apprentice sees whose teaching they carry, and where the record has a g
   })
 }
 
-fn teachers_of(skill: Str) -> List<Text> {
-  each_text(elder().get("{skill}/teachers"), "teachers", "person.name")
-}
-
 test "a teacher counts once, however many people taught them" {
   with_server(() => {
     (alder, wren) = (new_person("Alder", is_available: false), new_member("Wren"))
@@ -50,7 +46,7 @@ test "a teacher counts once, however many people taught them" {
     _ = new_line(folding, round, [birch, wren.id])
     scenes.permit_all(folding, [alder, birch, wren.id])
 
-    expect teachers_of(folding) == ["Wren"]
+    expect teacher_names(folding) == ["Wren"]
     listed = wren.client.get("{folding}/teachers")
     expect each_text(listed, "teachers.0.variations", "name") == ["Plain", "Round"]
   })
@@ -62,24 +58,24 @@ test "a teacher needs permission for that very skill, a line, time to teach and 
     (folding, gluing) = (new_skill(lanterns, "Folding"), new_skill(lanterns, "Gluing"))
     lessons = new_line(folding, new_variation(folding, "Plain", 1), [1, wren.id])
     scenes.permit_all(gluing, [wren.id])
-    expect teachers_of(folding) == ["Elder"] and teachers_of(gluing) == []
+    expect teacher_names(folding) == ["Elder"] and teacher_names(gluing) == []
     scenes.permit_all(folding, [wren.id])
-    expect teachers_of(folding) == ["Elder", "Wren"]
+    expect teacher_names(folding) == ["Elder", "Wren"]
 
     _ = scenes.set_availability(wren.client, wren.id, false)
-    expect teachers_of(folding) == ["Elder"]
+    expect teacher_names(folding) == ["Elder"]
     _ = scenes.set_availability(wren.client, wren.id, true)
 
-    _ = elder().patch(folding, `{"is_restricted":true}`)
-    _ = elder().put("{gluing}/admissions/{wren.id}", "")
-    expect teachers_of(folding) == ["Elder"]
-    _ = elder().put("{folding}/admissions/{wren.id}", "")
-    expect teachers_of(folding) == ["Elder", "Wren"]
+    restrict(folding)
+    admit_all(gluing, [wren.id])
+    expect teacher_names(folding) == ["Elder"]
+    admit_all(folding, [wren.id])
+    expect teacher_names(folding) == ["Elder", "Wren"]
 
     _ = scenes.withdraw(elder(), folding, 1)
-    expect teachers_of(folding) == ["Wren"]
+    expect teacher_names(folding) == ["Wren"]
     _ = elder().delete(lessons[0])
-    expect teachers_of(folding) == []
+    expect teacher_names(folding) == []
   })
 }
 
@@ -209,14 +205,14 @@ test "a skill breaks a tie only if both the caller and the person may see it" {
     (binding, knot) =
       (new_skill(lanterns, "Binding"), new_skill(lanterns, "Knot", is_restricted: true))
     (bound, tied) = (new_plain(binding, [wren.id]), new_plain(knot, [wren.id]))
-    for id in [wren.id, moss.id] { _ = elder().put("{knot}/admissions/{id}", "") }
+    admit_all(knot, [wren.id, moss.id])
     _ = new_line(knot, tied, [wren.id, moss.id])
     about_moss = "?person_id={moss.id}"
     expect suggested(moss.client, binding, bound) == "Wren at null"
     expect suggested(elder(), binding, bound, about_moss) == "Wren at null"
     expect suggested(reed.client, binding, bound, about_moss) == "Elder at null"
 
-    _ = elder().delete("{knot}/admissions/{moss.id}")
+    end_admission(knot, moss.id)
     expect suggested(moss.client, binding, bound) == "Elder at null"
     expect suggested(elder(), binding, bound, about_moss) == "Elder at null"
   })
@@ -231,7 +227,7 @@ test "two teachers may share a name, and one whose token has ended is still sugg
     scenes.permit_all(folding, [wren.id, namesake])
     expect elder().delete("/people/{wren.id}/token").status() == 204
 
-    expect teachers_of(folding) == ["Wren", "Wren"]
+    expect teacher_names(folding) == ["Wren", "Wren"]
     expect elder().get("{folding}/variations/{plain}/nearest").int_at("teacher.id") == wren.id
   })
 }

@@ -4,8 +4,8 @@ import keys
 import tasks
 import server/scenarios
 import ./scenes {
-  Member, each_text, elder, new_craft, new_line, new_member, new_skill, new_variation, permit,
-  post_lesson, with_server,
+  Member, elder, new_craft, new_line, new_member, new_skill, new_variation, permit, post_lesson,
+  teacher_names, with_server,
 }
 
 with scenarios
@@ -27,10 +27,6 @@ fn Circle.teach(self, client: scenarios.TestClient, teacher_id: Int) -> scenario
   post_lesson(client, @skill, @variation_id, teacher_id, @learner.id)
 }
 
-fn Circle.teacher_names(self) -> List<Text> {
-  each_text(elder().get("{@skill}/teachers"), "teachers", "person.name")
-}
-
 test "when two teachers give one learner permission at once, the learner counts once" {
   with_server(() => {
     circle = new_circle()
@@ -42,7 +38,7 @@ test "when two teachers give one learner permission at once, the learner counts 
       ),
     )
     expect statuses.sorted() == [204, 409]
-    expect circle.teacher_names() == ["Elder", "Wren", "Fern", "Moss"]
+    expect teacher_names(circle.skill) == ["Elder", "Wren", "Fern", "Moss"]
   })
 }
 
@@ -58,7 +54,7 @@ test "the elder's withdrawal stands, whatever a teacher does at the same time" {
         },
       ),
     )
-    expect circle.teacher_names() == ["Elder", "Wren", "Fern"]
+    expect teacher_names(circle.skill) == ["Elder", "Wren", "Fern"]
   })
 }
 
@@ -75,7 +71,7 @@ test "a teacher's withdrawal stands, whatever another teacher does at the same t
       ),
     )
     expect withdrawn == 204 and given is "409 already_permitted" | "409 withdrawn_by_teacher"
-    expect circle.teacher_names() == ["Elder", "Wren", "Fern"]
+    expect teacher_names(circle.skill) == ["Elder", "Wren", "Fern"]
   })
 }
 
@@ -92,7 +88,7 @@ test "a permission that the elder gives stands, even if its teacher withdraws it
       ),
     )
     expect by_teacher is 204 | 403 and by_elder == 204
-    expect circle.teacher_names() == ["Elder", "Wren", "Fern", "Moss"]
+    expect teacher_names(circle.skill) == ["Elder", "Wren", "Fern", "Moss"]
   })
 }
 
@@ -187,7 +183,7 @@ test "a request that's on its way when its token is ended or replaced does nothi
 
       expect statuses == List.filled(requests.size, 401)
       expect elder().get("{circle.skill}/lessons").int_at("items.size") == 4 + 1
-      expect circle.teacher_names() == ["Elder", "Wren", "Fern"]
+      expect teacher_names(circle.skill) == ["Elder", "Wren", "Fern"]
     }
   })
 }

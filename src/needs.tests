@@ -1,7 +1,9 @@
 import keys
 import uuid
 import server/scenarios
-import ./scenes { elder, new_craft, new_member, new_skill, put_need, refusal, with_server }
+import ./scenes {
+  elder, new_craft, new_member, new_skill, put_need, refusal, restrict, with_server,
+}
 
 with scenarios
 with Keys, KeyChecks = scenes.test_keys()
@@ -40,7 +42,7 @@ test "needs are the elder's alone, and her loop is refused even if it runs throu
     expect put_need(wren.client, craft.cutting, craft.gluing).status() == 403
     expect wren.client.delete(scenes.need(craft.folding, craft.gluing)).status() == 403
 
-    _ = elder().patch(craft.folding, `{"is_restricted":true}`)
+    restrict(craft.folding)
     for hidden in [craft.folding, "/skills/{uuid.nil}"] {
       expect put_need(wren.client, craft.cutting, hidden).status() == 403
       expect put_need(wren.client, hidden, craft.cutting).status() == 404

@@ -1,8 +1,8 @@
 import keys
 import server/scenarios { Reply, TestClient }
 import ./scenes {
-  FourSkills, elder, new_craft, new_line, new_member, new_needs, new_skill, new_variation, put_need,
-  skill_names, with_server,
+  FourSkills, admit_all, elder, end_admission, new_craft, new_line, new_member, new_needs,
+  new_skill, new_variation, put_need, skill_names, with_server,
 }
 
 with scenarios
@@ -144,7 +144,7 @@ test "a skill that the caller or the person can't see is left out, with the need
     for at in 0..2 { expect without.json_at("skills.{at}.needs") == "[]" }
     expect path_of(elder(), lanterns, moss.id).body == without.body
 
-    _ = elder().put("{knot}/admissions/{moss.id}", "")
+    admit_all(knot, [moss.id])
     for path in [
       path_of(moss.client, lanterns),
       path_of(elder(), lanterns, moss.id),
@@ -156,7 +156,7 @@ test "a skill that the caller or the person can't see is left out, with the need
     expect path_of(reed.client, lanterns, moss.id).body == without.body
     expect path_of(reed.client, lanterns, 1).body == without.body
 
-    _ = elder().delete("{knot}/admissions/{moss.id}")
+    end_admission(knot, moss.id)
     expect path_of(moss.client, lanterns).body == without.body
   })
 }

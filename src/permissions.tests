@@ -1,8 +1,8 @@
 import keys
 import server/scenarios
 import ./scenes {
-  Folding, Member, each_text, elder, new_craft, new_folding, new_member, new_skill, new_line,
-  new_variation, permit, refusal, with_server,
+  Folding, Member, each_text, elder, new_craft, new_folding, new_line, new_member, new_skill,
+  new_variation, permit, refusal, restrict, teacher_names, with_server,
 }
 
 with scenarios
@@ -46,8 +46,7 @@ test "a teacher gives permission only to their own learner, and takes back only 
     expect scenes.withdraw(wren.client, folding, moss.id).status() == 204
     expect moss.client.get("{folding}/teachers").int_at("teachers.size") == 2
 
-    _ = elder().patch(folding, `{"is_restricted":true}`)
-    _ = elder().put("{folding}/admissions/{wren.id}", "")
+    restrict(folding, admitted: [wren.id])
     expect refusal(permit(wren.client, folding, moss.id)) == "409 not_admitted"
   })
 }
@@ -67,8 +66,7 @@ test "only the elder brings back a permission that she withdrew" {
 
     // What a teacher has passed on outlasts their own permission.
     _ = scenes.withdraw(elder(), folding, wren.id)
-    expect each_text(elder().get("{folding}/teachers"), "teachers", "person.name")
-      == ["Elder", "Moss"]
+    expect teacher_names(folding) == ["Elder", "Moss"]
   })
 }
 
@@ -82,8 +80,7 @@ test "once the elder gives a permission that a teacher gave, it's hers alone to 
     expect permit(elder(), folding, moss.id).status() == 204
 
     expect refusal(scenes.withdraw(wren.client, folding, moss.id)) == "403 anothers_name"
-    expect each_text(elder().get("{folding}/teachers"), "teachers", "person.name")
-      == ["Elder", "Wren", "Moss"]
+    expect teacher_names(folding) == ["Elder", "Wren", "Moss"]
   })
 }
 
@@ -93,10 +90,6 @@ fn Folding.pass_on(self, teacher: Member, learner: Member) {
   expect permit(teacher.client, @skill, learner.id).status() == 204
 }
 
-fn Folding.teacher_names(self) -> List<Text> {
-  each_text(elder().get("{@skill}/teachers"), "teachers", "person.name")
-}
-
 test "a teacher's withdrawal holds until that teacher gives the permission back" {
   with_server(() => {
     folding = new_folding()
@@ -104,7 +97,7 @@ test "a teacher's withdrawal holds until that teacher gives the permission back"
     folding.pass_on(ash, moss)
     folding.pass_on(moss, reed)
     expect scenes.withdraw(ash.client, skill, moss.id).status() == 204
-    expect folding.teacher_names() == ["Ash", "Reed"]
+    expect teacher_names(skill) == ["Ash", "Reed"]
 
     expect refusal(permit(reed.client, skill, moss.id)) == "403 not_your_learner"
     _ = folding.teach_plain(reed, moss.id)
@@ -117,7 +110,7 @@ test "a teacher's withdrawal holds until that teacher gives the permission back"
       == "\{\"person_id\":{moss.id},\"is_standing\":false,\"decided_by\":{ash.id}}"
 
     expect permit(ash.client, skill, moss.id).status() == 204
-    expect folding.teacher_names() == ["Ash", "Moss", "Reed"]
+    expect teacher_names(skill) == ["Ash", "Moss", "Reed"]
     expect scenes.withdraw(ash.client, skill, moss.id).status() == 204
   })
 }
@@ -179,8 +172,7 @@ test "a teacher's withdrawal is the last reason to refuse, and outlasts their le
     expect refusal(permit(ash.client, skill, moss.id)) == "403 not_your_learner"
     expect refusal(permit(reed.client, skill, moss.id)) == "409 withdrawn_by_teacher"
 
-    _ = elder().patch(skill, `{"is_restricted":true}`)
-    _ = elder().put("{skill}/admissions/{reed.id}", "")
+    restrict(skill, admitted: [reed.id])
     expect refusal(permit(reed.client, skill, moss.id)) == "409 not_admitted"
   })
 }

@@ -3,7 +3,7 @@ import json
 import keys
 import uuid
 import server/scenarios
-import ./scenes { Folding, elder, new_craft, new_folding, with_server }
+import ./scenes { Folding, elder, new_craft, new_folding, restrict, with_server }
 
 with scenarios
 with Keys, KeyChecks = scenes.test_keys()
@@ -62,7 +62,7 @@ test "a misspelled query is refused, and not answered about someone else" {
     expect ash.client.get("{skill}/lessons?learner_id={wren.id}&limit=1").int_at("items.size") == 1
 
     expect moss.client.get("/at-risk?craft={craft_id}").status() == 403
-    _ = elder().patch(skill, `{"is_restricted":true}`)
+    restrict(skill)
     replies = [skill, "/skills/{uuid.nil}"].map(path => moss.client.get("{path}/line?person=1"))
     expect replies[0].body == replies[1].body and replies.all(reply => reply.status() == 404)
   })

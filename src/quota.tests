@@ -1,11 +1,9 @@
 import json
 import keys
-import server/db
 import server/scenarios
-import server/test_db
 import ./scenes {
   elder, new_craft, new_line, new_member, new_skill, new_variation, post_lesson, post_variation,
-  refusal, with_server,
+  refusal, run_sql, with_server,
 }
 
 with scenarios
@@ -13,23 +11,19 @@ with Keys, KeyChecks = scenes.test_keys()
 
 // Each of these adds rows in the recorder's own name, without a request for each.
 fn add_lessons(count: Int, recorded_by: Int, learner_id: Int) {
-  with db.Pool = db.new_pool(), db.Db = test_db.of_scene() {
-    _ = db.execute("""
-      insert into lesson (skill_id, variation_id, teacher_id, learner_id, note, recorded_by)
-      select skill_id, id, {recorded_by}, {learner_id}, '', {recorded_by}
-      from variation, generate_series(1, {count}::int)
-      """)
-  }
+  run_sql("""
+    insert into lesson (skill_id, variation_id, teacher_id, learner_id, note, recorded_by)
+    select skill_id, id, {recorded_by}, {learner_id}, '', {recorded_by}
+    from variation, generate_series(1, {count}::int)
+    """)
 }
 
 fn add_variations(count: Int, recorded_by: Int) {
-  with db.Pool = db.new_pool(), db.Db = test_db.of_scene() {
-    _ = db.execute("""
-      insert into variation (skill_id, name, name_key, note, source_id, based_on, recorded_by)
-      select skill_id, 'More', n || ' of ' || {count}::int, '', {recorded_by}, id, {recorded_by}
-      from variation, generate_series(1, {count}::int) n where name = 'Plain'
-      """)
-  }
+  run_sql("""
+    insert into variation (skill_id, name, name_key, note, source_id, based_on, recorded_by)
+    select skill_id, 'More', n || ' of ' || {count}::int, '', {recorded_by}, id, {recorded_by}
+    from variation, generate_series(1, {count}::int) n where name = 'Plain'
+    """)
 }
 
 test "a teacher has a share of a skill's lessons, and the skill has a limit" {

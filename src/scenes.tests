@@ -2,6 +2,7 @@
 // and clock. Every person and craft in those tests is invented.
 import json
 import keys { FakeKeys }
+import sql
 import server/db { Schema }
 import server/scenarios { Reply, TestClient, as_user }
 import server/test_db
@@ -16,6 +17,11 @@ pub fn test_keys() -> FakeKeys {
 }
 
 pub fn with_server(scene: fn()) { test_db.run(main.main, database.Migrations.steps, scene) }
+
+// Sends a plain statement to the server's database, bypassing its routes.
+pub fn run_sql(statement: sql.Statement) {
+  with db.Pool = db.new_pool(), db.Db = test_db.of_scene() { _ = db.execute(statement) }
+}
 
 pub fn with_token(name: Str, token: Str) -> TestClient {
   as_user(name).with_header("authorization", "Bearer {token}")
@@ -53,6 +59,21 @@ pub fn post_skill(craft_id: Int, name: Str, is_restricted: Bool) -> Reply {
 // Returns the new skill's path.
 pub fn new_skill(craft_id: Int, name: Str, is_restricted: Bool = false) -> Text {
   "/skills/{post_skill(craft_id, name, is_restricted).text_at("id")}"
+}
+
+pub fn restrict(skill: Str, admitted: [Int] = []) {
+  expect elder().patch(skill, `{"is_restricted":true}`).status() == 204
+  admit_all(skill, admitted)
+}
+
+pub fn admit_all(skill: Str, people: [Int]) {
+  for id in people {
+    expect elder().put("{skill}/admissions/{id}", "").status() == 204
+  }
+}
+
+pub fn end_admission(skill: Str, person_id: Int) {
+  expect elder().delete("{skill}/admissions/{person_id}").status() == 204
 }
 
 // Returns one field of each item in a list of the reply.
@@ -106,6 +127,10 @@ pub fn withdraw(client: TestClient, skill: Str, person_id: Int) -> Reply {
 
 pub fn permit_all(skill: Str, people: [Int]) {
   for id in people { expect permit(elder(), skill, id).status() == 204 }
+}
+
+pub fn teacher_names(skill: Str) -> List<Text> {
+  each_text(elder().get("{skill}/teachers"), "teachers", "person.name")
 }
 
 // A refusal's status and code, as in "403 no_line".

@@ -1,6 +1,6 @@
 import keys
 import server/scenarios
-import ./scenes { new_craft, new_member, new_skill, each_text, elder, post_skill, with_server }
+import ./scenes { each_text, elder, new_craft, new_member, new_skill, post_skill, with_server }
 
 with scenarios
 with Keys, KeyChecks = scenes.test_keys()

@@ -3,10 +3,10 @@ import json
 import keys
 import random
 import sim
-import server/db
 import server/scenarios { Reply }
-import server/test_db
-import ./scenes { Folding, elder, named, new_folding, post_skill, post_variation, with_server }
+import ./scenes {
+  Folding, elder, named, new_folding, post_skill, post_variation, restrict, run_sql, with_server,
+}
 
 with scenarios
 with Keys, KeyChecks = scenes.test_keys()
@@ -130,12 +130,10 @@ test "a name that's changed has to be one that could be new" {
 
 // Older databases hold such names, though no route saves one.
 fn set_saved_names(name: Str) {
-  with db.Pool = db.new_pool(), db.Db = test_db.of_scene() {
-    _ = db.execute("update person set name = {name}")
-    _ = db.execute("update craft set name = {name}, name_key = lower({name})")
-    _ = db.execute("update skill set name = {name}, name_key = lower({name})")
-    _ = db.execute("update variation set name = {name}, name_key = lower({name})")
-  }
+  run_sql("update person set name = {name}")
+  run_sql("update craft set name = {name}, name_key = lower({name})")
+  run_sql("update skill set name = {name}, name_key = lower({name})")
+  run_sql("update variation set name = {name}, name_key = lower({name})")
 }
 
 test "a saved name with an invisible character stands, and stops no other change" {
@@ -143,7 +141,7 @@ test "a saved name with an invisible character stands, and stops no other change
     (folding, saved) = (new_folding(), "Plain\u{200b}")
     set_saved_names(saved)
     plain = "{folding.skill}/variations/{folding.plain}"
-    expect elder().patch(folding.skill, `{"is_restricted":true}`).status() == 204
+    restrict(folding.skill)
     expect folding.ash.client.get(folding.skill).status() == 404
     expect elder().patch(plain, `{"note":"Two folds","source_id":1}`).status() == 204
     expect elder().get("{folding.skill}/variations").text_at("items.0.note") == "Two folds"
