@@ -264,16 +264,6 @@ test "a teacher can't correct a lesson into one that they couldn't record, but t
   })
 }
 
-// Moss made Pleated from Plain. Ash taught Wren Plain, Moss taught Wren Pleated, and Wren has
-// permission. So Wren's line in Pleated is broken until someone teaches Moss. Returns Pleated's id.
-fn Folding.add_gap(self) -> Text {
-  pleated = scenes.post_variation(elder(), @skill, "Pleated", @moss.id, @plain).text_at("id")
-  _ = new_line(@skill, @plain, [@ash.id, @wren.id])
-  _ = new_line(@skill, pleated, [@moss.id, @wren.id])
-  scenes.permit_all(@skill, [@wren.id])
-  pleated
-}
-
 fn Folding.what_wren_teaches(self) -> List<Text> {
   each_text(elder().get("{@skill}/teachers"), "teachers.1.variations", "name")
 }

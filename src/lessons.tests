@@ -1,8 +1,8 @@
 import keys
 import server/scenarios { Reply }
 import ./scenes {
-  Member, admit_all, elder, new_craft, new_line, new_member, new_skill, new_variation, post_lesson,
-  refusal, restrict, with_server,
+  Folding, admit_all, elder, new_craft, new_folding, new_line, new_member, new_skill, new_variation,
+  post_lesson, refusal, restrict, with_server,
 }
 
 with scenarios
@@ -121,27 +121,7 @@ test "a lesson is the caller's unless it names a teacher, and keeps a note of 2,
   })
 }
 
-// Ash is the source of Plain, and Moss made Pleated from it. Each taught Wren, who has permission.
-// Nobody is recorded as teaching Moss, so Wren's line in Pleated is broken.
-data Gap { skill: Text, plain: Text, ash: Member, moss: Member, wren: Member, reed: Member }
-
-fn new_gap() -> Gap {
-  (ash, moss, wren, reed) =
-    (new_member("Ash"), new_member("Moss"), new_member("Wren"), new_member("Reed"))
-  skill = new_skill(new_craft("Lanterns"), "Folding")
-  plain = new_variation(skill, "Plain", ash.id)
-  pleated = scenes.post_variation(elder(), skill, "Pleated", moss.id, plain).text_at("id")
-  _ = new_line(skill, plain, [ash.id, wren.id])
-  _ = new_line(skill, pleated, [moss.id, wren.id])
-  scenes.permit_all(skill, [wren.id])
-  Gap { skill, plain, ash, moss, wren, reed }
-}
-
-fn Gap.teach_plain(self, teacher: Member, learner_id: Int) -> Reply {
-  post_lesson(teacher.client, @skill, @plain, teacher.id, learner_id)
-}
-
-fn Gap.teachers(self) -> List<Text> {
+fn Folding.who_teaches_what(self) -> List<Text> {
   reply = elder().get("{@skill}/teachers")
   List.filled_by(reply.int_at("teachers.size"), i => {
     variations = scenes.each_text(reply, "teachers.{i}.variations", "name")
@@ -151,46 +131,52 @@ fn Gap.teachers(self) -> List<Text> {
 
 test "only the elder records a lesson that completes its teacher's own line" {
   with_server(() => {
-    gap = new_gap()
-    expect refusal(gap.teach_plain(gap.wren, gap.moss.id)) == "403 own_line"
-    expect elder().get("{gap.skill}/lessons").int_at("items.size") == 2
-    expect gap.teachers() == ["Wren: Plain"]
-    expect gap.teach_plain(gap.wren, gap.reed.id).status() == 201
+    folding = new_folding()
+    _ = folding.add_gap()
+    expect refusal(folding.post_plain_lesson(folding.wren, folding.moss.id)) == "403 own_line"
+    expect elder().get("{folding.skill}/lessons").int_at("items.size") == 2
+    expect folding.who_teaches_what() == ["Ash: Plain", "Wren: Plain"]
+    expect folding.post_plain_lesson(folding.wren, folding.reed.id).status() == 201
 
-    expect post_lesson(elder(), gap.skill, gap.plain, gap.wren.id, gap.moss.id).status() == 201
-    expect gap.teachers() == ["Wren: Plain, Pleated"]
-    expect gap.teach_plain(gap.wren, gap.moss.id).status() == 201
+    expect post_lesson(elder(), folding.skill, folding.plain, folding.wren.id, folding.moss.id)
+        .status()
+      == 201
+    expect folding.who_teaches_what() == ["Ash: Plain", "Wren: Plain, Pleated"]
+    expect folding.post_plain_lesson(folding.wren, folding.moss.id).status() == 201
   })
 }
 
 test "a teacher can't complete their line through someone else, but another teacher can" {
   with_server(() => {
-    gap = new_gap()
-    _ = new_line(gap.skill, gap.plain, [gap.reed.id, gap.moss.id])
-    expect refusal(gap.teach_plain(gap.wren, gap.reed.id)) == "403 own_line"
+    folding = new_folding()
+    _ = folding.add_gap()
+    _ = new_line(folding.skill, folding.plain, [folding.reed.id, folding.moss.id])
+    expect refusal(folding.post_plain_lesson(folding.wren, folding.reed.id)) == "403 own_line"
 
-    scenes.permit_all(gap.skill, [gap.ash.id])
-    expect gap.teach_plain(gap.ash, gap.reed.id).status() == 201
-    expect gap.teachers() == ["Ash: Plain", "Wren: Plain, Pleated"]
+    expect folding.post_plain_lesson(folding.ash, folding.reed.id).status() == 201
+    expect folding.who_teaches_what() == ["Ash: Plain", "Wren: Plain, Pleated"]
   })
 }
 
 test "a lesson's other refusals come before elders_lesson, and that before own_line" {
   with_server(() => {
-    gap = new_gap()
-    (skill, wren) = (gap.skill, gap.wren)
+    folding = new_folding()
+    _ = folding.add_gap()
+    (skill, wren) = (folding.skill, folding.wren)
+    _ = scenes.withdraw(elder(), skill, folding.ash.id)
 
     // A lesson to the elder would now complete Wren's line too.
-    _ = new_line(skill, gap.plain, [1, gap.moss.id])
-    round = new_variation(skill, "Round", gap.ash.id)
-    expect refusal(post_lesson(wren.client, skill, gap.plain, gap.ash.id, 1)) == "403 anothers_name"
-    expect refusal(gap.teach_plain(gap.ash, 1)) == "403 no_permission"
+    _ = new_line(skill, folding.plain, [1, folding.moss.id])
+    round = new_variation(skill, "Round", folding.ash.id)
+    expect refusal(post_lesson(wren.client, skill, folding.plain, folding.ash.id, 1))
+      == "403 anothers_name"
+    expect refusal(folding.post_plain_lesson(folding.ash, 1)) == "403 no_permission"
     expect refusal(post_lesson(wren.client, skill, round, wren.id, 1)) == "403 no_line"
-    expect refusal(gap.teach_plain(wren, 1)) == "403 elders_lesson"
+    expect refusal(folding.post_plain_lesson(wren, 1)) == "403 elders_lesson"
 
     restrict(skill, admitted: [wren.id])
-    expect refusal(gap.teach_plain(wren, gap.moss.id)) == "409 not_admitted"
+    expect refusal(folding.post_plain_lesson(wren, folding.moss.id)) == "409 not_admitted"
     _ = scenes.withdraw(elder(), skill, wren.id)
-    expect refusal(gap.teach_plain(wren, gap.moss.id)) == "403 no_permission"
+    expect refusal(folding.post_plain_lesson(wren, folding.moss.id)) == "403 no_permission"
   })
 }

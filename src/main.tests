@@ -4,91 +4,84 @@ import keys
 import tasks
 import server/scenarios
 import ./scenes {
-  Member, elder, new_craft, new_line, new_member, new_skill, new_variation, permit, post_lesson,
+  Folding, elder, new_craft, new_folding, new_line, new_member, new_skill, new_variation, permit,
   teacher_names, with_server,
 }
 
 with scenarios
 with Keys, KeyChecks = scenes.test_keys()
 
-// Two teachers with permission, who have both taught one learner.
-data Circle { skill: Text, variation_id: Text, teachers: List<Member>, learner: Member }
-
-fn new_circle() -> Circle {
-  (wren, fern, moss) = (new_member("Wren"), new_member("Fern"), new_member("Moss"))
-  skill = new_skill(new_craft("Lanterns"), "Folding")
-  variation_id = new_variation(skill, "Plain", 1)
-  for id in [wren.id, fern.id] { _ = new_line(skill, variation_id, [1, id, moss.id]) }
-  scenes.permit_all(skill, [wren.id, fern.id])
-  Circle { skill, variation_id, teachers: [wren, fern], learner: moss }
-}
-
-fn Circle.teach(self, client: scenarios.TestClient, teacher_id: Int) -> scenarios.Reply {
-  post_lesson(client, @skill, @variation_id, teacher_id, @learner.id)
+// Ash has taught Wren and Reed, who have permission, and have both taught Moss.
+fn new_folding_with_teachers() -> Folding {
+  folding = new_folding()
+  Folding { skill, plain, ash, moss, wren, reed, .. } = folding
+  for id in [wren.id, reed.id] { _ = new_line(skill, plain, [ash.id, id, moss.id]) }
+  scenes.permit_all(skill, [wren.id, reed.id])
+  folding
 }
 
 test "when two teachers give one learner permission at once, the learner counts once" {
   with_server(() => {
-    circle = new_circle()
+    folding = new_folding_with_teachers()
     statuses = simulate(
       only: [],
-      () => tasks.map_index(
-        2,
-        i => permit(circle.teachers[i].client, circle.skill, circle.learner.id).status(),
+      () => tasks.map(
+        [folding.wren, folding.reed],
+        teacher => permit(teacher.client, folding.skill, folding.moss.id).status(),
       ),
     )
     expect statuses.sorted() == [204, 409]
-    expect teacher_names(circle.skill) == ["Elder", "Wren", "Fern", "Moss"]
+    expect teacher_names(folding.skill) == ["Ash", "Moss", "Wren", "Reed"]
   })
 }
 
 test "the elder's withdrawal stands, whatever a teacher does at the same time" {
   with_server(() => {
-    circle = new_circle()
+    folding = new_folding_with_teachers()
     _ = simulate(
       only: [],
       () => tasks.all(
-        () => permit(circle.teachers[0].client, circle.skill, circle.learner.id),
+        () => permit(folding.wren.client, folding.skill, folding.moss.id),
         () => {
-          expect scenes.withdraw(elder(), circle.skill, circle.learner.id).status() == 204
+          expect scenes.withdraw(elder(), folding.skill, folding.moss.id).status() == 204
         },
       ),
     )
-    expect teacher_names(circle.skill) == ["Elder", "Wren", "Fern"]
+    expect teacher_names(folding.skill) == ["Ash", "Wren", "Reed"]
   })
 }
 
 test "a teacher's withdrawal stands, whatever another teacher does at the same time" {
   with_server(() => {
-    circle = new_circle()
-    (giver, other) = (circle.teachers[0].client, circle.teachers[1].client)
-    expect permit(giver, circle.skill, circle.learner.id).status() == 204
+    folding = new_folding_with_teachers()
+    (giver, other) = (folding.wren.client, folding.reed.client)
+    expect permit(giver, folding.skill, folding.moss.id).status() == 204
     (withdrawn, given) = simulate(
       only: [],
       () => tasks.all(
-        () => scenes.withdraw(giver, circle.skill, circle.learner.id).status(),
-        () => scenes.refusal(permit(other, circle.skill, circle.learner.id)),
+        () => scenes.withdraw(giver, folding.skill, folding.moss.id).status(),
+        () => scenes.refusal(permit(other, folding.skill, folding.moss.id)),
       ),
     )
     expect withdrawn == 204 and given is "409 already_permitted" | "409 withdrawn_by_teacher"
-    expect teacher_names(circle.skill) == ["Elder", "Wren", "Fern"]
+    expect teacher_names(folding.skill) == ["Ash", "Wren", "Reed"]
   })
 }
 
 test "a permission that the elder gives stands, even if its teacher withdraws it at the same time" {
   with_server(() => {
-    circle = new_circle()
-    giver = circle.teachers[0].client
-    expect permit(giver, circle.skill, circle.learner.id).status() == 204
+    folding = new_folding_with_teachers()
+    giver = folding.wren.client
+    expect permit(giver, folding.skill, folding.moss.id).status() == 204
     (by_teacher, by_elder) = simulate(
       only: [],
       () => tasks.all(
-        () => scenes.withdraw(giver, circle.skill, circle.learner.id).status(),
-        () => permit(elder(), circle.skill, circle.learner.id).status(),
+        () => scenes.withdraw(giver, folding.skill, folding.moss.id).status(),
+        () => permit(elder(), folding.skill, folding.moss.id).status(),
       ),
     )
     expect by_teacher is 204 | 403 and by_elder == 204
-    expect teacher_names(circle.skill) == ["Elder", "Wren", "Fern", "Moss"]
+    expect teacher_names(folding.skill) == ["Ash", "Moss", "Wren", "Reed"]
   })
 }
 
@@ -140,30 +133,30 @@ test "a need that's sent as its skill is removed is never left behind" {
 // The database's rules look at the permission again, and mustn't turn either order into a 500.
 test "a lesson that's sent as its teacher's permission ends is either saved or plainly refused" {
   with_server(() => {
-    circle = new_circle()
-    teacher = circle.teachers[0]
+    folding = new_folding_with_teachers()
+    teacher = folding.wren
     (taught, withdrawn) = simulate(
       only: [],
       () => tasks.all(
-        () => circle.teach(teacher.client, teacher.id).status(),
-        () => scenes.withdraw(elder(), circle.skill, teacher.id).status(),
+        () => folding.post_plain_lesson(teacher, folding.moss.id).status(),
+        () => scenes.withdraw(elder(), folding.skill, teacher.id).status(),
       ),
     )
-    lessons = elder().get("{circle.skill}/lessons").int_at("items.size")
+    lessons = elder().get("{folding.skill}/lessons").int_at("items.size")
     expect (taught, lessons) is (201, 5) | (403, 4) and withdrawn == 204
   })
 }
 
 test "a request that's on its way when its token is ended or replaced does nothing" {
   with_server(() => {
-    circle = new_circle()
-    teacher = circle.teachers[0]
-    lesson = "{circle.skill}/lessons/{circle.teach(teacher.client, teacher.id).text_at("id")}"
+    folding = new_folding_with_teachers()
+    teacher = folding.wren
+    lesson = folding.teach_plain(teacher, folding.moss.id)
     requests = [
       ("DELETE", lesson[..], "\{}"),
-      ("PUT", "{circle.skill}/permissions/{circle.learner.id}", "\{}"),
+      ("PUT", "{folding.skill}/permissions/{folding.moss.id}", "\{}"),
       ("PUT", "/people/{teacher.id}/availability", `{"is_available":false}`),
-      ("GET", "{circle.skill}/lessons", "\{}"),
+      ("GET", "{folding.skill}/lessons", "\{}"),
       ("GET", "/skills", "\{}"),
       ("GET", "/crafts", "\{}"),
       ("GET", "/people", "\{}"),
@@ -182,53 +175,48 @@ test "a request that's on its way when its token is ended or replaced does nothi
       )
 
       expect statuses == List.filled(requests.size, 401)
-      expect elder().get("{circle.skill}/lessons").int_at("items.size") == 4 + 1
-      expect teacher_names(circle.skill) == ["Elder", "Wren", "Fern"]
+      expect elder().get("{folding.skill}/lessons").int_at("items.size") == 4 + 1
+      expect teacher_names(folding.skill) == ["Ash", "Wren", "Reed"]
     }
   })
 }
 
 test "lessons that are recorded at once are all kept" {
   with_server(() => {
-    circle = new_circle()
-    statuses = tasks.map_index(
-      12,
-      i => circle.teach(circle.teachers[i % 2].client, circle.teachers[i % 2].id).status(),
-    )
+    folding = new_folding_with_teachers()
+    teachers = [folding.wren, folding.reed]
+    statuses =
+      tasks.map_index(12, i => folding.post_plain_lesson(teachers[i % 2], folding.moss.id).status())
     expect statuses.all(status => status == 201)
-    expect elder().get("{circle.skill}/lessons").int_at("items.size") == 4 + 12
+    expect elder().get("{folding.skill}/lessons").int_at("items.size") == 4 + 12
   })
 }
 
 test "a retried lesson is recorded once, through lost replies and crashes" {
   set_time_limit(120s)
   with_server(() => {
-    circle = new_circle()
-    keyed = circle.teachers[0].client.with_header("idempotency-key", "k")
-    _ = simulate(() => circle.teach(keyed, circle.teachers[0].id))
+    folding = new_folding_with_teachers()
+    keyed = folding.wren.with_key("k")
+    _ = simulate(() => folding.post_plain_lesson(keyed, folding.moss.id))
     expect scenarios.becomes_true(
       2m,
-      () => circle.teach(keyed, circle.teachers[0].id).end is :status(201),
+      () => folding.post_plain_lesson(keyed, folding.moss.id).end is :status(201),
     )
-    expect elder().get("{circle.skill}/lessons").int_at("items.size") == 4 + 1
+    expect elder().get("{folding.skill}/lessons").int_at("items.size") == 4 + 1
   })
 }
 
-// The first teacher records a lesson. Returns its path.
-fn Circle.new_lesson(self) -> Text {
-  "{@skill}/lessons/{@teach(@teachers[0].client, @teachers[0].id).text_at("id")}"
-}
-
-fn Circle.lessons_of(self, learner_id: Int) -> scenarios.Reply {
+fn Folding.lessons_of(self, learner_id: Int) -> scenarios.Reply {
   elder().get("{@skill}/lessons?learner_id={learner_id}")
 }
 
 test "corrections to different fields of one lesson at once are all kept" {
   with_server(() => {
-    circle = new_circle()
-    (lesson, teacher, reed) = (circle.new_lesson(), circle.teachers[0].client, new_member("Reed"))
+    folding = new_folding_with_teachers()
+    lesson = folding.teach_plain(folding.wren, folding.moss.id)
+    (teacher, fern) = (folding.wren.client, new_member("Fern"))
     corrections = [
-      (teacher, json.object().put("learner_id", reed.id).finish()),
+      (teacher, json.object().put("learner_id", fern.id).finish()),
       (teacher, json.object().put("note", "Two folds").finish()),
       (elder(), json.object().put("taught_on", "2026-05-01").finish()),
     ]
@@ -238,26 +226,26 @@ test "corrections to different fields of one lesson at once are all kept" {
       () => tasks.map(corrections, ((client, body)) => client.patch(lesson, body).status()),
     )
     expect statuses == [204, 204, 204]
-    saved = circle.lessons_of(reed.id)
+    saved = folding.lessons_of(fern.id)
     expect saved.text_at("items.0.note") == "Two folds"
     expect saved.text_at("items.0.taught_on") == "2026-05-01"
-    expect saved.int_at("items.0.recorded_by") == circle.teachers[0].id
+    expect saved.int_at("items.0.recorded_by") == folding.wren.id
   })
 }
 
 test "the elder's correction of a lesson stands, whatever its teacher sends at the same time" {
   with_server(() => {
-    circle = new_circle()
-    (lesson, reed) = (circle.new_lesson(), new_member("Reed"))
-    to_fern = json.object().put("learner_id", circle.teachers[1].id).put("note", "Two folds")
+    folding = new_folding_with_teachers()
+    (lesson, fern) = (folding.teach_plain(folding.wren, folding.moss.id), new_member("Fern"))
+    to_reed = json.object().put("learner_id", folding.reed.id).put("note", "Two folds")
     (by_teacher, by_elder) = simulate(
       only: [],
       () => tasks.all(
-        () => circle.teachers[0].client.patch(lesson, to_fern.finish()).status(),
-        () => elder().patch(lesson, json.object().put("learner_id", reed.id).finish()).status(),
+        () => folding.wren.client.patch(lesson, to_reed.finish()).status(),
+        () => elder().patch(lesson, json.object().put("learner_id", fern.id).finish()).status(),
       ),
     )
-    saved = circle.lessons_of(reed.id)
+    saved = folding.lessons_of(fern.id)
     expect by_elder == 204 and saved.int_at("items.0.recorded_by") == 1
     expect (by_teacher, saved.text_at("items.0.note")) is (204, "Two folds") | (403, "")
   })
@@ -265,17 +253,18 @@ test "the elder's correction of a lesson stands, whatever its teacher sends at t
 
 test "a correction that's sent as its teacher's permission ends is saved or plainly refused" {
   with_server(() => {
-    circle = new_circle()
-    (lesson, teacher, reed) = (circle.new_lesson(), circle.teachers[0], new_member("Reed"))
+    folding = new_folding_with_teachers()
+    lesson = folding.teach_plain(folding.wren, folding.moss.id)
+    (teacher, fern) = (folding.wren, new_member("Fern"))
     (corrected, withdrawn) = simulate(
       only: [],
       () => tasks.all(
-        () => teacher.client.patch(lesson, json.object().put("learner_id", reed.id).finish())
+        () => teacher.client.patch(lesson, json.object().put("learner_id", fern.id).finish())
           .status(),
-        () => scenes.withdraw(elder(), circle.skill, teacher.id).status(),
+        () => scenes.withdraw(elder(), folding.skill, teacher.id).status(),
       ),
     )
-    expect (corrected, circle.lessons_of(reed.id).int_at("items.size")) is (204, 1) | (403, 0)
+    expect (corrected, folding.lessons_of(fern.id).int_at("items.size")) is (204, 1) | (403, 0)
     expect withdrawn == 204
   })
 }
@@ -283,16 +272,16 @@ test "a correction that's sent as its teacher's permission ends is saved or plai
 test "a lesson's correction is saved whole or not at all, through lost replies and crashes" {
   set_time_limit(120s)
   with_server(() => {
-    circle = new_circle()
-    (lesson, reed) = (circle.new_lesson(), new_member("Reed"))
-    list = "{circle.skill}/lessons"
+    folding = new_folding_with_teachers()
+    (lesson, fern) = (folding.teach_plain(folding.wren, folding.moss.id), new_member("Fern"))
+    list = "{folding.skill}/lessons"
     before = elder().get(list).body
-    body = json.object().put("learner_id", reed.id).put("note", "Two folds").finish()
-    reply = simulate(() => circle.teachers[0].client.patch(lesson, body))
+    body = json.object().put("learner_id", fern.id).put("note", "Two folds").finish()
+    reply = simulate(() => folding.wren.client.patch(lesson, body))
     expect scenarios.becomes_true(2m, () => elder().get(list).end is :status(200))
     after = elder().get(list).body
 
-    expect circle.teachers[0].client.patch(lesson, body).status() == 204
+    expect folding.wren.client.patch(lesson, body).status() == 204
     expect after == elder().get(list).body or (after == before and reply.end is not :status(204))
   })
 }

@@ -32,6 +32,10 @@ pub fn elder() -> TestClient { with_token("elder", elder_token) }
 // Someone who can sign in.
 pub data Member { id: Int, client: TestClient }
 
+pub fn Member.with_key(self, key: Str) -> Member {
+  Member { id: @id, client: @client.with_header("idempotency-key", key) }
+}
+
 pub fn new_person(name: Str, is_available: Bool) -> Int {
   body = json.object().put("name", name).put("is_available", is_available).finish()
   elder().post("/people", body).int_at("id")
@@ -169,7 +173,7 @@ pub fn skill_names(reply: Reply, list: Str) -> List<Text> {
     .map(id => elder().get("/skills/{id}").text_at("name"))
 }
 
-// Ash is the source of Plain, and has permission.
+// The usual scene, which a test adds to. Ash is the source of Plain, and has permission.
 pub data Folding {
   craft_id: Int,
   skill: Text,
@@ -197,4 +201,19 @@ pub fn teach(teacher: Member, skill: Str, variation_id: Str, learner_id: Int) ->
 
 pub fn Folding.teach_plain(self, teacher: Member, learner_id: Int) -> Text {
   teach(teacher, @skill, @plain, learner_id)
+}
+
+// Sends the lesson that `teach_plain` does, for a test that looks at the reply.
+pub fn Folding.post_plain_lesson(self, teacher: Member, learner_id: Int) -> Reply {
+  post_lesson(teacher.client, @skill, @plain, teacher.id, learner_id)
+}
+
+// Moss made Pleated from Plain. Ash taught Wren Plain, Moss taught Wren Pleated, and Wren has
+// permission. So Wren's line in Pleated is broken until someone teaches Moss. Returns Pleated's id.
+pub fn Folding.add_gap(self) -> Text {
+  pleated = post_variation(elder(), @skill, "Pleated", @moss.id, @plain).text_at("id")
+  _ = new_line(@skill, @plain, [@ash.id, @wren.id])
+  _ = new_line(@skill, pleated, [@moss.id, @wren.id])
+  permit_all(@skill, [@wren.id])
+  pleated
 }

@@ -1,8 +1,8 @@
 import keys
 import server/scenarios { Reply, TestClient }
 import ./scenes {
-  Member, each_text, elder, new_craft, new_member, new_person, new_skill, new_variation,
-  post_variation, refusal, with_server,
+  Folding, each_text, elder, new_craft, new_folding, new_member, new_person, new_skill,
+  new_variation, post_variation, refusal, with_server,
 }
 
 with scenarios
@@ -97,23 +97,17 @@ test "the elder moves where a line begins, and every answer follows" {
   })
 }
 
-// Wren is the source of Plain, and added Pleated from it. The elder added Ribbed from Pleated.
-data Family { skill: Text, wren: Member, plain: Text, pleated: Text, ribbed: Text }
-
-fn new_family() -> Family {
-  (wren, skill) = (new_member("Wren"), new_skill(new_craft("Lanterns"), "Folding"))
-  plain = new_variation(skill, "Plain", wren.id)
-  scenes.permit_all(skill, [wren.id])
-  pleated = post_variation(wren.client, skill, "Pleated", wren.id, plain).text_at("id")
-  ribbed = post_variation(elder(), skill, "Ribbed", wren.id, pleated).text_at("id")
-  Family { skill, wren, plain, pleated, ribbed }
+// Ash adds Pleated from Plain, and the elder adds Ribbed from Pleated. Returns their ids.
+fn Folding.add_branches(self) -> (Text, Text) {
+  pleated = post_variation(@ash.client, @skill, "Pleated", @ash.id, @plain).text_at("id")
+  (pleated, post_variation(elder(), @skill, "Ribbed", @ash.id, pleated).text_at("id"))
 }
 
-fn Family.correct(self, id: Str, body: Str) -> Reply {
+fn Folding.correct(self, id: Str, body: Str) -> Reply {
   elder().patch("{@skill}/variations/{id}", body)
 }
 
-fn Family.listed(self) -> Reply { elder().get("{@skill}/variations") }
+fn Folding.variations(self) -> Reply { elder().get("{@skill}/variations") }
 
 fn renamed_and_based(name: Str, based_on: Str) -> Text {
   json.object().put("name", name).put("based_on", based_on).finish()
@@ -121,56 +115,58 @@ fn renamed_and_based(name: Str, based_on: Str) -> Text {
 
 test "a correction that's refused changes nothing" {
   with_server(() => {
-    family = new_family()
-    (plain, pleated, before) = (family.plain, family.pleated, family.listed().body)
-    for base in [family.ribbed, pleated, plain] {
-      expect refusal(family.correct(plain, renamed_and_based("Flat", base)))
+    folding = new_folding()
+    (pleated, ribbed) = folding.add_branches()
+    (plain, before) = (folding.plain, folding.variations().body)
+    for base in [ribbed, pleated, plain] {
+      expect refusal(folding.correct(plain, renamed_and_based("Flat", base)))
         == "409 based_on_itself"
     }
 
     elsewhere = new_variation(new_skill(new_craft("Kites"), "Tails"), "Long", 1)
     for base in [elsewhere, "{uuid.nil}"] {
-      expect family.correct(plain, renamed_and_based("Flat", base)).status() == 404
+      expect folding.correct(plain, renamed_and_based("Flat", base)).status() == 404
     }
 
-    expect family.correct(elsewhere, `{"source_id":2}`).status() == 404
-    expect family.correct(plain, `{"name":"Flat","source_id":99}`).status() == 404
-    expect family.correct(plain, `{"name":"Flat","source_id":null}`).status() == 400
-    expect family.correct(pleated, `{"recorded_by":1}`).status() == 400
-    expect family.correct(pleated, `{"name":"ribbed","source_id":1,"based_on":null}`).status()
+    expect folding.correct(elsewhere, `{"source_id":2}`).status() == 404
+    expect folding.correct(plain, `{"name":"Flat","source_id":99}`).status() == 404
+    expect folding.correct(plain, `{"name":"Flat","source_id":null}`).status() == 400
+    expect folding.correct(pleated, `{"recorded_by":1}`).status() == 400
+    expect folding.correct(pleated, `{"name":"ribbed","source_id":1,"based_on":null}`).status()
       == 409
     for body in [`{"based_on":null}`, `{"source_id":1}`] {
-      expect family.wren.client.patch("{family.skill}/variations/{pleated}", body).status() == 403
+      expect folding.ash.client.patch("{folding.skill}/variations/{pleated}", body).status() == 403
     }
 
-    expect family.listed().body == before
+    expect folding.variations().body == before
   })
 }
 
 test "a teacher's variation becomes the elder's word only if its source or base really changes" {
   with_server(() => {
-    family = new_family()
-    (wren, pleated) = (family.wren, family.pleated)
-    same = json.object().put("note", "Two folds").put("source_id", wren.id)
-    expect family.correct(pleated, same.finish()).status() == 204
-    expect family.correct(pleated, renamed_and_based("Pleats", family.plain)).status() == 204
-    reworded = family.listed()
-    expect reworded.int_at("items.1.recorded_by") == wren.id
-    expect reworded.text_at("items.1.based_on") == family.plain
+    folding = new_folding()
+    (pleated, ribbed) = folding.add_branches()
+    ash = folding.ash
+    same = json.object().put("note", "Two folds").put("source_id", ash.id)
+    expect folding.correct(pleated, same.finish()).status() == 204
+    expect folding.correct(pleated, renamed_and_based("Pleats", folding.plain)).status() == 204
+    reworded = folding.variations()
+    expect reworded.int_at("items.1.recorded_by") == ash.id
+    expect reworded.text_at("items.1.based_on") == folding.plain
 
-    expect family.correct(pleated, `{"based_on":null}`).status() == 204
-    corrected = family.listed()
+    expect folding.correct(pleated, `{"based_on":null}`).status() == 204
+    corrected = folding.variations()
     expect not corrected.json_at("items.1").contains("based_on")
     expect each_text(corrected, "items", "recorded_by") == ["1", "1", "1"]
-    expect corrected.int_at("items.1.source_id") == wren.id
+    expect corrected.int_at("items.1.source_id") == ash.id
     expect corrected.text_at("items.1.note") == "Two folds"
     expect corrected.text_at("items.2.based_on") == pleated
 
     // Plain can now come from what used to come from it.
-    expect family.correct(family.plain, renamed_and_based("Flat", family.ribbed)).status() == 204
-    tall = post_variation(wren.client, family.skill, "Tall", wren.id, pleated).text_at("id")
-    expect set_source(elder(), family.skill, tall, 1).status() == 204
-    last = family.listed()
+    expect folding.correct(folding.plain, renamed_and_based("Flat", ribbed)).status() == 204
+    tall = post_variation(ash.client, folding.skill, "Tall", ash.id, pleated).text_at("id")
+    expect set_source(elder(), folding.skill, tall, 1).status() == 204
+    last = folding.variations()
     expect each_text(last, "items", "name") == ["Flat", "Pleats", "Ribbed", "Tall"]
     expect last.int_at("items.3.recorded_by") == 1 and last.text_at("items.3.based_on") == pleated
   })
