@@ -1,8 +1,8 @@
 import keys
 import server/scenarios
 import ./scenes {
-  admit_all, elder, new_craft, new_line, new_member, new_person, new_skill, new_variation,
-  with_server,
+  Scene, admit_all, elder, new_craft, new_line, new_member, new_person, new_scene, new_skill,
+  new_variation, with_server,
 }
 
 with scenarios
@@ -62,14 +62,12 @@ test "a restricted skill's teacher doesn't count until they're admitted" {
 
 test "a skill's only teacher can't take it off the report by naming the elder as a learner" {
   with_server(() => {
-    (wren, folding) = (new_member("Wren"), new_skill(new_craft("Lanterns"), "Folding"))
-    plain = new_variation(folding, "Plain", wren.id)
-    scenes.permit_all(folding, [wren.id])
-    expect scenes.refusal(scenes.post_lesson(wren.client, folding, plain, wren.id, 1))
+    Scene { skill, plain, ash, .. } = new_scene()
+    expect scenes.refusal(scenes.post_lesson(ash.client, skill, plain, ash.id, 1))
       == "403 elders_lesson"
-    expect at_risk("skills", "skill") == ["Folding: Wren"]
+    expect at_risk("skills", "skill") == ["Folding: Ash"]
 
-    expect scenes.post_lesson(elder(), folding, plain, wren.id, 1).status() == 201
+    expect scenes.post_lesson(elder(), skill, plain, ash.id, 1).status() == 201
     expect at_risk("skills", "skill") == [] and at_risk("variations", "variation") == []
   })
 }

@@ -20,16 +20,16 @@ test "only the elder names crafts, and no two have one name" {
 
 test "a craft that doesn't exist has no report and no skills, unlike an empty or hidden one" {
   with_server(() => {
-    folding = scenes.new_folding()
-    moss = folding.moss.client
+    scene = scenes.new_scene()
+    moss = scene.moss.client
     expect elder().get("/at-risk?craft_id=99999").status() == 404
     expect elder().get("/skills?craft_id=99999").status() == 404
     expect moss.get("/at-risk?craft_id=99999").status() == 403
     expect moss.get("/skills?craft_id=99999").status() == 404
 
-    restrict(folding.skill)
+    restrict(scene.skill)
     kites = new_craft("Kites")
-    for id in [folding.craft_id, kites] {
+    for id in [scene.craft_id, kites] {
       listed = moss.get("/skills?craft_id={id}")
       expect (listed.status(), listed.body) == (200, `{"items":[]}`)
     }

@@ -1,7 +1,7 @@
 import keys
 import server/scenarios { Reply }
 import ./scenes {
-  Folding, admit_all, elder, new_craft, new_folding, new_line, new_member, new_skill, new_variation,
+  Scene, admit_all, elder, new_craft, new_line, new_member, new_scene, new_skill, new_variation,
   post_lesson, refusal, restrict, with_server,
 }
 
@@ -105,23 +105,21 @@ test "a teacher removes only what they recorded, and only while they may teach" 
 
 test "a lesson is the caller's unless it names a teacher, and keeps a note of 2,000 characters" {
   with_server(() => {
-    (wren, folding) = (new_member("Wren"), new_skill(new_craft("Lanterns"), "Folding"))
-    (moss, own) = (new_member("Moss"), new_variation(folding, "Plain", wren.id))
-    scenes.permit_all(folding, [wren.id])
+    Scene { skill, plain, ash, moss, .. } = new_scene()
     for (size, status) in [(2_001, 400), (2_000, 201)] {
-      body = json.object().put("variation_id", own).put("learner_id", moss.id)
-      expect wren.client.post("{folding}/lessons", body.put("note", "é".repeat(size)).finish())
+      body = json.object().put("variation_id", plain).put("learner_id", moss.id)
+      expect ash.client.post("{skill}/lessons", body.put("note", "é".repeat(size)).finish())
           .status()
         == status
     }
 
-    saved = wren.client.get("{folding}/lessons")
-    expect saved.int_at("items.0.teacher_id") == wren.id
+    saved = ash.client.get("{skill}/lessons")
+    expect saved.int_at("items.0.teacher_id") == ash.id
     expect saved.text_at("items.0.note") == "é".repeat(2_000)
   })
 }
 
-fn Folding.who_teaches_what(self) -> List<Text> {
+fn Scene.who_teaches_what(self) -> List<Text> {
   reply = elder().get("{@skill}/teachers")
   List.filled_by(reply.int_at("teachers.size"), i => {
     variations = scenes.each_text(reply, "teachers.{i}.variations", "name")
@@ -131,52 +129,51 @@ fn Folding.who_teaches_what(self) -> List<Text> {
 
 test "only the elder records a lesson that completes its teacher's own line" {
   with_server(() => {
-    folding = new_folding()
-    _ = folding.add_gap()
-    expect refusal(folding.post_plain_lesson(folding.wren, folding.moss.id)) == "403 own_line"
-    expect elder().get("{folding.skill}/lessons").int_at("items.size") == 2
-    expect folding.who_teaches_what() == ["Ash: Plain", "Wren: Plain"]
-    expect folding.post_plain_lesson(folding.wren, folding.reed.id).status() == 201
+    scene = new_scene()
+    _ = scene.add_gap()
+    expect refusal(scene.post_plain_lesson(scene.wren, scene.moss.id)) == "403 own_line"
+    expect elder().get("{scene.skill}/lessons").int_at("items.size") == 2
+    expect scene.who_teaches_what() == ["Ash: Plain", "Wren: Plain"]
+    expect scene.post_plain_lesson(scene.wren, scene.reed.id).status() == 201
 
-    expect post_lesson(elder(), folding.skill, folding.plain, folding.wren.id, folding.moss.id)
-        .status()
+    expect post_lesson(elder(), scene.skill, scene.plain, scene.wren.id, scene.moss.id).status()
       == 201
-    expect folding.who_teaches_what() == ["Ash: Plain", "Wren: Plain, Pleated"]
-    expect folding.post_plain_lesson(folding.wren, folding.moss.id).status() == 201
+    expect scene.who_teaches_what() == ["Ash: Plain", "Wren: Plain, Pleated"]
+    expect scene.post_plain_lesson(scene.wren, scene.moss.id).status() == 201
   })
 }
 
 test "a teacher can't complete their line through someone else, but another teacher can" {
   with_server(() => {
-    folding = new_folding()
-    _ = folding.add_gap()
-    _ = new_line(folding.skill, folding.plain, [folding.reed.id, folding.moss.id])
-    expect refusal(folding.post_plain_lesson(folding.wren, folding.reed.id)) == "403 own_line"
+    scene = new_scene()
+    _ = scene.add_gap()
+    _ = new_line(scene.skill, scene.plain, [scene.reed.id, scene.moss.id])
+    expect refusal(scene.post_plain_lesson(scene.wren, scene.reed.id)) == "403 own_line"
 
-    expect folding.post_plain_lesson(folding.ash, folding.reed.id).status() == 201
-    expect folding.who_teaches_what() == ["Ash: Plain", "Wren: Plain, Pleated"]
+    expect scene.post_plain_lesson(scene.ash, scene.reed.id).status() == 201
+    expect scene.who_teaches_what() == ["Ash: Plain", "Wren: Plain, Pleated"]
   })
 }
 
 test "a lesson's other refusals come before elders_lesson, and that before own_line" {
   with_server(() => {
-    folding = new_folding()
-    _ = folding.add_gap()
-    (skill, wren) = (folding.skill, folding.wren)
-    _ = scenes.withdraw(elder(), skill, folding.ash.id)
+    scene = new_scene()
+    _ = scene.add_gap()
+    (skill, wren) = (scene.skill, scene.wren)
+    _ = scenes.withdraw(elder(), skill, scene.ash.id)
 
     // A lesson to the elder would now complete Wren's line too.
-    _ = new_line(skill, folding.plain, [1, folding.moss.id])
-    round = new_variation(skill, "Round", folding.ash.id)
-    expect refusal(post_lesson(wren.client, skill, folding.plain, folding.ash.id, 1))
+    _ = new_line(skill, scene.plain, [1, scene.moss.id])
+    round = new_variation(skill, "Round", scene.ash.id)
+    expect refusal(post_lesson(wren.client, skill, scene.plain, scene.ash.id, 1))
       == "403 anothers_name"
-    expect refusal(folding.post_plain_lesson(folding.ash, 1)) == "403 no_permission"
+    expect refusal(scene.post_plain_lesson(scene.ash, 1)) == "403 no_permission"
     expect refusal(post_lesson(wren.client, skill, round, wren.id, 1)) == "403 no_line"
-    expect refusal(folding.post_plain_lesson(wren, 1)) == "403 elders_lesson"
+    expect refusal(scene.post_plain_lesson(wren, 1)) == "403 elders_lesson"
 
     restrict(skill, admitted: [wren.id])
-    expect refusal(folding.post_plain_lesson(wren, folding.moss.id)) == "409 not_admitted"
+    expect refusal(scene.post_plain_lesson(wren, scene.moss.id)) == "409 not_admitted"
     _ = scenes.withdraw(elder(), skill, wren.id)
-    expect refusal(folding.post_plain_lesson(wren, folding.moss.id)) == "403 no_permission"
+    expect refusal(scene.post_plain_lesson(wren, scene.moss.id)) == "403 no_permission"
   })
 }

@@ -4,7 +4,7 @@ import keys
 import tasks
 import server/scenarios
 import ./scenes {
-  Folding, elder, new_craft, new_folding, new_line, new_member, new_skill, new_variation, permit,
+  Scene, elder, new_craft, new_line, new_member, new_scene, new_skill, new_variation, permit,
   teacher_names, with_server,
 }
 
@@ -12,76 +12,76 @@ with scenarios
 with Keys, KeyChecks = scenes.test_keys()
 
 // Ash has taught Wren and Reed, who have permission, and have both taught Moss.
-fn new_folding_with_teachers() -> Folding {
-  folding = new_folding()
-  Folding { skill, plain, ash, moss, wren, reed, .. } = folding
+fn new_scene_with_teachers() -> Scene {
+  scene = new_scene()
+  Scene { skill, plain, ash, moss, wren, reed, .. } = scene
   for id in [wren.id, reed.id] { _ = new_line(skill, plain, [ash.id, id, moss.id]) }
   scenes.permit_all(skill, [wren.id, reed.id])
-  folding
+  scene
 }
 
 test "when two teachers give one learner permission at once, the learner counts once" {
   with_server(() => {
-    folding = new_folding_with_teachers()
+    scene = new_scene_with_teachers()
     statuses = simulate(
       only: [],
       () => tasks.map(
-        [folding.wren, folding.reed],
-        teacher => permit(teacher.client, folding.skill, folding.moss.id).status(),
+        [scene.wren, scene.reed],
+        teacher => permit(teacher.client, scene.skill, scene.moss.id).status(),
       ),
     )
     expect statuses.sorted() == [204, 409]
-    expect teacher_names(folding.skill) == ["Ash", "Moss", "Wren", "Reed"]
+    expect teacher_names(scene.skill) == ["Ash", "Moss", "Wren", "Reed"]
   })
 }
 
 test "the elder's withdrawal stands, whatever a teacher does at the same time" {
   with_server(() => {
-    folding = new_folding_with_teachers()
+    scene = new_scene_with_teachers()
     _ = simulate(
       only: [],
       () => tasks.all(
-        () => permit(folding.wren.client, folding.skill, folding.moss.id),
+        () => permit(scene.wren.client, scene.skill, scene.moss.id),
         () => {
-          expect scenes.withdraw(elder(), folding.skill, folding.moss.id).status() == 204
+          expect scenes.withdraw(elder(), scene.skill, scene.moss.id).status() == 204
         },
       ),
     )
-    expect teacher_names(folding.skill) == ["Ash", "Wren", "Reed"]
+    expect teacher_names(scene.skill) == ["Ash", "Wren", "Reed"]
   })
 }
 
 test "a teacher's withdrawal stands, whatever another teacher does at the same time" {
   with_server(() => {
-    folding = new_folding_with_teachers()
-    (giver, other) = (folding.wren.client, folding.reed.client)
-    expect permit(giver, folding.skill, folding.moss.id).status() == 204
+    scene = new_scene_with_teachers()
+    (giver, other) = (scene.wren.client, scene.reed.client)
+    expect permit(giver, scene.skill, scene.moss.id).status() == 204
     (withdrawn, given) = simulate(
       only: [],
       () => tasks.all(
-        () => scenes.withdraw(giver, folding.skill, folding.moss.id).status(),
-        () => scenes.refusal(permit(other, folding.skill, folding.moss.id)),
+        () => scenes.withdraw(giver, scene.skill, scene.moss.id).status(),
+        () => scenes.refusal(permit(other, scene.skill, scene.moss.id)),
       ),
     )
     expect withdrawn == 204 and given is "409 already_permitted" | "409 withdrawn_by_teacher"
-    expect teacher_names(folding.skill) == ["Ash", "Wren", "Reed"]
+    expect teacher_names(scene.skill) == ["Ash", "Wren", "Reed"]
   })
 }
 
 test "a permission that the elder gives stands, even if its teacher withdraws it at the same time" {
   with_server(() => {
-    folding = new_folding_with_teachers()
-    giver = folding.wren.client
-    expect permit(giver, folding.skill, folding.moss.id).status() == 204
+    scene = new_scene_with_teachers()
+    giver = scene.wren.client
+    expect permit(giver, scene.skill, scene.moss.id).status() == 204
     (by_teacher, by_elder) = simulate(
       only: [],
       () => tasks.all(
-        () => scenes.withdraw(giver, folding.skill, folding.moss.id).status(),
-        () => permit(elder(), folding.skill, folding.moss.id).status(),
+        () => scenes.withdraw(giver, scene.skill, scene.moss.id).status(),
+        () => permit(elder(), scene.skill, scene.moss.id).status(),
       ),
     )
     expect by_teacher is 204 | 403 and by_elder == 204
-    expect teacher_names(folding.skill) == ["Ash", "Moss", "Wren", "Reed"]
+    expect teacher_names(scene.skill) == ["Ash", "Moss", "Wren", "Reed"]
   })
 }
 
@@ -133,30 +133,30 @@ test "a need that's sent as its skill is removed is never left behind" {
 // The database's rules look at the permission again, and mustn't turn either order into a 500.
 test "a lesson that's sent as its teacher's permission ends is either saved or plainly refused" {
   with_server(() => {
-    folding = new_folding_with_teachers()
-    teacher = folding.wren
+    scene = new_scene_with_teachers()
+    teacher = scene.wren
     (taught, withdrawn) = simulate(
       only: [],
       () => tasks.all(
-        () => folding.post_plain_lesson(teacher, folding.moss.id).status(),
-        () => scenes.withdraw(elder(), folding.skill, teacher.id).status(),
+        () => scene.post_plain_lesson(teacher, scene.moss.id).status(),
+        () => scenes.withdraw(elder(), scene.skill, teacher.id).status(),
       ),
     )
-    lessons = elder().get("{folding.skill}/lessons").int_at("items.size")
+    lessons = elder().get("{scene.skill}/lessons").int_at("items.size")
     expect (taught, lessons) is (201, 5) | (403, 4) and withdrawn == 204
   })
 }
 
 test "a request that's on its way when its token is ended or replaced does nothing" {
   with_server(() => {
-    folding = new_folding_with_teachers()
-    teacher = folding.wren
-    lesson = folding.teach_plain(teacher, folding.moss.id)
+    scene = new_scene_with_teachers()
+    teacher = scene.wren
+    lesson = scene.teach_plain(teacher, scene.moss.id)
     requests = [
       ("DELETE", lesson[..], "\{}"),
-      ("PUT", "{folding.skill}/permissions/{folding.moss.id}", "\{}"),
+      ("PUT", "{scene.skill}/permissions/{scene.moss.id}", "\{}"),
       ("PUT", "/people/{teacher.id}/availability", `{"is_available":false}`),
-      ("GET", "{folding.skill}/lessons", "\{}"),
+      ("GET", "{scene.skill}/lessons", "\{}"),
       ("GET", "/skills", "\{}"),
       ("GET", "/crafts", "\{}"),
       ("GET", "/people", "\{}"),
@@ -175,46 +175,46 @@ test "a request that's on its way when its token is ended or replaced does nothi
       )
 
       expect statuses == List.filled(requests.size, 401)
-      expect elder().get("{folding.skill}/lessons").int_at("items.size") == 4 + 1
-      expect teacher_names(folding.skill) == ["Ash", "Wren", "Reed"]
+      expect elder().get("{scene.skill}/lessons").int_at("items.size") == 4 + 1
+      expect teacher_names(scene.skill) == ["Ash", "Wren", "Reed"]
     }
   })
 }
 
 test "lessons that are recorded at once are all kept" {
   with_server(() => {
-    folding = new_folding_with_teachers()
-    teachers = [folding.wren, folding.reed]
+    scene = new_scene_with_teachers()
+    teachers = [scene.wren, scene.reed]
     statuses =
-      tasks.map_index(12, i => folding.post_plain_lesson(teachers[i % 2], folding.moss.id).status())
+      tasks.map_index(12, i => scene.post_plain_lesson(teachers[i % 2], scene.moss.id).status())
     expect statuses.all(status => status == 201)
-    expect elder().get("{folding.skill}/lessons").int_at("items.size") == 4 + 12
+    expect elder().get("{scene.skill}/lessons").int_at("items.size") == 4 + 12
   })
 }
 
 test "a retried lesson is recorded once, through lost replies and crashes" {
   set_time_limit(120s)
   with_server(() => {
-    folding = new_folding_with_teachers()
-    keyed = folding.wren.with_key("k")
-    _ = simulate(() => folding.post_plain_lesson(keyed, folding.moss.id))
+    scene = new_scene_with_teachers()
+    keyed = scene.wren.with_key("k")
+    _ = simulate(() => scene.post_plain_lesson(keyed, scene.moss.id))
     expect scenarios.becomes_true(
       2m,
-      () => folding.post_plain_lesson(keyed, folding.moss.id).end is :status(201),
+      () => scene.post_plain_lesson(keyed, scene.moss.id).end is :status(201),
     )
-    expect elder().get("{folding.skill}/lessons").int_at("items.size") == 4 + 1
+    expect elder().get("{scene.skill}/lessons").int_at("items.size") == 4 + 1
   })
 }
 
-fn Folding.lessons_of(self, learner_id: Int) -> scenarios.Reply {
+fn Scene.lessons_of(self, learner_id: Int) -> scenarios.Reply {
   elder().get("{@skill}/lessons?learner_id={learner_id}")
 }
 
 test "corrections to different fields of one lesson at once are all kept" {
   with_server(() => {
-    folding = new_folding_with_teachers()
-    lesson = folding.teach_plain(folding.wren, folding.moss.id)
-    (teacher, fern) = (folding.wren.client, new_member("Fern"))
+    scene = new_scene_with_teachers()
+    lesson = scene.teach_plain(scene.wren, scene.moss.id)
+    (teacher, fern) = (scene.wren.client, new_member("Fern"))
     corrections = [
       (teacher, json.object().put("learner_id", fern.id).finish()),
       (teacher, json.object().put("note", "Two folds").finish()),
@@ -226,26 +226,26 @@ test "corrections to different fields of one lesson at once are all kept" {
       () => tasks.map(corrections, ((client, body)) => client.patch(lesson, body).status()),
     )
     expect statuses == [204, 204, 204]
-    saved = folding.lessons_of(fern.id)
+    saved = scene.lessons_of(fern.id)
     expect saved.text_at("items.0.note") == "Two folds"
     expect saved.text_at("items.0.taught_on") == "2026-05-01"
-    expect saved.int_at("items.0.recorded_by") == folding.wren.id
+    expect saved.int_at("items.0.recorded_by") == scene.wren.id
   })
 }
 
 test "the elder's correction of a lesson stands, whatever its teacher sends at the same time" {
   with_server(() => {
-    folding = new_folding_with_teachers()
-    (lesson, fern) = (folding.teach_plain(folding.wren, folding.moss.id), new_member("Fern"))
-    to_reed = json.object().put("learner_id", folding.reed.id).put("note", "Two folds")
+    scene = new_scene_with_teachers()
+    (lesson, fern) = (scene.teach_plain(scene.wren, scene.moss.id), new_member("Fern"))
+    to_reed = json.object().put("learner_id", scene.reed.id).put("note", "Two folds")
     (by_teacher, by_elder) = simulate(
       only: [],
       () => tasks.all(
-        () => folding.wren.client.patch(lesson, to_reed.finish()).status(),
+        () => scene.wren.client.patch(lesson, to_reed.finish()).status(),
         () => elder().patch(lesson, json.object().put("learner_id", fern.id).finish()).status(),
       ),
     )
-    saved = folding.lessons_of(fern.id)
+    saved = scene.lessons_of(fern.id)
     expect by_elder == 204 and saved.int_at("items.0.recorded_by") == 1
     expect (by_teacher, saved.text_at("items.0.note")) is (204, "Two folds") | (403, "")
   })
@@ -253,18 +253,18 @@ test "the elder's correction of a lesson stands, whatever its teacher sends at t
 
 test "a correction that's sent as its teacher's permission ends is saved or plainly refused" {
   with_server(() => {
-    folding = new_folding_with_teachers()
-    lesson = folding.teach_plain(folding.wren, folding.moss.id)
-    (teacher, fern) = (folding.wren, new_member("Fern"))
+    scene = new_scene_with_teachers()
+    lesson = scene.teach_plain(scene.wren, scene.moss.id)
+    (teacher, fern) = (scene.wren, new_member("Fern"))
     (corrected, withdrawn) = simulate(
       only: [],
       () => tasks.all(
         () => teacher.client.patch(lesson, json.object().put("learner_id", fern.id).finish())
           .status(),
-        () => scenes.withdraw(elder(), folding.skill, teacher.id).status(),
+        () => scenes.withdraw(elder(), scene.skill, teacher.id).status(),
       ),
     )
-    expect (corrected, folding.lessons_of(fern.id).int_at("items.size")) is (204, 1) | (403, 0)
+    expect (corrected, scene.lessons_of(fern.id).int_at("items.size")) is (204, 1) | (403, 0)
     expect withdrawn == 204
   })
 }
@@ -272,16 +272,16 @@ test "a correction that's sent as its teacher's permission ends is saved or plai
 test "a lesson's correction is saved whole or not at all, through lost replies and crashes" {
   set_time_limit(120s)
   with_server(() => {
-    folding = new_folding_with_teachers()
-    (lesson, fern) = (folding.teach_plain(folding.wren, folding.moss.id), new_member("Fern"))
-    list = "{folding.skill}/lessons"
+    scene = new_scene_with_teachers()
+    (lesson, fern) = (scene.teach_plain(scene.wren, scene.moss.id), new_member("Fern"))
+    list = "{scene.skill}/lessons"
     before = elder().get(list).body
     body = json.object().put("learner_id", fern.id).put("note", "Two folds").finish()
-    reply = simulate(() => folding.wren.client.patch(lesson, body))
+    reply = simulate(() => scene.wren.client.patch(lesson, body))
     expect scenarios.becomes_true(2m, () => elder().get(list).end is :status(200))
     after = elder().get(list).body
 
-    expect folding.wren.client.patch(lesson, body).status() == 204
+    expect scene.wren.client.patch(lesson, body).status() == 204
     expect after == elder().get(list).body or (after == before and reply.end is not :status(204))
   })
 }

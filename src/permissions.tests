@@ -1,7 +1,7 @@
 import keys
 import server/scenarios
 import ./scenes {
-  Folding, Member, each_text, elder, new_craft, new_folding, new_line, new_member, new_skill,
+  Member, Scene, each_text, elder, new_craft, new_line, new_member, new_scene, new_skill,
   new_variation, permit, refusal, restrict, teacher_names, with_server,
 }
 
@@ -85,22 +85,22 @@ test "once the elder gives a permission that a teacher gave, it's hers alone to 
 }
 
 // The teacher records a lesson, and gives its learner permission.
-fn Folding.pass_on(self, teacher: Member, learner: Member) {
+fn Scene.pass_on(self, teacher: Member, learner: Member) {
   _ = @teach_plain(teacher, learner.id)
   expect permit(teacher.client, @skill, learner.id).status() == 204
 }
 
 test "a teacher's withdrawal holds until that teacher gives the permission back" {
   with_server(() => {
-    folding = new_folding()
-    Folding { skill, ash, moss, reed, .. } = folding
-    folding.pass_on(ash, moss)
-    folding.pass_on(moss, reed)
+    scene = new_scene()
+    Scene { skill, ash, moss, reed, .. } = scene
+    scene.pass_on(ash, moss)
+    scene.pass_on(moss, reed)
     expect scenes.withdraw(ash.client, skill, moss.id).status() == 204
     expect teacher_names(skill) == ["Ash", "Reed"]
 
     expect refusal(permit(reed.client, skill, moss.id)) == "403 not_your_learner"
-    _ = folding.teach_plain(reed, moss.id)
+    _ = scene.teach_plain(reed, moss.id)
     expect refusal(permit(reed.client, skill, moss.id)) == "409 withdrawn_by_teacher"
     for teacher in [ash, reed] {
       expect scenes.withdraw(teacher.client, skill, moss.id).status() == 404
@@ -117,9 +117,9 @@ test "a teacher's withdrawal holds until that teacher gives the permission back"
 
 test "the elder gives back what a teacher withdrew, and it's then hers" {
   with_server(() => {
-    folding = new_folding()
-    Folding { skill, plain, ash, moss, reed, .. } = folding
-    folding.pass_on(ash, moss)
+    scene = new_scene()
+    Scene { skill, plain, ash, moss, reed, .. } = scene
+    scene.pass_on(ash, moss)
     expect scenes.withdraw(ash.client, skill, moss.id).status() == 204
     expect each_text(elder().get("/at-risk"), "skills", "only_teacher.name") == ["Ash"]
     expect refusal(scenes.post_lesson(moss.client, skill, plain, moss.id, reed.id))
@@ -140,10 +140,10 @@ test "the elder gives back what a teacher withdrew, and it's then hers" {
 
 test "a teacher gives back only what's still their own word, and only with permission" {
   with_server(() => {
-    folding = new_folding()
-    Folding { skill, ash, moss, wren, .. } = folding
+    scene = new_scene()
+    Scene { skill, ash, moss, wren, .. } = scene
     for learner in [moss, wren] {
-      folding.pass_on(ash, learner)
+      scene.pass_on(ash, learner)
       expect scenes.withdraw(ash.client, skill, learner.id).status() == 204
     }
 
@@ -160,11 +160,11 @@ test "a teacher gives back only what's still their own word, and only with permi
 
 test "a teacher's withdrawal is the last reason to refuse, and outlasts their lesson" {
   with_server(() => {
-    folding = new_folding()
-    Folding { skill, ash, moss, reed, .. } = folding
-    lesson = folding.teach_plain(ash, moss.id)
-    folding.pass_on(ash, reed)
-    _ = folding.teach_plain(reed, moss.id)
+    scene = new_scene()
+    Scene { skill, ash, moss, reed, .. } = scene
+    lesson = scene.teach_plain(ash, moss.id)
+    scene.pass_on(ash, reed)
+    _ = scene.teach_plain(reed, moss.id)
     expect permit(ash.client, skill, moss.id).status() == 204
     expect scenes.withdraw(ash.client, skill, moss.id).status() == 204
 

@@ -3,7 +3,7 @@ import json
 import keys
 import uuid
 import server/scenarios
-import ./scenes { Folding, elder, new_craft, new_folding, restrict, with_server }
+import ./scenes { Scene, elder, new_craft, new_scene, restrict, with_server }
 
 with scenarios
 with Keys, KeyChecks = scenes.test_keys()
@@ -12,29 +12,28 @@ fn read_routes() -> List<Text> {
   scenarios.served_routes().filter(((method, _)) => method == "GET").map(((_, route)) => route)
 }
 
-fn Folding.address(self, route: Str) -> Text {
+fn Scene.address(self, route: Str) -> Text {
   route
     .replace("/skills/:skill_id", @skill)
     .replace(":variation_id", @plain)
     .replace(":craft_id", "{@craft_id}")
 }
 
-fn Folding.ask_about_craft(self, route: Str, craft_id: Int) -> scenarios.Reply {
+fn Scene.ask_about_craft(self, route: Str, craft_id: Int) -> scenarios.Reply {
   query = if route.contains(":craft_id") { "" } else { "?craft_id={craft_id}" }
   elder().get(@address(route.replace(":craft_id", "{craft_id}")) + query)
 }
 
 test "a read that tells two crafts apart gets 404 for one that doesn't exist" (ids: [Int; 4]) {
   with_server(() => {
-    (folding, kites) = (new_folding(), new_craft("Kites"))
+    (scene, kites) = (new_scene(), new_craft("Kites"))
     by_craft = read_routes().filter(route => {
-      folding.ask_about_craft(route, folding.craft_id).body
-        != folding.ask_about_craft(route, kites).body
+      scene.ask_about_craft(route, scene.craft_id).body != scene.ask_about_craft(route, kites).body
     })
 
     expect by_craft.sorted() == ["/at-risk", "/crafts/:craft_id/path", "/skills"]
-    for id in ids.filter(id => id != folding.craft_id and id != kites) {
-      expect by_craft.filter(route => folding.ask_about_craft(route, id).status() != 404) == []
+    for id in ids.filter(id => id != scene.craft_id and id != kites) {
+      expect by_craft.filter(route => scene.ask_about_craft(route, id).status() != 404) == []
     }
   })
 }
@@ -46,9 +45,9 @@ fn unknown_name(reply: scenarios.Reply) -> Text {
 
 test "a misspelled query is refused, and not answered about someone else" {
   with_server(() => {
-    folding = new_folding()
-    Folding { craft_id, skill, plain, ash, moss, wren, .. } = folding
-    _ = folding.teach_plain(ash, wren.id)
+    scene = new_scene()
+    Scene { craft_id, skill, plain, ash, moss, wren, .. } = scene
+    _ = scene.teach_plain(ash, wren.id)
     nearest = "{skill}/variations/{plain}/nearest"
     expect unknown_name(ash.client.get("{skill}/line?person={wren.id}")) == "person"
     expect unknown_name(ash.client.get("{nearest}?learner_id={wren.id}")) == "learner_id"
@@ -70,7 +69,7 @@ test "a misspelled query is refused, and not answered about someone else" {
 
 test "a query's names are judged as they're decoded, and before their values" {
   with_server(() => {
-    line = "{new_folding().skill}/line"
+    line = "{new_scene().skill}/line"
     for query in ["", "person_id=", "person%5Fid=1", "&person_id=1&"] {
       expect elder().get("{line}?{query}").status() == 200
     }
@@ -108,7 +107,7 @@ fn names_taken_by(route: Str) -> List<Text>? {
 }
 
 // Sends the name to every read. Returns the replies of those that should refuse it.
-fn Folding.refusals_of(self, name: Str) -> List<scenarios.Reply> {
+fn Scene.refusals_of(self, name: Str) -> List<scenarios.Reply> {
   value = if name == "limit" { "1" } else { "" }
   read_routes().filter_map(route => {
     reply = elder().get("{@address(route)}?{name.percent_encode()}={value}")
@@ -120,10 +119,10 @@ fn Folding.refusals_of(self, name: Str) -> List<scenarios.Reply> {
 
 test "a query's unknown name is answered just as a body's is" {
   with_server(() => {
-    folding = new_folding()
+    scene = new_scene()
     for name in ["person_id", "teacher_id", "learner_id", "craft_id", "limit", "after", ""] {
       in_body = elder().post("/crafts", json.object().put(name, 1).finish())
-      for reply in folding.refusals_of(name) {
+      for reply in scene.refusals_of(name) {
         expect (reply.status(), reply.body) == (400, in_body.body)
       }
     }
@@ -132,11 +131,11 @@ test "a query's unknown name is answered just as a body's is" {
 
 test "any unknown name is refused, and sent back in the refusal" (drawn: Text) {
   with_server(() => {
-    folding = new_folding()
+    scene = new_scene()
     for name in [drawn[..], "\n", "a.b[0]", "Ꭰ".repeat(300)[..]].filter(
       text => not text.is_empty()
     ) {
-      for reply in folding.refusals_of(name) { expect unknown_name(reply) == name }
+      for reply in scene.refusals_of(name) { expect unknown_name(reply) == name }
     }
   })
 }

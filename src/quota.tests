@@ -2,8 +2,8 @@ import json
 import keys
 import server/scenarios
 import ./scenes {
-  elder, new_craft, new_line, new_member, new_skill, new_variation, post_lesson, post_variation,
-  refusal, run_sql, with_server,
+  Scene, elder, new_craft, new_line, new_member, new_scene, new_skill, new_variation, post_lesson,
+  post_variation, refusal, run_sql, with_server,
 }
 
 with scenarios
@@ -61,21 +61,18 @@ test "a teacher has a share of a skill's lessons, and the skill has a limit" {
 
 test "a teacher has a share of a skill's variations, and the skill has a limit" {
   with_server(() => {
-    (wren, folding) = (new_member("Wren"), new_skill(new_craft("Lanterns"), "Folding"))
-    own = new_variation(folding, "Plain", wren.id)
-    scenes.permit_all(folding, [wren.id])
-
-    add_variations(99, recorded_by: wren.id)
-    expect post_variation(wren.client, folding, "Round", wren.id, own).status() == 201
-    expect refusal(post_variation(wren.client, folding, "Tall", wren.id, own)) == "409 over_quota"
+    Scene { skill, plain, ash, .. } = new_scene()
+    add_variations(99, recorded_by: ash.id)
+    expect post_variation(ash.client, skill, "Round", ash.id, plain).status() == 201
+    expect refusal(post_variation(ash.client, skill, "Tall", ash.id, plain)) == "409 over_quota"
 
     add_variations(398, recorded_by: 1)
-    expect post_variation(elder(), folding, "Tall", 1).status() == 201
-    expect refusal(post_variation(elder(), folding, "Wide", 1)) == "409 skill_is_full"
+    expect post_variation(elder(), skill, "Tall", 1).status() == 201
+    expect refusal(post_variation(elder(), skill, "Wide", 1)) == "409 skill_is_full"
 
     tails = new_skill(new_craft("Kites"), "Tails")
-    scenes.permit_all(tails, [wren.id])
-    long = new_variation(tails, "Long", wren.id)
-    expect post_variation(wren.client, tails, "Short", wren.id, long).status() == 201
+    scenes.permit_all(tails, [ash.id])
+    long = new_variation(tails, "Long", ash.id)
+    expect post_variation(ash.client, tails, "Short", ash.id, long).status() == 201
   })
 }

@@ -16,7 +16,7 @@ pub fn test_keys() -> FakeKeys {
   FakeKeys.with_keys([("DATABASE_URL", "".bytes), ("ELDER_TOKEN", elder_token.bytes)])
 }
 
-pub fn with_server(scene: fn()) { test_db.run(main.main, database.Migrations.steps, scene) }
+pub fn with_server(body: fn()) { test_db.run(main.main, database.Migrations.steps, body) }
 
 // Sends a plain statement to the server's database, bypassing its routes.
 pub fn run_sql(statement: sql.Statement) {
@@ -173,8 +173,9 @@ pub fn skill_names(reply: Reply, list: Str) -> List<Text> {
     .map(id => elder().get("/skills/{id}").text_at("name"))
 }
 
-// The usual scene, which a test adds to. Ash is the source of Plain, and has permission.
-pub data Folding {
+// What many tests start from: one open skill, Folding, with one variation, Plain. Ash is its
+// source, and has permission.
+pub data Scene {
   craft_id: Int,
   skill: Text,
   plain: Text,
@@ -184,13 +185,13 @@ pub data Folding {
   reed: Member,
 }
 
-pub fn new_folding() -> Folding {
+pub fn new_scene() -> Scene {
   (ash, moss, wren, reed) =
     (new_member("Ash"), new_member("Moss"), new_member("Wren"), new_member("Reed"))
   craft_id = new_craft("Lanterns")
   skill = new_skill(craft_id, "Folding")
   permit_all(skill, [ash.id])
-  Folding { craft_id, skill, plain: new_variation(skill, "Plain", ash.id), ash, moss, wren, reed }
+  Scene { craft_id, skill, plain: new_variation(skill, "Plain", ash.id), ash, moss, wren, reed }
 }
 
 // The teacher records the lesson. Returns its path.
@@ -199,18 +200,18 @@ pub fn teach(teacher: Member, skill: Str, variation_id: Str, learner_id: Int) ->
   "{skill}/lessons/{added.text_at("id")}"
 }
 
-pub fn Folding.teach_plain(self, teacher: Member, learner_id: Int) -> Text {
+pub fn Scene.teach_plain(self, teacher: Member, learner_id: Int) -> Text {
   teach(teacher, @skill, @plain, learner_id)
 }
 
 // Sends the lesson that `teach_plain` does, for a test that looks at the reply.
-pub fn Folding.post_plain_lesson(self, teacher: Member, learner_id: Int) -> Reply {
+pub fn Scene.post_plain_lesson(self, teacher: Member, learner_id: Int) -> Reply {
   post_lesson(teacher.client, @skill, @plain, teacher.id, learner_id)
 }
 
 // Moss made Pleated from Plain. Ash taught Wren Plain, Moss taught Wren Pleated, and Wren has
 // permission. So Wren's line in Pleated is broken until someone teaches Moss. Returns Pleated's id.
-pub fn Folding.add_gap(self) -> Text {
+pub fn Scene.add_gap(self) -> Text {
   pleated = post_variation(elder(), @skill, "Pleated", @moss.id, @plain).text_at("id")
   _ = new_line(@skill, @plain, [@ash.id, @wren.id])
   _ = new_line(@skill, pleated, [@moss.id, @wren.id])

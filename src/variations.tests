@@ -1,8 +1,8 @@
 import keys
 import server/scenarios { Reply, TestClient }
 import ./scenes {
-  Folding, each_text, elder, new_craft, new_folding, new_member, new_person, new_skill,
-  new_variation, post_variation, refusal, with_server,
+  Scene, each_text, elder, new_craft, new_member, new_person, new_scene, new_skill, new_variation,
+  post_variation, refusal, with_server,
 }
 
 with scenarios
@@ -98,16 +98,16 @@ test "the elder moves where a line begins, and every answer follows" {
 }
 
 // Ash adds Pleated from Plain, and the elder adds Ribbed from Pleated. Returns their ids.
-fn Folding.add_branches(self) -> (Text, Text) {
+fn Scene.add_branches(self) -> (Text, Text) {
   pleated = post_variation(@ash.client, @skill, "Pleated", @ash.id, @plain).text_at("id")
   (pleated, post_variation(elder(), @skill, "Ribbed", @ash.id, pleated).text_at("id"))
 }
 
-fn Folding.correct(self, id: Str, body: Str) -> Reply {
+fn Scene.correct(self, id: Str, body: Str) -> Reply {
   elder().patch("{@skill}/variations/{id}", body)
 }
 
-fn Folding.variations(self) -> Reply { elder().get("{@skill}/variations") }
+fn Scene.variations(self) -> Reply { elder().get("{@skill}/variations") }
 
 fn renamed_and_based(name: Str, based_on: Str) -> Text {
   json.object().put("name", name).put("based_on", based_on).finish()
@@ -115,47 +115,45 @@ fn renamed_and_based(name: Str, based_on: Str) -> Text {
 
 test "a correction that's refused changes nothing" {
   with_server(() => {
-    folding = new_folding()
-    (pleated, ribbed) = folding.add_branches()
-    (plain, before) = (folding.plain, folding.variations().body)
+    scene = new_scene()
+    (pleated, ribbed) = scene.add_branches()
+    (plain, before) = (scene.plain, scene.variations().body)
     for base in [ribbed, pleated, plain] {
-      expect refusal(folding.correct(plain, renamed_and_based("Flat", base)))
-        == "409 based_on_itself"
+      expect refusal(scene.correct(plain, renamed_and_based("Flat", base))) == "409 based_on_itself"
     }
 
     elsewhere = new_variation(new_skill(new_craft("Kites"), "Tails"), "Long", 1)
     for base in [elsewhere, "{uuid.nil}"] {
-      expect folding.correct(plain, renamed_and_based("Flat", base)).status() == 404
+      expect scene.correct(plain, renamed_and_based("Flat", base)).status() == 404
     }
 
-    expect folding.correct(elsewhere, `{"source_id":2}`).status() == 404
-    expect folding.correct(plain, `{"name":"Flat","source_id":99}`).status() == 404
-    expect folding.correct(plain, `{"name":"Flat","source_id":null}`).status() == 400
-    expect folding.correct(pleated, `{"recorded_by":1}`).status() == 400
-    expect folding.correct(pleated, `{"name":"ribbed","source_id":1,"based_on":null}`).status()
-      == 409
+    expect scene.correct(elsewhere, `{"source_id":2}`).status() == 404
+    expect scene.correct(plain, `{"name":"Flat","source_id":99}`).status() == 404
+    expect scene.correct(plain, `{"name":"Flat","source_id":null}`).status() == 400
+    expect scene.correct(pleated, `{"recorded_by":1}`).status() == 400
+    expect scene.correct(pleated, `{"name":"ribbed","source_id":1,"based_on":null}`).status() == 409
     for body in [`{"based_on":null}`, `{"source_id":1}`] {
-      expect folding.ash.client.patch("{folding.skill}/variations/{pleated}", body).status() == 403
+      expect scene.ash.client.patch("{scene.skill}/variations/{pleated}", body).status() == 403
     }
 
-    expect folding.variations().body == before
+    expect scene.variations().body == before
   })
 }
 
 test "a teacher's variation becomes the elder's word only if its source or base really changes" {
   with_server(() => {
-    folding = new_folding()
-    (pleated, ribbed) = folding.add_branches()
-    ash = folding.ash
+    scene = new_scene()
+    (pleated, ribbed) = scene.add_branches()
+    ash = scene.ash
     same = json.object().put("note", "Two folds").put("source_id", ash.id)
-    expect folding.correct(pleated, same.finish()).status() == 204
-    expect folding.correct(pleated, renamed_and_based("Pleats", folding.plain)).status() == 204
-    reworded = folding.variations()
+    expect scene.correct(pleated, same.finish()).status() == 204
+    expect scene.correct(pleated, renamed_and_based("Pleats", scene.plain)).status() == 204
+    reworded = scene.variations()
     expect reworded.int_at("items.1.recorded_by") == ash.id
-    expect reworded.text_at("items.1.based_on") == folding.plain
+    expect reworded.text_at("items.1.based_on") == scene.plain
 
-    expect folding.correct(pleated, `{"based_on":null}`).status() == 204
-    corrected = folding.variations()
+    expect scene.correct(pleated, `{"based_on":null}`).status() == 204
+    corrected = scene.variations()
     expect not corrected.json_at("items.1").contains("based_on")
     expect each_text(corrected, "items", "recorded_by") == ["1", "1", "1"]
     expect corrected.int_at("items.1.source_id") == ash.id
@@ -163,10 +161,10 @@ test "a teacher's variation becomes the elder's word only if its source or base 
     expect corrected.text_at("items.2.based_on") == pleated
 
     // Plain can now come from what used to come from it.
-    expect folding.correct(folding.plain, renamed_and_based("Flat", ribbed)).status() == 204
-    tall = post_variation(ash.client, folding.skill, "Tall", ash.id, pleated).text_at("id")
-    expect set_source(elder(), folding.skill, tall, 1).status() == 204
-    last = folding.variations()
+    expect scene.correct(scene.plain, renamed_and_based("Flat", ribbed)).status() == 204
+    tall = post_variation(ash.client, scene.skill, "Tall", ash.id, pleated).text_at("id")
+    expect set_source(elder(), scene.skill, tall, 1).status() == 204
+    last = scene.variations()
     expect each_text(last, "items", "name") == ["Flat", "Pleats", "Ribbed", "Tall"]
     expect last.int_at("items.3.recorded_by") == 1 and last.text_at("items.3.based_on") == pleated
   })

@@ -5,7 +5,7 @@ import random
 import sim
 import server/scenarios { Reply }
 import ./scenes {
-  Folding, elder, named, new_folding, post_skill, post_variation, restrict, run_sql, with_server,
+  Scene, elder, named, new_scene, post_skill, post_variation, restrict, run_sql, with_server,
 }
 
 with scenarios
@@ -15,11 +15,11 @@ fn post_person(name: Str) -> Reply {
   elder().post("/people", json.object().put("name", name).put("is_available", true).finish())
 }
 
-fn Folding.post_branch(self, name: Str) -> Reply {
+fn Scene.post_branch(self, name: Str) -> Reply {
   post_variation(@ash.client, @skill, name, @ash.id, based_on: @plain)
 }
 
-fn Folding.all_names(self) -> List<Text> {
+fn Scene.all_names(self) -> List<Text> {
   ["/people", "/crafts", "/skills", "{@skill}/variations"].flat_map(
     list => scenes.each_text(elder().get(list), "items", "name")
   )
@@ -33,25 +33,25 @@ fn expect_bad_name(reply: Reply) {
 
 test "a name with an invisible character is refused, but a note isn't" {
   with_server(() => {
-    folding = new_folding()
-    before = folding.all_names()
+    scene = new_scene()
+    before = scene.all_names()
     expect_bad_name(post_person("\u{200b}"))
     expect_bad_name(post_person("\u{3164}"))
     expect_bad_name(elder().post("/crafts", named("\u{feff}Kites")))
-    expect_bad_name(elder().patch(folding.skill, named("Fold\u{ad}ing")))
-    expect_bad_name(folding.post_branch("Plain\u{200b}"))
-    expect folding.all_names() == before
+    expect_bad_name(elder().patch(scene.skill, named("Fold\u{ad}ing")))
+    expect_bad_name(scene.post_branch("Plain\u{200b}"))
+    expect scene.all_names() == before
 
     expect post_person("Ꭰ Ꭱ Ꭲ").status() == 201
-    expect folding.post_branch("Cafe\u{301}").status() == 201
-    lesson = json.object().put("variation_id", folding.plain).put("learner_id", folding.moss.id)
+    expect scene.post_branch("Cafe\u{301}").status() == 201
+    lesson = json.object().put("variation_id", scene.plain).put("learner_id", scene.moss.id)
     body = lesson.put("note", "Two\u{200b}folds").finish()
-    expect folding.ash.client.post("{folding.skill}/lessons", body).status() == 201
+    expect scene.ash.client.post("{scene.skill}/lessons", body).status() == 201
   })
 }
 
 // The address of each name that can be changed, and the method that changes it.
-fn Folding.renamings(self) -> List<(Text, Text)> {
+fn Scene.renamings(self) -> List<(Text, Text)> {
   [
     ("PUT", "/people/{@moss.id}/name"),
     ("PUT", "/crafts/{@craft_id}/name"),
@@ -60,7 +60,7 @@ fn Folding.renamings(self) -> List<(Text, Text)> {
   ]
 }
 
-fn Folding.rename_all(self, name: Str) -> List<Reply> {
+fn Scene.rename_all(self, name: Str) -> List<Reply> {
   @renamings().map(((method, path)) => elder().call(method, path, named(name)))
 }
 
@@ -96,32 +96,32 @@ test "no invisible character fits in a name" {
 test "no route saves a name with an invisible character, wherever it is" (seed: sim.Seed) {
   with_server(() => {
     var rng = random.new(Int(seed))
-    folding = new_folding()
-    before = folding.all_names()
+    scene = new_scene()
+    before = scene.all_names()
     for (first, last) in invisible {
       (code, at) = (first + u32(rng.below(last - first + 1)), rng.below(6))
       name = "{"Plain"[..at]}{char_of(code)}{"Plain"[at..]}"
       added = [
         post_person(name),
         elder().post("/crafts", named(name)),
-        post_skill(folding.craft_id, name, is_restricted: false),
-        folding.post_branch(name),
+        post_skill(scene.craft_id, name, is_restricted: false),
+        scene.post_branch(name),
       ]
 
-      for reply in added + folding.rename_all(name) { expect_bad_name(reply) }
+      for reply in added + scene.rename_all(name) { expect_bad_name(reply) }
     }
 
-    expect folding.all_names() == before
+    expect scene.all_names() == before
   })
 }
 
 test "a name that's changed has to be one that could be new" {
   with_server(() => {
-    folding = new_folding()
+    scene = new_scene()
     for name in ["", " ", "two\nlines", "a\u{0}b", "a".repeat(201)[..]] {
       as_new = post_person(name)
       expect_bad_name(as_new)
-      for reply in folding.rename_all(name) + [elder().put("/people/99/name", named(name))] {
+      for reply in scene.rename_all(name) + [elder().put("/people/99/name", named(name))] {
         expect (reply.status(), reply.body) == (400, as_new.body)
       }
     }
@@ -138,19 +138,19 @@ fn set_saved_names(name: Str) {
 
 test "a saved name with an invisible character stands, and stops no other change" {
   with_server(() => {
-    (folding, saved) = (new_folding(), "Plain\u{200b}")
+    (scene, saved) = (new_scene(), "Plain\u{200b}")
     set_saved_names(saved)
-    plain = "{folding.skill}/variations/{folding.plain}"
-    restrict(folding.skill)
-    expect folding.ash.client.get(folding.skill).status() == 404
+    plain = "{scene.skill}/variations/{scene.plain}"
+    restrict(scene.skill)
+    expect scene.ash.client.get(scene.skill).status() == 404
     expect elder().patch(plain, `{"note":"Two folds","source_id":1}`).status() == 204
-    expect elder().get("{folding.skill}/variations").text_at("items.0.note") == "Two folds"
+    expect elder().get("{scene.skill}/variations").text_at("items.0.note") == "Two folds"
 
-    expect folding.rename_all(saved).all(reply => reply.status() == 204)
-    for reply in folding.rename_all("Round\u{200b}") { expect_bad_name(reply) }
-    expect folding.all_names().all(name => name == saved)
+    expect scene.rename_all(saved).all(reply => reply.status() == 204)
+    for reply in scene.rename_all("Round\u{200b}") { expect_bad_name(reply) }
+    expect scene.all_names().all(name => name == saved)
 
-    expect folding.rename_all("Round").all(reply => reply.status() == 204)
-    expect folding.all_names().count(name => name == "Round") == 4
+    expect scene.rename_all("Round").all(reply => reply.status() == 204)
+    expect scene.all_names().count(name => name == "Round") == 4
   })
 }
