@@ -1,3 +1,4 @@
+import json
 import keys
 import server/scenarios { Reply }
 import ./scenes {
@@ -175,5 +176,63 @@ test "a lesson's other refusals come before elders_lesson, and that before own_l
     expect refusal(scene.post_plain_lesson(wren, scene.moss.id)) == "409 not_admitted"
     _ = scenes.withdraw(elder(), skill, wren.id)
     expect refusal(scene.post_plain_lesson(wren, scene.moss.id)) == "403 no_permission"
+  })
+}
+
+test "a lesson or its correction is refused as self-taught, then for its date, and then with 404" {
+  with_server(() => {
+    scene = new_scene()
+    Scene { skill, plain, ash, moss, wren, .. } = scene
+    lesson = scene.teach_plain(ash, moss.id)
+    before = elder().get("{skill}/lessons").body
+    to_nobody = json.object().put("variation_id", plain).put("learner_id", 99)
+    postdated = to_nobody.put("taught_on", "9999-01-01")
+    for (body, expected) in [
+      (postdated.put("teacher_id", 99).finish(), "400 self_taught"),
+      (postdated.finish(), "400 future_date"),
+    ] {
+      expect refusal(ash.client.post("{skill}/lessons", body)) == expected
+      expect refusal(ash.client.patch(lesson, body)) == expected
+    }
+
+    as_wren = to_nobody.put("teacher_id", wren.id).finish()
+    expect ash.client.post("{skill}/lessons", as_wren).status() == 404
+    expect ash.client.patch(lesson, as_wren).status() == 404
+    expect elder().get("{skill}/lessons").body == before
+  })
+}
+
+test "a key is its sender's own, and a refused lesson doesn't use it up" {
+  with_server(() => {
+    scene = new_scene()
+    (ash, moss) = (scene.ash.with_key("k").client, scene.moss.with_key("k").client)
+    lessons = "{scene.skill}/lessons"
+    body = json.object().put("variation_id", scene.plain).put("learner_id", scene.wren.id).finish()
+    _ = scene.teach_plain(scene.ash, scene.moss.id)
+    expect refusal(moss.post(lessons, body)) == "403 no_permission"
+
+    expect scenes.permit(scene.ash.client, scene.skill, scene.moss.id).status() == 204
+    replies = [moss, moss, ash].map(client => client.post(lessons, body))
+    expect replies.all(reply => reply.status() == 201)
+    ids = replies.map(reply => reply.text_at("id"))
+    expect ids[1] == ids[0] and ids[2] != ids[0]
+    expect elder().get(lessons).int_at("items.size") == 3
+  })
+}
+
+test "lessons are listed by teacher and learner together, and a missing person has none" {
+  with_server(() => {
+    Scene { skill, plain, ash, moss, wren, reed, .. } = new_scene()
+    _ = new_line(skill, plain, [ash.id, moss.id, wren.id])
+    direct = post_lesson(elder(), skill, plain, ash.id, wren.id).text_at("id")
+    listed = reed.client.get("{skill}/lessons?teacher_id={ash.id}&learner_id={wren.id}")
+    expect scenes.each_text(listed, "items", "id") == [direct]
+
+    for name in ["teacher_id", "learner_id"] {
+      empty = reed.client.get("{skill}/lessons?{name}=99")
+      expect empty.status() == 200 and empty.int_at("items.size") == 0
+    }
+
+    expect reed.client.get("{skill}/line?person_id=99").status() == 404
   })
 }

@@ -176,3 +176,43 @@ test "a teacher's withdrawal is the last reason to refuse, and outlasts their le
     expect refusal(permit(reed.client, skill, moss.id)) == "409 not_admitted"
   })
 }
+
+test "a withdrawal stops a teacher where unavailability doesn't, and leaves what they gave" {
+  with_server(() => {
+    scene = new_scene()
+    Scene { skill, ash, moss, reed, .. } = scene
+    scene.pass_on(ash, moss)
+    scene.pass_on(moss, reed)
+    expect scenes.set_availability(elder(), moss.id, false).status() == 204
+    expect teacher_names(skill) == ["Ash", "Reed"]
+    expect scenes.set_availability(moss.client, moss.id, true).status() == 204
+    expect teacher_names(skill) == ["Ash", "Moss", "Reed"]
+
+    expect scenes.withdraw(elder(), skill, moss.id).status() == 204
+    expect teacher_names(skill) == ["Ash", "Reed"]
+    expect elder().get("/at-risk").int_at("skills.size") == 0
+    expect refusal(scenes.withdraw(moss.client, skill, reed.id)) == "403 no_permission"
+
+    expect scenes.withdraw(elder(), skill, reed.id).status() == 204
+    report = elder().get("/at-risk")
+    expect each_text(report, "skills", "skill.name") == ["Folding"]
+    expect each_text(report, "skills", "only_teacher.name") == ["Ash"]
+  })
+}
+
+test "withdrawing what a teacher has withdrawn is answered as for a permission never given" {
+  with_server(() => {
+    scene = new_scene()
+    Scene { skill, ash, moss, wren, reed, .. } = scene
+    scene.pass_on(ash, moss)
+    expect scenes.withdraw(ash.client, skill, moss.id).status() == 204
+
+    missing = scenes.withdraw(ash.client, skill, 99)
+    for caller in [ash, reed] {
+      for person in [moss, wren] {
+        reply = scenes.withdraw(caller.client, skill, person.id)
+        expect (reply.status(), reply.body) == (404, missing.body)
+      }
+    }
+  })
+}

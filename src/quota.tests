@@ -76,3 +76,20 @@ test "a teacher has a share of a skill's variations, and the skill has a limit" 
     expect post_variation(ash.client, tails, "Short", ash.id, long).status() == 201
   })
 }
+
+test "a variation leaves its teacher's share when the elder changes its source, but not its note" {
+  with_server(() => {
+    Scene { skill, plain, ash, moss, .. } = new_scene()
+    add_variations(99, recorded_by: ash.id)
+    last = post_variation(ash.client, skill, "Round", ash.id, plain)
+    round = "{skill}/variations/{last.text_at("id")}"
+    expect refusal(post_variation(ash.client, skill, "Tall", ash.id, plain)) == "409 over_quota"
+
+    expect elder().patch(round, `{"note":"Two folds"}`).status() == 204
+    expect refusal(post_variation(ash.client, skill, "Tall", ash.id, plain)) == "409 over_quota"
+
+    expect elder().patch(round, json.object().put("source_id", moss.id).finish()).status() == 204
+    expect post_variation(ash.client, skill, "Tall", ash.id, plain).status() == 201
+    expect refusal(post_variation(ash.client, skill, "Wide", ash.id, plain)) == "409 over_quota"
+  })
+}

@@ -1,6 +1,8 @@
 import keys
 import server/scenarios
-import ./scenes { each_text, elder, new_craft, new_member, new_skill, post_skill, with_server }
+import ./scenes {
+  Scene, each_text, elder, new_craft, new_member, new_scene, new_skill, post_skill, with_server,
+}
 
 with scenarios
 with Keys, KeyChecks = scenes.test_keys()
@@ -52,5 +54,36 @@ test "a renamed skill or variation keeps a name of its own, whatever its case" {
       expect elder().patch(first, scenes.named("Tall")).status() == 204
       expect elder().patch(second, scenes.named("TALL")).status() == 409
     }
+  })
+}
+
+test "a hidden skill leaves no gap in a page, and no page after the last" {
+  with_server(() => {
+    Scene { craft_id, moss, .. } = new_scene()
+    for name in ["Waxing", "Binding"] { _ = new_skill(craft_id, name) }
+    for name in ["Gluing", "Zigzag"] { _ = new_skill(craft_id, name, is_restricted: true) }
+
+    first = moss.client.get("/skills?craft_id={craft_id}&limit=2")
+    expect each_text(first, "items", "name") == ["Binding", "Folding"]
+    last = moss.client.get("/skills?craft_id={craft_id}&limit=1&after={first.text_at("next")}")
+    expect each_text(last, "items", "name") == ["Waxing"]
+    expect not last.body.contains(`"next"`)
+  })
+}
+
+test "a skill that's removed and added again has none of the old admissions or permissions" {
+  with_server(() => {
+    Scene { craft_id, moss, .. } = new_scene()
+    removed = new_skill(craft_id, "Knot", is_restricted: true)
+    scenes.admit_all(removed, [moss.id])
+    scenes.permit_all(removed, [moss.id])
+    expect elder().delete(removed).status() == 204
+
+    added = post_skill(craft_id, "Knot", is_restricted: true)
+    expect added.status() == 201
+    knot = "/skills/{added.text_at("id")}"
+    for skill in [removed, knot] { expect moss.client.get(skill).status() == 404 }
+    expect elder().get("{knot}/admissions").int_at("items.size") == 0
+    expect each_text(elder().get("{knot}/permissions"), "items", "person_id") == ["1"]
   })
 }

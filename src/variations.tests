@@ -169,3 +169,17 @@ test "a teacher's variation becomes the elder's word only if its source or base 
     expect last.int_at("items.3.recorded_by") == 1 and last.text_at("items.3.based_on") == pleated
   })
 }
+
+test "a loop that was put in by hand doesn't stop the elder's corrections, and she can mend it" {
+  with_server(() => {
+    scene = new_scene()
+    (pleated, ribbed) = scene.add_branches()
+    round = new_variation(scene.skill, "Round", 1)
+    scenes.run_sql("update variation set based_on = {ribbed}::text::uuid where name = 'Plain'")
+
+    expect scene.correct(round, renamed_and_based("Round", pleated)).status() == 204
+    expect refusal(scene.correct(scene.plain, renamed_and_based("Plain", round)))
+      == "409 based_on_itself"
+    expect scene.correct(scene.plain, `{"based_on":null}`).status() == 204
+  })
+}
