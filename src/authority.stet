@@ -3,12 +3,16 @@ import error
 import uuid { Uuid }
 import ./access { elder_id }
 import ./lineage { Lesson, completes_line, is_unbroken }
+import ./permissions { Permission }
 import ./roster { Roster }
 import ./walk { Place }
 
+// What a teacher can take back.
+pub type RecordKind = lesson | permission
+
 pub type Refusal =
   | anothers_name
-  | anothers_permission
+  | anothers_record(RecordKind)
   | no_permission
   | no_line
   | not_admitted
@@ -17,6 +21,7 @@ pub type Refusal =
   | needs_base
   | not_your_learner
   | already_permitted
+  | already_withdrawn
   | withdrawn_by_elder
   | withdrawn_by_teacher
 
@@ -25,9 +30,9 @@ pub fn enforce(refusal: Refusal?) {
   claim succeeds == (refusal is none)
 
   fail match refusal else return {
-    :anothers_name =>
+    :anothers_name | :anothers_record(:lesson) =>
       error.forbidden("Only the elder acts in another's name.", code: "anothers_name")
-    :anothers_permission => error.forbidden(
+    :anothers_record(:permission) => error.forbidden(
       "Only the permission's giver or the elder can withdraw it.",
       code: "anothers_name",
     )
@@ -49,6 +54,7 @@ pub fn enforce(refusal: Refusal?) {
     )
     :already_permitted =>
       error.conflict("That person has permission already.", code: "already_permitted")
+    :already_withdrawn => error.not_found()
     :withdrawn_by_elder =>
       error.conflict("Only the elder can give this back.", code: "withdrawn_by_elder")
     :withdrawn_by_teacher => error.conflict(
@@ -136,16 +142,16 @@ pub spec fn may_permit(roster: Roster, caller_id: Int, learner_id: Int) -> Bool 
     }
 }
 
-// `decided_by` is whoever last gave or withdrew the learner's permission, if it's on record.
+// If the learner has a permission on record, it has to be one that this teacher withdrew.
 pub fn permission_refusal(
   roster: Roster,
   caller_id: Int,
   learner_id: Int,
-  decided_by: Int?,
+  recorded: Permission?,
 ) -> Refusal? {
   claim (result is none)
     == (may_permit(roster, caller_id, learner_id)
-      and (decided_by is none or decided_by == caller_id))
+      and if recorded is some(last) { not last.is_standing and last.decided_by == caller_id })
 
   // Nobody gives themselves permission.
   claim if learner_id == caller_id { result is not none }
@@ -161,25 +167,33 @@ pub fn permission_refusal(
   if not has_taught { return :not_your_learner }
   if not roster.may_see(learner_id) { return :not_admitted }
   if roster.permitted.has(learner_id) { return :already_permitted }
-  withdrawn_by = decided_by else return none
+  permission = recorded else return none
+  withdrawn_by = permission.withdrawn_by() else return :already_permitted
   if withdrawn_by == caller_id { return none }
   if withdrawn_by == elder_id { :withdrawn_by_elder } else { :withdrawn_by_teacher }
 }
 
 // A teacher takes back only their own word, and only while they may still teach. So someone whom
 // the elder has stopped can't break their learners' lines.
-pub fn removal_refusal(roster: Roster, caller_id: Int, recorded_by: Int) -> Refusal? {
+pub fn removal_refusal(
+  roster: Roster,
+  caller_id: Int,
+  kind: RecordKind,
+  recorded_by: Int,
+) -> Refusal? {
   claim (result is none) == (recorded_by == caller_id and roster.permitted.has(caller_id))
 
-  if recorded_by != caller_id { return :anothers_name }
+  if recorded_by != caller_id { return :anothers_record(kind) }
   if not roster.permitted.has(caller_id) { return :no_permission }
   none
 }
 
-// The same rule for a permission, in words that suit one.
-pub fn withdrawal_refusal(roster: Roster, caller_id: Int, decided_by: Int) -> Refusal? {
-  claim (result is none) == (decided_by == caller_id and roster.permitted.has(caller_id))
+// A teacher's withdrawal is on record only so that no other teacher undoes it. It leaves nothing to
+// withdraw, so a second one is answered as if the permission had never been given. The elder's is
+// her own word, which `removal_refusal` lets no teacher take back.
+pub fn second_withdrawal_refusal(permission: Permission) -> Refusal? {
+  claim (result is none) == (permission.is_standing or permission.decided_by == elder_id)
 
-  if decided_by != caller_id { return :anothers_permission }
-  removal_refusal(roster, caller_id, decided_by)
+  withdrawn_by = permission.withdrawn_by() else return none
+  if withdrawn_by == elder_id { none } else { :already_withdrawn }
 }

@@ -115,6 +115,7 @@ pub Migrations is db.Schema {
             where skill_id = new.skill_id and person_id = new.recorded_by and is_standing))
         """,
     ).ignorable(),
+    // No longer in force. It's dropped below, in favor of `teacher_corrects_own_lesson`.
     db_rules.on_update("lesson_is_never_changed", "lesson", "false").ignorable(),
     db_rules.on_insert(
       "teacher_adds_own_branch",
@@ -141,6 +142,7 @@ pub Migrations is db.Schema {
               and learner_id = new.person_id))
         """,
     ).ignorable(),
+    // No longer in force. It's dropped below, in favor of `giver_or_elder_changes_permission`.
     db_rules.on_update(
       "only_elder_changes_permission",
       "permission",

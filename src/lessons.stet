@@ -189,7 +189,7 @@ fn find_removable(edit tx: Tx, viewer: Viewer, id: Uuid) -> Lesson {
   lesson = error.found(find(edit tx, viewer, id))
   if not viewer.is_elder() {
     roster = records.roster_of(edit tx, viewer)
-    authority.enforce(authority.removal_refusal(roster, viewer.id, lesson.recorded_by))
+    authority.enforce(authority.removal_refusal(roster, viewer.id, :lesson, lesson.recorded_by))
   }
 
   lesson

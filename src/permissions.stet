@@ -17,10 +17,10 @@ pub fn add_routes(edit router: http.Router<Bearer>) {
   router.change("DELETE /skills/:skill_id/permissions/:person_id", withdraw)
 }
 
-data Permission is Json, Row { person_id: Int, is_standing: Bool, decided_by: Int }
+pub data Permission is Json, Row { person_id: Int, is_standing: Bool, decided_by: Int }
 
-fn Permission.is_withdrawn_by_teacher(self) -> Bool {
-  not @is_standing and @decided_by != access.elder_id
+pub fn Permission.withdrawn_by(self) -> Int? {
+  if @is_standing { none } else { @decided_by }
 }
 
 fn list_permissions(viewer: Viewer, edit tx: Tx, paging: owned.Wanted<100>) -> Page<Permission> {
@@ -41,9 +41,9 @@ fn give(viewer: Viewer, edit tx: Tx, person_id: Int) {
 
   people.must_exist(edit tx, person_id)
   if not viewer.is_elder() {
-    decided_by = find(edit tx, viewer, person_id)?.decided_by
+    recorded = find(edit tx, viewer, person_id)
     roster = records.roster_of(edit tx, viewer)
-    authority.enforce(authority.permission_refusal(roster, viewer.id, person_id, decided_by))
+    authority.enforce(authority.permission_refusal(roster, viewer.id, person_id, recorded))
   }
 
   save(edit tx, viewer, person_id, is_standing: true)
@@ -60,9 +60,11 @@ fn withdraw(viewer: Viewer, edit tx: Tx, person_id: Int) {
   people.must_exist(edit tx, person_id)
   if not viewer.is_elder() {
     permission = error.found(find(edit tx, viewer, person_id))
-    if permission.is_withdrawn_by_teacher() { fail error.not_found() }
+    authority.enforce(authority.second_withdrawal_refusal(permission))
     roster = records.roster_of(edit tx, viewer)
-    authority.enforce(authority.withdrawal_refusal(roster, viewer.id, permission.decided_by))
+    authority.enforce(
+      authority.removal_refusal(roster, viewer.id, :permission, permission.decided_by)
+    )
   }
 
   save(edit tx, viewer, person_id, is_standing: false)
