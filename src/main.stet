@@ -13,7 +13,6 @@ import ./access { Bearer, Role, Viewer, elder_id }
 import ./admissions
 import ./at_risk
 import ./authority
-import ./bases
 import ./crafts
 import ./database
 import ./lessons
@@ -174,7 +173,7 @@ claim before variations.set_origin(_, viewer, id, _, based_on) inside db.change 
   viewer.id == elder_id
     and if based_on is some(base) {
       any records.bases_of(_, reader) returned recorded {
-        reader == viewer and not bases.is_or_comes_from(recorded, base, id)
+        reader == viewer and not walk.reaches(recorded, base, id)
       }
     }
 }

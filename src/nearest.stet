@@ -258,7 +258,7 @@ fn lessons_apart(lineage: Lineage, person_id: Int, variation_ids: Set<Uuid>) -> 
       are_joined(lineage, asker, other, steps) == walk.leads_to([asker], links, other, steps)
     }
   } by {
-    paths_join(lineage, links, Place { ..other, person_id }, other, steps)
+    paths_go_both_ways(lineage, links, Place { ..other, person_id }, other, steps)
   }
 
   distances_from(person_id, variation_ids, links)
@@ -342,7 +342,7 @@ spec fn go_both_ways(lineage: Lineage, links: [Link<Place>]) -> Bool {
     }
 }
 
-proof fn paths_join(
+proof fn paths_go_both_ways(
   lineage: Lineage,
   links: [Link<Place>],
   asker: Place,
@@ -357,7 +357,7 @@ proof fn paths_join(
       are_joined(lineage, asker, earlier, steps - 1)
         == walk.leads_to([asker], links, earlier, steps - 1)
     } by {
-      paths_join(lineage, links, asker, earlier, steps - 1)
+      paths_go_both_ways(lineage, links, asker, earlier, steps - 1)
     }
   }
 }

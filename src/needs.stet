@@ -6,6 +6,7 @@ import server/db { Tx }
 import server/http
 import server/verbs { Verbs }
 import ./access { Bearer, Viewer }
+import ./loops
 import ./outline { Need }
 
 pub fn add_routes(edit router: http.Router<Bearer>) {
@@ -19,7 +20,7 @@ fn add_need(viewer: Viewer, edit tx: Tx, other_id: Uuid) {
   viewer.must_be_elder()
   recorded = viewer.craft(edit tx, viewer.id).outline(edit tx)
   if not recorded.skills.any(skill => skill.id == other_id) { fail error.not_found() }
-  if recorded.would_loop(Need { from: viewer.skill_id, to: other_id }) {
+  if loops.would_loop(recorded.needs, Need { from: viewer.skill_id, to: other_id }) {
     fail error.conflict("A skill can't need itself.", code: "needs_itself")
   }
 

@@ -1,5 +1,6 @@
 // Which of a craft's skills need which.
 import uuid { Uuid }
+import ./loops { has_loop }
 import ./skills { Skill }
 import ./walk { Link, Steps, leads_to, reaches }
 
@@ -24,13 +25,6 @@ pub fn Outline.new(take skills: List<Skill>, needs: [Need]) -> Outline {
 
   ids = Set.of(skills.map(skill => skill.id))
   Outline { skills, needs: needs.filter(need => ids.has(need.from) and ids.has(need.to)) }
-}
-
-// Whether a skill would need itself if this need were added.
-pub fn Outline.would_loop(self, need: Need) -> Bool {
-  claim result == reaches(@needs, need.to, need.from)
-
-  walk.reached_from(need.to, @needs).has(need.from)
 }
 
 // The other skills that need this one, by any number of steps.
@@ -103,54 +97,6 @@ fn are_listed(needs: Map<Uuid, Set<Uuid>>, id: Uuid, listed: Set<Uuid>) -> Bool 
 }
 
 // ## Proofs
-
-// Whether some skill needs itself, by any number of steps.
-spec fn has_loop(needs: [Need]) -> Bool {
-  any need in needs { reaches(needs, need.to, need.from) }
-}
-
-// Adding a need that `would_loop` lets through never makes any skill need itself. Nor does taking
-// any away.
-pub proof fn adds_no_loop(before: [Need], after: [Need], new: Need) {
-  require every need in after { need == new or before.has(need) }
-  require not reaches(before, new.to, new.from)
-  claim if has_loop(after) { has_loop(before) }
-
-  prove every need in after {
-    every steps: Steps {
-      if leads_to([need.to], after, need.from, steps.count) { has_loop(before) }
-    }
-  } by {
-    path_is_old_or_by_new(before, after, new, need.to, need.from, steps.count)
-    if need != new {
-      walk.path_extends(before, new.to, need)
-      walk.paths_join(before, new.to, need.to, new.from)
-    }
-  }
-}
-
-// A path either was there before, or runs to the new need and on from it.
-proof fn path_is_old_or_by_new(
-  before: [Need],
-  after: [Need],
-  new: Need,
-  from: Uuid,
-  to: Uuid,
-  steps: Int,
-) {
-  require every need in after { need == new or before.has(need) }
-  claim if leads_to([from], after, to, steps) {
-    reaches(before, from, to) or (reaches(before, from, new.from) and reaches(before, new.to, to))
-  }
-
-  if steps > 0 {
-    if after.first_where(need => need.to == to and leads_to([from], after, need.from, steps - 1))
-        is some(last) {
-      path_is_old_or_by_new(before, after, new, from, last.from, steps - 1)
-      if last != new { walk.path_extends(before, from, last) }
-    }
-  }
-}
 
 proof fn stuck_outline_has_loop(outline: Outline, ordered: [Skill]) {
   require any skill in outline.skills { not lists(ordered, skill.id) }

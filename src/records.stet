@@ -7,6 +7,7 @@ import ./access { CraftViewer, Lessons, Viewer }
 import ./lineage { Lesson, Lineage, Variation }
 import ./nearest { KnownTeachers }
 import ./roster { Roster }
+import ./walk { Link }
 
 pub fn lineage_of(edit tx: Tx, viewer: Viewer) -> Lineage {
   lineage_with(edit tx, viewer, viewer.lessons().read_only())
@@ -23,10 +24,11 @@ fn lineage_with(edit tx: Tx, viewer: Viewer, lessons: sql.Rows<Lessons>) -> Line
 
 data Branch is Row { id: Uuid, based_on: Uuid }
 
-pub fn bases_of(edit tx: Tx, viewer: Viewer) -> Map<Uuid, Uuid> {
+// Each link leads from a variation to the one that it's based on.
+pub fn bases_of(edit tx: Tx, viewer: Viewer) -> List<Link<Uuid>> {
   branches =
     tx.all<Branch>("select id, based_on from {viewer.variations()} where based_on is not null")
-  Map.of(branches, branch => (branch.id, branch.based_on))
+  branches.map(branch => Link { from: branch.id, to: branch.based_on })
 }
 
 pub fn roster_of(edit tx: Tx, viewer: Viewer) -> Roster {

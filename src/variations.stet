@@ -12,10 +12,11 @@ import server/row_ids { Id }
 import server/verbs { Verbs }
 import ./access { Bearer, Variations, Viewer }
 import ./authority
-import ./bases
+import ./loops
 import ./people
 import ./quota
 import ./records
+import ./walk { Link }
 import ./words { Name, Note }
 
 pub fn add_routes(edit router: http.Router<Bearer>) {
@@ -105,7 +106,7 @@ fn change_variation(viewer: Viewer, edit tx: Tx, id: Uuid, patch: http.Patch<Det
 // writes, so Postgres runs one of them again.
 fn must_fit_as_base(edit tx: Tx, viewer: Viewer, id: Uuid, base: Uuid) {
   must_exist(edit tx, viewer, base)
-  if bases.would_loop(records.bases_of(edit tx, viewer), id, base) {
+  if loops.would_loop(records.bases_of(edit tx, viewer), Link { from: id, to: base }) {
     fail error.conflict("A variation can't come from itself.", code: "based_on_itself")
   }
 }
