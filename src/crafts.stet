@@ -9,7 +9,7 @@ import server/owned
 import server/row
 import server/verbs { Verbs }
 import ./access { Bearer, Member }
-import ./words { Name }
+import ./words { Name, Renaming }
 
 pub fn add_routes(edit router: http.Router<Bearer>) {
   router.query("GET /crafts", list_crafts)
@@ -36,8 +36,6 @@ fn add_craft(elder: Staff<Bearer>, edit tx: Tx, new: NewName) -> Created<Added> 
     values ({new.name}, {unicode.name_key(new.name)}) returning id
     """)))
 }
-
-data Renaming is Json { name: Text }
 
 fn rename_craft(elder: Staff<Bearer>, edit tx: Tx, id: Int, new: Renaming) {
   words.check_renaming(tx.find<Craft>(access.crafts(), id)?.name, new.name)

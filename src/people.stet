@@ -9,7 +9,7 @@ import server/owned
 import server/row
 import server/verbs { Verbs }
 import ./access { Bearer, Member }
-import ./words { Name }
+import ./words { Name, Renaming }
 
 pub fn add_routes(edit router: http.Router<Bearer>) {
   router.query("GET /me", show_me)
@@ -46,8 +46,6 @@ fn add_person(elder: Staff<Bearer>, edit tx: Tx, new: NewPerson) -> Created<Adde
     values ({new.name}, {new.is_available}) returning id
     """)))
 }
-
-data Renaming is Json { name: Text }
 
 fn rename_person(elder: Staff<Bearer>, edit tx: Tx, id: Int, new: Renaming) {
   words.check_renaming(tx.find<Person>(access.people(), id)?.name, new.name)

@@ -1,8 +1,9 @@
 // The texts that people type.
 import error
+import json { Json }
 import unicode
 
-// A new name. One that's already saved may have invisible characters, so read it as a Text.
+// Every name that's new or changed has to be one of these.
 pub type Name = Text
   where is_name(it), "must be 1 to 200 characters on one line, with no invisible characters"
 
@@ -14,14 +15,19 @@ fn is_name(text: Str) -> Bool {
     and not text.chars.any(c => c.is_unsafe_to_print() or unicode.is_default_ignorable(c))
 }
 
-// A saved name stands, even if it's sent again. Any other gets the 400 of a bad new name.
+// A saved name may be older than the rule on invisible characters, and stands even if it's sent
+// again. So a body that may repeat one holds a Text, for `check_renaming` to judge.
+pub data Renaming is Json { name: Text }
+
+// Any name but the saved one has to be a Name, or it gets the 400 of a bad new name. `saved` is
+// none for a person or craft that doesn't exist. A bad name is still refused then, so that its 400
+// comes before their 404, as it does for any other fault in the body.
 pub fn check_renaming(saved: Str?, name: Str) {
-  if saved != name {
-    _ = error.check_field(
-      "name",
-      Name.of(name),
-      "must be 1 to 200 characters on one line, with no invisible characters",
-    )
+  if saved == name { return }
+
+  // It's read just as a new one is, since `Name.of` wouldn't give the message.
+  _ = json.decode<Name>(json.quote(name)) catch e {
+    fail error.with_field(error.new_with_cause(400, e.reason_as_sentence(), :invalid), "name")
   }
 }
 
