@@ -121,6 +121,13 @@ spec fn may_know(id: Int, found: SkillAccess?) -> Bool {
   found is some(skill) and (id == elder_id or not skill.is_restricted or skill.is_admitted)
 }
 
+// Whether a person may see a skill. The elder needs no admission.
+pub fn may_see(person_id: Int, is_restricted: Bool, is_admitted: Bool) -> Bool {
+  claim result == may_know(person_id, SkillAccess { is_restricted, is_admitted })
+
+  not is_restricted or is_admitted or person_id == elder_id
+}
+
 fn access_to(edit tx: Tx, skill_id: Uuid, id: Int) -> SkillAccess? {
   admitted = Admissions.rows().where("skill_id = {skill_id} and person_id = {id}")
   tx.one<SkillAccess>("""
@@ -185,7 +192,7 @@ pub Viewer is verbs.Caller<Bearer> {
     if not holds_token(edit tx, by.id) { fail token_ended() }
     id = by.id.person_id
     skill = access_to(edit tx, given.skill_id, id) else fail error.not_found()
-    if skill.is_restricted and not skill.is_admitted and id != elder_id { fail error.not_found() }
+    if not may_see(id, skill.is_restricted, skill.is_admitted) { fail error.not_found() }
     Viewer { id, skill_id: given.skill_id, is_restricted: skill.is_restricted }
   }
 }
@@ -214,9 +221,9 @@ pub fn Viewer.admissions_for_elder(self) -> sql.Writable<Admissions, sql.Everyon
   Admissions.rows().restrict_to("skill_id = {@skill_id}")
 }
 
-// For the rules about who can teach and be taught. The elder needs no admission.
+// For the rules about who can teach and be taught.
 pub fn Viewer.admitted_ids(self, edit tx: Tx) -> List<Int> {
-  tx.all<Int>("select person_id from {Admissions.rows()} where skill_id = {@skill_id}") + [elder_id]
+  tx.all<Int>("select person_id from {Admissions.rows()} where skill_id = {@skill_id}")
 }
 
 pub type Variations {}
@@ -303,9 +310,8 @@ fn viewing_craft(edit tx: Tx, craft_id: Int, id: Int, person_id: Int) -> CraftVi
   }
 
   shared = access_in_craft(edit tx, craft_id, id, person_id).filter(found => {
-    not found.skill.is_restricted
-      or ((found.admits_caller or id == elder_id)
-        and (found.admits_person or person_id == elder_id))
+    may_see(id, found.skill.is_restricted, found.admits_caller)
+      and may_see(person_id, found.skill.is_restricted, found.admits_person)
   })
 
   CraftViewer { id, craft_id, person_id, skills: shared.map(found => found.skill) }

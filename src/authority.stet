@@ -4,7 +4,7 @@ import uuid { Uuid }
 import ./access { elder_id }
 import ./lineage { Lesson, completes_line, is_unbroken }
 import ./permissions { Permission }
-import ./roster { Roster }
+import ./roster { Roster, is_visible_to }
 import ./walk { Place }
 
 // What a teacher can take back.
@@ -73,7 +73,7 @@ pub spec fn may_add_lesson(roster: Roster, caller_id: Int, lesson: Lesson) -> Bo
       variation_id: lesson.variation_id,
       person_id: caller_id,
     })
-    and (roster.admitted.has(lesson.learner_id) or not roster.is_restricted)
+    and is_visible_to(roster, lesson.learner_id)
     and lesson.learner_id != elder_id
     and not completes_line(roster.lineage, lesson, caller_id)
 }
@@ -131,7 +131,7 @@ pub fn variation_refusal(
 pub spec fn may_permit(roster: Roster, caller_id: Int, learner_id: Int) -> Bool {
   roster.permitted.has(caller_id)
     and not roster.permitted.has(learner_id)
-    and (roster.admitted.has(learner_id) or not roster.is_restricted)
+    and is_visible_to(roster, learner_id)
     and any lesson in roster.lineage.lessons {
       lesson.teacher_id == caller_id
         and lesson.learner_id == learner_id

@@ -83,7 +83,10 @@ test "the suggestion agrees with a slow model" (
   }
 
   skill_counts = Map.of(known, teacher => (Int(teacher), known.count(id => id == teacher)))
-  unable = [away, unpermitted, unadmitted].filter_map(person => person)
+
+  // Person 1 is the elder, who needs no admission.
+  shut_out = if unadmitted == 1 { none } else { unadmitted }
+  unable = [away, unpermitted, shut_out].filter_map(person => person)
   for ways_asked in [Way.all[..1], Way.all[1..], Way.all[..]] {
     for asker in 1..=7 {
       ids = Set.of(ways_asked.map(way => way.id()))

@@ -1,5 +1,6 @@
 // Who can teach one skill today.
 import uuid { Uuid }
+import ./access { elder_id }
 import ./lineage { Lineage, is_unbroken }
 import ./walk { Place }
 
@@ -17,11 +18,15 @@ pub spec fn can_teach(roster: Roster, place: Place) -> Bool {
   roster.permitted.has(place.person_id)
     and is_unbroken(roster.lineage, place)
     and roster.available.has(place.person_id)
-    and (roster.admitted.has(place.person_id) or not roster.is_restricted)
+    and is_visible_to(roster, place.person_id)
+}
+
+pub spec fn is_visible_to(roster: Roster, person_id: Int) -> Bool {
+  person_id == elder_id or roster.admitted.has(person_id) or not roster.is_restricted
 }
 
 pub fn Roster.may_see(self, person_id: Int) -> Bool {
-  not @is_restricted or @admitted.has(person_id)
+  access.may_see(person_id, @is_restricted, @admitted.has(person_id))
 }
 
 // Returns each place that can be taught from, with its generation.
