@@ -73,11 +73,7 @@ fn add_lesson(viewer: Viewer, edit tx: Tx, new: NewLesson) -> Created<Added> {
     authority.enforce(authority.lesson_refusal(roster, viewer.id, lesson))
   }
 
-  used = row.required(tx.one<quota.Used>("""
-    select count(*) as in_all, count(*) filter (where recorded_by = {viewer.id}) as by_caller
-    from {viewer.lessons()}
-    """))
-  quota.lessons.must_have_room(used, viewer)
+  quota.lessons.must_have_room(edit tx, viewer, viewer.lessons().read_only())
   Created(insert(edit tx, viewer, lesson, new.taught_on, new.note))
 }
 

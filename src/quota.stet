@@ -2,6 +2,8 @@
 // that work as well as what's stored. They count within one skill, so they show nothing of another.
 import error
 import sql { Row }
+import server/db { Tx }
+import server/row
 import ./access { Viewer }
 
 // No teacher can use up a skill's room alone.
@@ -10,9 +12,14 @@ pub data Quota { in_all: Int, for_each_teacher: Int }
 pub const lessons = Quota { in_all: 50_000, for_each_teacher: 10_000 }
 pub const variations = Quota { in_all: 500, for_each_teacher: 100 }
 
-pub data Used is Row { in_all: Int, by_caller: Int }
+data Used is Row { in_all: Int, by_caller: Int }
 
-pub fn Quota.must_have_room(self, used: Used, viewer: Viewer) {
+// Fails unless the viewer may add one more to `rows`, which are a skill's lessons or variations.
+pub fn Quota.must_have_room<T: sql.Named>(self, edit tx: Tx, viewer: Viewer, rows: sql.Rows<T>) {
+  used = row.required(tx.one<Used>("""
+    select count(*) as in_all, count(*) filter (where recorded_by = {viewer.id}) as by_caller
+    from {rows}
+    """))
   if used.in_all >= @in_all {
     fail error.conflict("This skill has no room for more of these.", code: "skill_is_full")
   }

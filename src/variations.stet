@@ -58,11 +58,7 @@ fn add_variation(viewer: Viewer, edit tx: Tx, new: NewVariation) -> Created<Adde
     authority.enforce(authority.variation_refusal(roster, viewer.id, source_id, new.based_on))
   }
 
-  used = row.required(tx.one<quota.Used>("""
-    select count(*) as in_all, count(*) filter (where recorded_by = {viewer.id}) as by_caller
-    from {viewer.variations()}
-    """))
-  quota.variations.must_have_room(used, viewer)
+  quota.variations.must_have_room(edit tx, viewer, viewer.variations().read_only())
   Created(insert(edit tx, viewer, source_id, new))
 }
 
