@@ -103,6 +103,6 @@
 - Every member sees the names of all crafts and people, even a craft whose skills are all
   restricted. So those names shouldn't hold anything restricted.
 - A name that's sent again just as it's saved isn't changed, so it's accepted even with an invisible
-  character.
+  character. Renaming a person or craft gets a bad name's 400 before a missing one's 404.
 - A name has at most 200 characters, and a note 2,000. A skill holds 50,000 lessons and 500
   variations, of which one teacher may record 10,000 and 100.
