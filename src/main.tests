@@ -4,19 +4,21 @@ import keys
 import tasks
 import server/scenarios
 import ./scenes {
-  Scene, elder, new_craft, new_line, new_member, new_scene, new_skill, new_variation, permit,
-  teacher_names, with_server,
+  Scene, elder, new_craft, new_line, new_scene, new_skill, new_variation, permit, teacher_names,
+  with_server,
 }
 
 with scenarios
 with Keys, KeyChecks = scenes.test_keys()
 
-// Ash has taught Wren and Reed, who have permission, and have both taught Moss.
+// Ash has taught Wren, who has permission too, and both have taught Moss. Keep this short, since a
+// simulation tries fewer faults and orders the longer its set-up is.
 fn new_scene_with_teachers() -> Scene {
   scene = new_scene()
-  Scene { skill, plain, ash, moss, wren, reed, .. } = scene
-  for id in [wren.id, reed.id] { _ = new_line(skill, plain, [ash.id, id, moss.id]) }
-  scenes.permit_all(skill, [wren.id, reed.id])
+  Scene { skill, plain, ash, moss, wren, .. } = scene
+  _ = new_line(skill, plain, [ash.id, wren.id, moss.id])
+  _ = new_line(skill, plain, [ash.id, moss.id])
+  scenes.permit_all(skill, [wren.id])
   scene
 }
 
@@ -26,12 +28,12 @@ test "when two teachers give one learner permission at once, the learner counts 
     statuses = simulate(
       only: [],
       () => tasks.map(
-        [scene.wren, scene.reed],
+        [scene.wren, scene.ash],
         teacher => permit(teacher.client, scene.skill, scene.moss.id).status(),
       ),
     )
     expect statuses.sorted() == [204, 409]
-    expect teacher_names(scene.skill) == ["Ash", "Moss", "Wren", "Reed"]
+    expect teacher_names(scene.skill) == ["Ash", "Moss", "Wren"]
   })
 }
 
@@ -47,14 +49,14 @@ test "the elder's withdrawal stands, whatever a teacher does at the same time" {
         },
       ),
     )
-    expect teacher_names(scene.skill) == ["Ash", "Wren", "Reed"]
+    expect teacher_names(scene.skill) == ["Ash", "Wren"]
   })
 }
 
 test "a teacher's withdrawal stands, whatever another teacher does at the same time" {
   with_server(() => {
     scene = new_scene_with_teachers()
-    (giver, other) = (scene.wren.client, scene.reed.client)
+    (giver, other) = (scene.wren.client, scene.ash.client)
     expect permit(giver, scene.skill, scene.moss.id).status() == 204
     (withdrawn, given) = simulate(
       only: [],
@@ -64,7 +66,7 @@ test "a teacher's withdrawal stands, whatever another teacher does at the same t
       ),
     )
     expect withdrawn == 204 and given is "409 already_permitted" | "409 withdrawn_by_teacher"
-    expect teacher_names(scene.skill) == ["Ash", "Wren", "Reed"]
+    expect teacher_names(scene.skill) == ["Ash", "Wren"]
   })
 }
 
@@ -81,7 +83,7 @@ test "a permission that the elder gives stands, even if its teacher withdraws it
       ),
     )
     expect by_teacher is 204 | 403 and by_elder == 204
-    expect teacher_names(scene.skill) == ["Ash", "Moss", "Wren", "Reed"]
+    expect teacher_names(scene.skill) == ["Ash", "Moss", "Wren"]
   })
 }
 
@@ -143,7 +145,7 @@ test "a lesson that's sent as its teacher's permission ends is either saved or p
       ),
     )
     lessons = elder().get("{scene.skill}/lessons").int_at("items.size")
-    expect (taught, lessons) is (201, 5) | (403, 4) and withdrawn == 204
+    expect (taught, lessons) is (201, 4) | (403, 3) and withdrawn == 204
   })
 }
 
@@ -175,8 +177,8 @@ test "a request that's on its way when its token is ended or replaced does nothi
       )
 
       expect statuses == List.filled(requests.size, 401)
-      expect elder().get("{scene.skill}/lessons").int_at("items.size") == 4 + 1
-      expect teacher_names(scene.skill) == ["Ash", "Wren", "Reed"]
+      expect elder().get("{scene.skill}/lessons").int_at("items.size") == 3 + 1
+      expect teacher_names(scene.skill) == ["Ash", "Wren"]
     }
   })
 }
@@ -184,11 +186,11 @@ test "a request that's on its way when its token is ended or replaced does nothi
 test "lessons that are recorded at once are all kept" {
   with_server(() => {
     scene = new_scene_with_teachers()
-    teachers = [scene.wren, scene.reed]
+    teachers = [scene.wren, scene.ash]
     statuses =
       tasks.map_index(12, i => scene.post_plain_lesson(teachers[i % 2], scene.moss.id).status())
     expect statuses.all(status => status == 201)
-    expect elder().get("{scene.skill}/lessons").int_at("items.size") == 4 + 12
+    expect elder().get("{scene.skill}/lessons").int_at("items.size") == 3 + 12
   })
 }
 
@@ -202,7 +204,7 @@ test "a retried lesson is recorded once, through lost replies and crashes" {
       2m,
       () => scene.post_plain_lesson(keyed, scene.moss.id).end is :status(201),
     )
-    expect elder().get("{scene.skill}/lessons").int_at("items.size") == 4 + 1
+    expect elder().get("{scene.skill}/lessons").int_at("items.size") == 3 + 1
   })
 }
 
@@ -214,9 +216,9 @@ test "corrections to different fields of one lesson at once are all kept" {
   with_server(() => {
     scene = new_scene_with_teachers()
     lesson = scene.teach_plain(scene.wren, scene.moss.id)
-    (teacher, fern) = (scene.wren.client, new_member("Fern"))
+    (teacher, reed) = (scene.wren.client, scene.reed)
     corrections = [
-      (teacher, json.object().put("learner_id", fern.id).finish()),
+      (teacher, json.object().put("learner_id", reed.id).finish()),
       (teacher, json.object().put("note", "Two folds").finish()),
       (elder(), json.object().put("taught_on", "2026-05-01").finish()),
     ]
@@ -226,7 +228,7 @@ test "corrections to different fields of one lesson at once are all kept" {
       () => tasks.map(corrections, ((client, body)) => client.patch(lesson, body).status()),
     )
     expect statuses == [204, 204, 204]
-    saved = scene.lessons_of(fern.id)
+    saved = scene.lessons_of(reed.id)
     expect saved.text_at("items.0.note") == "Two folds"
     expect saved.text_at("items.0.taught_on") == "2026-05-01"
     expect saved.int_at("items.0.recorded_by") == scene.wren.id
@@ -236,16 +238,16 @@ test "corrections to different fields of one lesson at once are all kept" {
 test "the elder's correction of a lesson stands, whatever its teacher sends at the same time" {
   with_server(() => {
     scene = new_scene_with_teachers()
-    (lesson, fern) = (scene.teach_plain(scene.wren, scene.moss.id), new_member("Fern"))
-    to_reed = json.object().put("learner_id", scene.reed.id).put("note", "Two folds")
+    (lesson, reed) = (scene.teach_plain(scene.wren, scene.moss.id), scene.reed)
+    to_ash = json.object().put("learner_id", scene.ash.id).put("note", "Two folds")
     (by_teacher, by_elder) = simulate(
       only: [],
       () => tasks.all(
-        () => scene.wren.client.patch(lesson, to_reed.finish()).status(),
-        () => elder().patch(lesson, json.object().put("learner_id", fern.id).finish()).status(),
+        () => scene.wren.client.patch(lesson, to_ash.finish()).status(),
+        () => elder().patch(lesson, json.object().put("learner_id", reed.id).finish()).status(),
       ),
     )
-    saved = scene.lessons_of(fern.id)
+    saved = scene.lessons_of(reed.id)
     expect by_elder == 204 and saved.int_at("items.0.recorded_by") == 1
     expect (by_teacher, saved.text_at("items.0.note")) is (204, "Two folds") | (403, "")
   })
@@ -255,16 +257,16 @@ test "a correction that's sent as its teacher's permission ends is saved or plai
   with_server(() => {
     scene = new_scene_with_teachers()
     lesson = scene.teach_plain(scene.wren, scene.moss.id)
-    (teacher, fern) = (scene.wren, new_member("Fern"))
+    (teacher, reed) = (scene.wren, scene.reed)
     (corrected, withdrawn) = simulate(
       only: [],
       () => tasks.all(
-        () => teacher.client.patch(lesson, json.object().put("learner_id", fern.id).finish())
+        () => teacher.client.patch(lesson, json.object().put("learner_id", reed.id).finish())
           .status(),
         () => scenes.withdraw(elder(), scene.skill, teacher.id).status(),
       ),
     )
-    expect (corrected, scene.lessons_of(fern.id).int_at("items.size")) is (204, 1) | (403, 0)
+    expect (corrected, scene.lessons_of(reed.id).int_at("items.size")) is (204, 1) | (403, 0)
     expect withdrawn == 204
   })
 }
@@ -273,10 +275,10 @@ test "a lesson's correction is saved whole or not at all, through lost replies a
   set_time_limit(120s)
   with_server(() => {
     scene = new_scene_with_teachers()
-    (lesson, fern) = (scene.teach_plain(scene.wren, scene.moss.id), new_member("Fern"))
+    (lesson, reed) = (scene.teach_plain(scene.wren, scene.moss.id), scene.reed)
     list = "{scene.skill}/lessons"
     before = elder().get(list).body
-    body = json.object().put("learner_id", fern.id).put("note", "Two folds").finish()
+    body = json.object().put("learner_id", reed.id).put("note", "Two folds").finish()
     reply = simulate(() => scene.wren.client.patch(lesson, body))
     expect scenarios.becomes_true(2m, () => elder().get(list).end is :status(200))
     after = elder().get(list).body
